@@ -18,12 +18,12 @@ pub fn Fitting.aft_edge(self) -> Length { @at - @kind.width / 2 }
 pub fn Fitting.fore_edge(self) -> Length { @at + @kind.width / 2 }
 
 pub data Hull {
-  length: Length,
+  length: Length where it > 0,
   // How deep she floats amidships.
   draft: Length,
   // How she floats in still water. It's positive if her stern is the deeper end.
   trim: Slope,
-  weight: Kilograms,
+  weight: Kilograms where it > 0,
   fittings: List<Fitting>,
 }
 

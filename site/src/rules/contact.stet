@@ -1,0 +1,104 @@
+// Where a hull meets a block, and how much weight that puts on the block.
+//
+// The hull is rigid and the blocks are springs, so a block's load comes from how far it's squeezed.
+import ./berth { Block }
+import ./hull { Fitting, Hull }
+import ./units { Kilograms, Length, Slope, meter, millimeter }
+
+// Amidships is `offset` ahead of the mark, and the baseline there is `lift` above the floor.
+pub data Pose { offset: Length, lift: Length, slope: Slope }
+
+// The height of the baseline above the floor, at a place along the ship.
+pub fn Pose.baseline(self, at: Length) -> Length { @lift + @slope * at / meter }
+
+// The whole ship would squeeze a single block this far. A fitting is much softer, as it crumples.
+const keel_travel = 1000 * millimeter
+const fitting_travel = 5000 * millimeter
+
+// A part of the ship that's directly over a block, at the place `at` along her. The two meet when
+// her baseline there comes down to `height`.
+pub data Contact { at: Length, height: Length, travel: Length where it > 0 }
+
+// This is negative while there's a gap.
+pub fn Contact.squeeze(self, pose: Pose) -> Length { @height - pose.baseline(@at) }
+
+// It's rounded up, so that the lightest touch counts.
+pub fn Contact.load(self, weight: Kilograms, pose: Pose) -> Kilograms {
+  (weight * max(@squeeze(pose), 0)).ceil_div(@travel)
+}
+
+// The keel bears on a block at the point that's nearest to the block's middle.
+pub fn keel_contact(hull: Hull, offset: Length, block: Block) -> Contact? {
+  at = try bearing_point(hull.heel(), hull.forefoot(), offset, block)
+  Contact { at, height: block.top - hull.keel_rise(at), travel: keel_travel }
+}
+
+pub fn fitting_contact(hull: Hull, fitting: Fitting, offset: Length, block: Block) -> Contact? {
+  at = try bearing_point(fitting.aft_edge(), fitting.fore_edge(), offset, block)
+  Contact { at, height: block.top - hull.tip_height(fitting), travel: fitting_travel }
+}
+
+// It's none if no part of the ship between `from` and `to` is over the block.
+fn bearing_point(from: Length, to: Length, offset: Length, block: Block) -> Length? {
+  if to + offset <= block.aft_edge() or block.fore_edge() <= from + offset { return none }
+  min(max(block.at - offset, from), to)
+}
+
+// Every part of the ship that could come down on this block.
+pub fn contacts(hull: Hull, offset: Length, block: Block) -> List<Contact> {
+  var found = hull.fittings.filter_map(fitting => fitting_contact(hull, fitting, offset, block))
+  if keel_contact(hull, offset, block) is some(contact) { found.push(contact) }
+  found
+}
+
+pub fn is_keel_on(hull: Hull, pose: Pose, block: Block) -> Bool {
+  // Some point of the keel really is over the block, and lower than its top.
+  claim if result {
+    any at in hull.heel()..=hull.forefoot() {
+      block.aft_edge() <= at + pose.offset <= block.fore_edge()
+        and pose.baseline(at) + hull.keel_rise(at) < block.top
+    }
+  }
+
+  keel_contact(hull, pose.offset, block) is some(contact) and contact.squeeze(pose) > 0
+}
+
+pub fn is_fitting_on(hull: Hull, fitting: Fitting, pose: Pose, block: Block) -> Bool {
+  // Some point of the fitting really is over the block, and lower than its top.
+  claim if result {
+    any at in fitting.aft_edge()..=fitting.fore_edge() {
+      block.aft_edge() <= at + pose.offset <= block.fore_edge()
+        and pose.baseline(at) + hull.tip_height(fitting) < block.top
+    }
+  }
+
+  fitting_contact(hull, fitting, pose.offset, block) is some(contact) and contact.squeeze(pose) > 0
+}
+
+pub fn is_touching(hull: Hull, pose: Pose, block: Block) -> Bool {
+  is_keel_on(hull, pose, block)
+    or hull.fittings.any(fitting => is_fitting_on(hull, fitting, pose, block))
+}
+
+pub fn load(hull: Hull, pose: Pose, block: Block) -> Kilograms {
+  // A block carries weight if it touches the hull, and none if it doesn't.
+  claim if is_touching(hull, pose, block) { result > 0 } else { result == 0 }
+
+  var total = load_of(keel_contact(hull, pose.offset, block), hull, pose)
+  for i, fitting in hull.fittings {
+    invariant total >= 0
+    invariant (total > 0)
+      == (is_keel_on(hull, pose, block)
+        or hull.fittings[..i].any(done => is_fitting_on(hull, done, pose, block)))
+
+    total += load_of(fitting_contact(hull, fitting, pose.offset, block), hull, pose)
+  }
+
+  total
+}
+
+fn load_of(contact: Contact?, hull: Hull, pose: Pose) -> Kilograms {
+  claim if contact is some(part) and part.squeeze(pose) > 0 { result > 0 } else { result == 0 }
+
+  contact?.load(hull.weight, pose) else 0
+}
