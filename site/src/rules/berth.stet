@@ -28,7 +28,7 @@ pub type Berth {
   pub readonly leeway: Leeway,
   pub readonly blocks: List<Block>,
   // The most that one block can carry.
-  pub rating: Kilograms,
+  pub rating: Kilograms where it > 0,
 }
   // However a berth was made, no block stands within the leeway of a fitting.
   claim every block in @blocks {

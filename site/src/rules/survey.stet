@@ -1,0 +1,119 @@
+// What the dockmaster finds under a ship that's at rest, and the verdict that follows from it.
+import ./berth { Berth, Block }
+import ./contact { Pose }
+import ./hull { Fitting }
+import ./units { Kilograms }
+
+pub type State = clear | loaded | crushed
+
+pub data Reading { block: Block, load: Kilograms, state: State }
+
+// These go from worst to best.
+pub table Verdict | stars: Int {
+  fitting_crushed | 0
+  blocks_crushed  | 1
+  safe            | 2
+  textbook        | 3
+}
+
+// In a textbook docking, no block carries more than this much of its rating.
+pub const easy_percent = 80
+
+pub type Survey {
+  // There's one for each block, from aft to forward.
+  pub readonly readings: List<Reading>,
+  pub readonly crushed_fittings: List<Fitting>,
+  pub readonly verdict: Verdict,
+}
+
+pub fn Survey.new(berth: Berth, pose: Pose) -> Survey {
+  // Each block is reported exactly once.
+  claim result.readings.size == berth.blocks.size
+  claim every i, reading in result.readings { reading.block == berth.blocks[i] }
+
+  // A block that doesn't touch the hull is clear and carries nothing. Any other carries weight, and
+  // is crushed just if that's more than its rating.
+  claim every reading in result.readings {
+    if contact.is_touching(berth.hull, pose, reading.block) {
+      reading.load > 0
+        and reading.state == if reading.load > berth.rating { State.crushed } else { State.loaded }
+    } else {
+      reading.load == 0 and reading.state == :clear
+    }
+  }
+
+  // A fitting is crushed just if it's on a block.
+  claim result.crushed_fittings == berth.hull.fittings.filter(it => is_on_a_block(berth, pose, it))
+
+  // The verdict comes from those loads and contacts.
+  claim (result.verdict == :fitting_crushed) == (result.crushed_fittings.size > 0)
+  claim if result.crushed_fittings.is_empty() {
+    (result.verdict == :blocks_crushed) == result.readings.any(it => it.state == :crushed)
+  }
+
+  claim if result.verdict == :safe or result.verdict == :textbook {
+    (result.verdict == :textbook) == result.readings.all(it => is_easy(it.load, berth.rating))
+  }
+
+  readings = berth.blocks.map(block => read_block(berth, pose, block))
+  crushed_fittings = berth.hull.fittings.filter(fitting => is_on_a_block(berth, pose, fitting))
+  Survey { readings, crushed_fittings, verdict: judge(readings, crushed_fittings, berth.rating) }
+}
+
+fn read_block(berth: Berth, pose: Pose, block: Block) -> Reading {
+  load = contact.load(berth.hull, pose, block)
+  state: State = if load == 0 { :clear } else if load > berth.rating { :crushed } else { :loaded }
+  Reading { block, load, state }
+}
+
+fn is_on_a_block(berth: Berth, pose: Pose, fitting: Fitting) -> Bool {
+  claim result
+    == any block in berth.blocks { contact.is_fitting_on(berth.hull, fitting, pose, block) }
+
+  berth.blocks.any(block => contact.is_fitting_on(berth.hull, fitting, pose, block))
+}
+
+fn judge(readings: [Reading], crushed_fittings: [Fitting], rating: Kilograms) -> Verdict {
+  if not crushed_fittings.is_empty() { return :fitting_crushed }
+  if readings.any(reading => reading.state == :crushed) { return :blocks_crushed }
+  if readings.all(reading => is_easy(reading.load, rating)) { :textbook } else { :safe }
+}
+
+pub fn is_easy(load: Kilograms, rating: Kilograms) -> Bool {
+  claim result == (100 * load <= 80 * rating)
+
+  load * 100 <= rating * easy_percent
+}
+
+pub fn Survey.count(self, state: State) -> Int {
+  @readings.count(reading => reading.state == state)
+}
+
+pub fn Survey.total_load(self) -> Kilograms { @readings.sum(reading => reading.load) }
+
+pub fn Survey.peak_load(self) -> Kilograms { @readings.map(reading => reading.load).max() else 0 }
+
+// No block is left out of the three totals, or counted in two.
+pub proof fn totals_add_up(survey: Survey) {
+  claim survey.count(:clear) + survey.count(:loaded) + survey.count(:crushed)
+    == survey.readings.size
+}
+
+// Any ship that comes down within the leeway of the mark keeps her fittings off the blocks, however
+// low she sits and however she's tilted.
+pub proof fn the_mark_spares_every_fitting(berth: Berth, pose: Pose) {
+  require pose.offset.abs() <= berth.leeway
+  claim Survey(berth, pose).crushed_fittings.is_empty()
+}
+
+// Nobody is praised for a docking that broke something.
+pub proof fn praise_means_no_damage(berth: Berth, pose: Pose) {
+  claim if Survey(berth, pose).verdict.stars >= 2 {
+    every block in berth.blocks {
+      contact.load(berth.hull, pose, block) <= berth.rating
+        and every fitting in berth.hull.fittings {
+          not contact.is_fitting_on(berth.hull, fitting, pose, block)
+        }
+    }
+  }
+}
