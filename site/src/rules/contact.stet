@@ -1,7 +1,7 @@
 // Where a hull meets a block, and how much weight that puts on the block.
 //
 // The hull is rigid and the blocks are springs, so a block's load comes from how far it's squeezed.
-import ./berth { Block }
+import ./berth { Block, block_width }
 import ./hull { Fitting, Hull }
 import ./units { Kilograms, Length, Slope, meter, millimeter }
 
@@ -27,10 +27,14 @@ pub fn Contact.load(self, weight: Kilograms, pose: Pose) -> Kilograms {
   (weight * max(@squeeze(pose), 0)).ceil_div(@travel)
 }
 
-// The keel bears on a block at the point that's nearest to the block's middle.
+// The keel bears on a block at the point that's nearest to the block's middle. A block that's only
+// partly under the keel is softer in proportion, so that its load never jumps as she moves along.
 pub fn keel_contact(hull: Hull, offset: Length, block: Block) -> Contact? {
   at = try bearing_point(hull.heel(), hull.forefoot(), offset, block)
-  Contact { at, height: block.top - hull.keel_rise(at), travel: keel_travel }
+  covered =
+    min(hull.forefoot() + offset, block.fore_edge()) - max(hull.heel() + offset, block.aft_edge())
+  travel = keel_travel * block_width / max(covered, 1)
+  Contact { at, height: block.top - hull.keel_rise(at), travel }
 }
 
 pub fn fitting_contact(hull: Hull, fitting: Fitting, offset: Length, block: Block) -> Contact? {

@@ -25,6 +25,11 @@ test "a block beyond the keel carries nothing, however low she is" {
   expect load(sample_hull(), level_at(1, 0), Block { ..middle_block, at: 12_450 * millimeter }) > 0
 }
 
+test "a block that's half under the keel carries half as much" {
+  block = Block { at: 12 * meter, top: 1700 * millimeter + sample_hull().keel_rise(12 * meter) }
+  expect load(sample_hull(), level_at(0, 1600), block) == 15 * tonne
+}
+
 test "a fitting meets a block before the keel does, and then both bear on it" {
   // With the ship 3 m astern, the dome is over the middle block. It hangs 560 mm below the keel.
   expect load(sample_hull(), level_at(-3000, 2260), middle_block) == 0

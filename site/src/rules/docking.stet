@@ -1,0 +1,96 @@
+// One attempt to dock a ship, from a full dock to a dry one.
+import ./balance { Surface }
+import ./contact { Pose }
+import ./fleet { Ship }
+import ./hull { Fitting }
+import ./slosh { Slosh }
+import ./survey { Survey }
+import ./units { Length, from_meters, in_meters, millimeter }
+
+pub const full_level = 9500 * millimeter
+
+// How fast the pump lowers the water, in meters a second. It's opened up once she's aground.
+const afloat_rate = 0.6
+const aground_rate = 0.85
+
+// The pump takes this long to reach full speed, and as long again to stop.
+const spin_seconds = 0.25
+
+const longest_step = 1.0 / 120.0
+
+// Where and how the ship first met a block. `fitting` is none if it was her keel that met it.
+pub data Touch { offset: Length, surface: Surface, block_index: Int, fitting: Fitting? }
+
+pub type Docking {
+  pub readonly ship: Ship,
+  pub readonly level: Length where it >= 0,
+  pub readonly slosh: Slosh,
+  // This is 0 when the pump is still, and 1 at full speed.
+  pub readonly flow: F64 = 0.0,
+  pub readonly touch: Touch? = none,
+}
+
+pub fn Docking.new(ship: Ship) -> Docking {
+  Docking { ship, level: full_level, slosh: Slosh { shift: in_meters(ship.natural_swing) } }
+}
+
+pub fn Docking.is_dry(self) -> Bool { @level == 0 }
+
+pub fn Docking.depth(self) -> F64 { in_meters(@level) }
+
+// How far the ship is ahead of the mark.
+pub fn Docking.offset(self) -> Length { @touch?.offset else from_meters(@slosh.shift) }
+
+pub fn Docking.surface(self) -> Surface { surface_of(@slosh, @level) }
+
+pub fn surface_of(slosh: Slosh, level: Length) -> Surface {
+  Surface { level, slope: from_meters(slosh.tilt(in_meters(level))) }
+}
+
+pub fn Docking.pose(self) -> Pose {
+  claim if @touch is some(touch) { result.offset == touch.offset }
+
+  touch = @touch else return balance.floating_pose(@ship.berth.hull, @offset(), @surface())
+
+  // A ship that's aground feels the slope of the water die away as it drains. If she felt each
+  // swing, one could lift her off again.
+  slope = touch.surface.slope * @level / max(touch.surface.level, 1)
+  balance.resting_pose(@ship.berth, touch.offset, Surface { level: @level, slope })
+}
+
+// There's no verdict until the dock is dry.
+pub fn Docking.outcome(self) -> Survey? {
+  claim (result is none) == (@level > 0)
+
+  if @is_dry() { Survey(@ship.berth, @pose()) } else { none }
+}
+
+pub fn Docking.advance(edit self, seconds: F64, is_pumping: Bool) {
+  // The water never rises, and a ship that has touched stays where she touched.
+  claim @level <= old @level
+  claim if old @touch is not none { identical(@touch, old @touch) }
+
+  steps = (seconds / longest_step).ceil().to_int_clamped(0, 1000)
+  for _ in 0..steps { @step(seconds / F64(steps), is_pumping) }
+}
+
+fn Docking.step(edit self, seconds: F64, is_pumping: Bool) {
+  claim @level <= old @level
+  claim if old @touch is not none { identical(@touch, old @touch) }
+
+  spin = seconds / spin_seconds
+  @flow = (@flow + if is_pumping and not @is_dry() { spin } else { -spin }).clamp(0.0, 1.0)
+  rate = if @touch is none { afloat_rate } else { aground_rate }
+  @level -= from_meters(rate * @flow * seconds).clamp(0, @level)
+  @slosh.advance(seconds, @depth(), @flow, in_meters(@ship.natural_swing))
+  if @touch is none { @touch = @find_touch() }
+}
+
+fn Docking.find_touch(self) -> Touch? {
+  (berth, pose) = (@ship.berth, @pose())
+  block_index = try berth.blocks.find_where(block => contact.is_touching(berth.hull, pose, block))
+  block = berth.blocks[block_index]
+  fitting =
+    berth.hull.fittings.first_where(it => contact.is_fitting_on(berth.hull, it, pose, block))
+  Touch { offset: pose.offset, surface: @surface(), block_index, fitting }
+}

@@ -1,0 +1,78 @@
+import ./fleet { ShipNumber }
+
+const frame = 1.0 / 30.0
+
+// The player waits for one number of tenths of a second, and then pumps for another.
+data Burst { wait: u8, hold: u8 }
+
+// Makes these bursts, and then pumps until the dock is dry. `watch` sees every frame.
+fn play(number: ShipNumber, bursts: [Burst], watch: fn(Docking)) -> Docking {
+  var docking = Docking(Ship(number))
+  for burst in bursts[..min(bursts.size, 8)] {
+    (wait, hold) = (Int(burst.wait) % 60 * 3, Int(burst.hold) % 30 * 3)
+    for i in 0..wait + hold {
+      docking.advance(frame, i >= wait)
+      watch(docking)
+    }
+  }
+
+  while not docking.is_dry() {
+    docking.advance(frame, true)
+    watch(docking)
+  }
+
+  docking
+}
+
+test "the water falls only while the pump runs, and the pump runs on for a moment" {
+  var docking = Docking(Ship(1))
+  docking.advance(5.0, false)
+  expect docking.level == full_level
+
+  // It loses an eighth of a second in starting, and makes that up in stopping.
+  docking.advance(2.0, true)
+  expect docking.depth().is_near(9.5 - 0.6 * 1.875, 0.005)
+  docking.advance(5.0, false)
+  expect docking.depth().is_near(9.5 - 0.6 * 2.0, 0.005) and docking.flow == 0.0
+}
+
+test "the frame rate doesn't change where she lands" {
+  var slow = Docking(Ship(3)), fast = Docking(Ship(3))
+  for _ in 0..20 * 20 { slow.advance(1.0 / 20.0, true) }
+  for _ in 0..20 * 144 { fast.advance(1.0 / 144.0, true) }
+  expect slow.is_dry() and (slow.offset() - fast.offset()).abs() < 50 * millimeter
+}
+
+test "however it's pumped, she's held just while she's on a block" (
+  number: ShipNumber,
+  bursts: List<Burst>,
+) {
+  set_time_limit(120s)
+  _ = play(number, bursts, docking => {
+    survey = Survey(docking.ship.berth, docking.pose())
+    if docking.touch is none { expect survey.total_load() == 0 }
+
+    // At the moment of touching, she may be on the block by less than the balance's rounding.
+    if docking.touch is some(touch) and docking.level < touch.surface.level - millimeter {
+      expect survey.total_load() > 0
+    }
+  })
+}
+
+test "every fitting that meets a block on the way down is in the verdict" (
+  number: ShipNumber,
+  bursts: List<Burst>,
+) {
+  set_time_limit(120s)
+  var struck = Set<Length>()
+  docking = play(number, bursts, docking => {
+    for fitting in Survey(docking.ship.berth, docking.pose()).crushed_fittings {
+      struck.add(fitting.at)
+    }
+  })
+
+  outcome = docking.outcome() else panic("the dock isn't dry")
+  expect outcome.crushed_fittings.map(fitting => fitting.at) == struck.keys().sorted()
+  expect (outcome.total_load() - docking.ship.berth.hull.weight).abs() < 50
+  if docking.touch?.fitting is some(first) { expect outcome.crushed_fittings.has(first) }
+}
