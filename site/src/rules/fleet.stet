@@ -53,7 +53,7 @@ pub fn Ship.new(number: ShipNumber) -> Ship {
   leeway = Leeway((1500 - 70 * difficulty) * millimeter)
   var berth = Berth(make_hull(edit rng, rig, difficulty), leeway)
   berth.rating = rating_for(berth)
-  natural_swing = (2200 + 130 * difficulty) * millimeter
+  natural_swing = (2200 + 100 * difficulty) * millimeter
   Ship { number, name: name_of(number), rig, berth, natural_swing }
 }
 

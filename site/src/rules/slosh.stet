@@ -12,7 +12,7 @@ const time_scale = 2.8
 
 // The pump's intake is at the after end, so it draws the water that way, in meters a second
 // squared.
-const pump_pull = 1.0
+const pump_pull = 0.9
 
 // Each second, the wind makes up this share of the difference from the natural swing.
 const recovery = 0.03

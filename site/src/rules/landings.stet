@@ -1,0 +1,33 @@
+// What would happen at each place where a ship could come down. The docking sight is drawn from
+// this.
+import ./balance
+import ./berth { Berth }
+import ./contact { Pose }
+import ./docking
+import ./fleet { Ship }
+import ./slosh { Slosh }
+import ./survey { Verdict }
+import ./units { Length, from_meters, in_meters, millimeter }
+
+pub const spacing = 40 * millimeter
+
+// A ship that's `offset` from the mark touches when the water falls to `level`.
+pub data Landing { offset: Length, level: Length, verdict: Verdict }
+
+// They're in order from astern to ahead, as far as the mooring lines reach.
+pub fn chart(ship: Ship) -> List<Landing> {
+  count = from_meters(slosh.longest_reach).ceil_div(spacing)
+  List.filled_by(2 * count + 1, i => landing_at(ship, (i - count) * spacing))
+}
+
+pub fn landing_at(ship: Ship, offset: Length) -> Landing {
+  surface = docking.surface_of(Slosh { shift: in_meters(offset) }, docking.full_level)
+  gap = clearance(ship.berth, balance.floating_pose(ship.berth.hull, offset, surface))
+  Landing { offset, level: surface.level - gap, verdict: ship.survey_at(offset).verdict }
+}
+
+// How far a ship could go straight down before any part of her met a block.
+pub fn clearance(berth: Berth, pose: Pose) -> Length {
+  parts = berth.blocks.flat_map(block => contact.contacts(berth.hull, pose.offset, block))
+  parts.map(part => -part.squeeze(pose)).min() else panic("there's no block under the ship")
+}
