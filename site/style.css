@@ -4,7 +4,7 @@
 
 :root {
   --ground: #141d27;
-  --panel: #1b2734;
+  --raised: #1b2734;
   --rule: #2c3c4d;
   --ink: #f3ead6;
   --faint: #9fb0c0;
@@ -38,3 +38,63 @@ canvas { position: absolute; inset: 0; width: 100%; height: 100% }
 }
 
 h1 { margin: 0; font-size: 1.6rem; color: #fff; text-shadow: 0 1px 10px #0005 }
+
+/* A finger that's held on these mustn't select anything, or start to scroll. */
+#scene, .pump {
+  touch-action: none;
+  user-select: none;
+  -webkit-user-select: none;
+  -webkit-touch-callout: none;
+}
+
+.panel {
+  display: grid;
+  grid-template-columns: minmax(17rem, 1fr) minmax(0, 2fr) minmax(17rem, 1fr);
+  grid-template-areas: "particulars sight controls";
+  gap: 1.75rem;
+  width: min(100%, 100rem);
+  min-height: 15.5rem;
+  margin-inline: auto;
+  padding: 0.5rem 1.5rem 1.25rem;
+}
+
+.panel p { margin: 0 }
+.panel h2 { margin: 0; font-size: 1.65rem; line-height: 1.15 }
+.panel hgroup p { margin-top: 0.2rem; color: var(--faint) }
+
+.particulars, .controls { display: flex; flex-direction: column; justify-content: space-between; gap: 0.7rem }
+.particulars { grid-area: particulars }
+.controls { grid-area: controls }
+.controls [role="status"] { min-height: 3em }
+
+.gauges { display: grid; grid-template-columns: 1fr 1fr; gap: 0.6rem 1rem; margin: 0 }
+.gauges div { padding-top: 0.45rem; border-top: 1px solid var(--rule) }
+.gauges dt { font-size: 0.8rem; color: var(--faint) }
+.gauges dd { margin: 0; font-size: 1.1rem; font-weight: 600; font-variant-numeric: tabular-nums; white-space: nowrap }
+
+.pump {
+  display: flex;
+  flex: 1;
+  flex-direction: column;
+  gap: 0.1rem;
+  height: auto;
+  min-height: 4.5rem;
+  border: 0;
+  border-radius: 1rem;
+  color: #2a1c04;
+  background: linear-gradient(#ffd166, #f0a929);
+  box-shadow: 0 6px 0 #9a6512;
+  transition: translate 60ms, box-shadow 60ms;
+}
+
+.pump strong { font-size: 1.5rem }
+.pump small { color: inherit }
+.pump[aria-pressed="true"] { translate: 0 5px; background: #e59a1c; box-shadow: 0 1px 0 #9a6512 }
+
+.advice { display: flex; align-items: center; gap: 0.5rem; padding-top: 0.3rem; font-size: 0.9rem; color: var(--faint) }
+.advice::before { content: ""; width: 0.7rem; height: 0.7rem; border-radius: 50%; background: currentColor }
+.advice.calms { color: #5fe0a0 }
+.advice.calms::before { box-shadow: 0 0 10px 2px currentColor }
+.advice.stirs { color: #f09a86 }
+
+@media (hover: none) { .keyboard-only { display: none } }

@@ -1,4 +1,5 @@
 // The docking that's under way, and the frame loop that moves it.
+import ./pump
 import ./rules/docking { Docking }
 import ./rules/fleet { Ship }
 import ./rules/survey { Survey }
@@ -20,6 +21,6 @@ task run_frames {
     seconds = min(now - last_frame, 100.0) / 1000.0
     last_frame = now
     @scenery_time += seconds
-    @current.advance(seconds, false)
+    @current.advance(seconds, pump.is_held)
   }
 }

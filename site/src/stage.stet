@@ -1,8 +1,9 @@
-// The canvas that shows the dock.
+// The canvas that shows the dock. Holding it works the pump.
 import browser
 import ./game
 import ./picture/pen { Pen }
 import ./picture/scene
+import ./pump
 
 fn keep_drawing(canvas: HTMLCanvasElement) {
   loop {
@@ -20,6 +21,9 @@ pub view Stage() {
       id="scene"
       role="img"
       aria-label="The {game.current.ship.name} in the dock, seen from the side"
+      on.pointerdown={pump.hold_by_pointer(event)}
+      on.pointermove={}
+      on.contextmenu.prevent={}
       on.mount={await keep_drawing(element)}
     ></canvas>
   </div>

@@ -1,0 +1,84 @@
+// The panel under the picture, with the ship's particulars, the gauges and the pump.
+import ./game
+import ./pump
+import ./rules/landings
+import ./rules/slosh
+import ./rules/units { tonne }
+import ./words
+
+pub view Panel() {
+  <div class="panel">
+    <section class="particulars">
+      <ShipHeading/>
+      <Gauges/>
+    </section>
+    <section class="controls">
+      <p role="status">{words.progress(game.current, game.readings)}</p>
+      <PumpButton/>
+    </section>
+  </div>
+}
+
+view ShipHeading() {
+  live ship = game.current.ship
+
+  <hgroup>
+    <h2>{@ship.name}</h2>
+    <p>
+      "{@ship.berth.hull.weight / tonne} t {@ship.rig.label} · {words.meters(@ship.berth.leeway)} of leeway"
+    </p>
+  </hgroup>
+}
+
+view Gauges() {
+  <dl class="gauges">
+    <div><dt>"Water"</dt><dd>{words.meters(game.current.level)}</dd></div>
+    <div>
+      <dt>"One swing takes"</dt><dd>"{slosh.period(game.current.depth()).to_fixed(1)} s"</dd>
+    </div>
+    <div><dt>"Position"</dt><dd>{words.position(game.current.offset())}</dd></div>
+    if game.current.touch is none {
+      <div>
+        <dt>"Above the blocks"</dt>
+        <dd>{words.meters(landings.clearance(game.current.ship.berth, game.pose))}</dd>
+      </div>
+    } else {
+      <div>
+        <dt>"On the blocks"</dt><dd>{words.tonnes(game.readings.sum(reading => reading.load))}</dd>
+      </div>
+    }
+  </dl>
+}
+
+view PumpButton() {
+  live is_afloat = game.current.touch is none
+  live would_calm = game.current.slosh.is_calmed_by_pump()
+
+  // The empty on.pointermove keeps the pointer's events coming here if it slides off the button.
+  <button
+    id="pump"
+    class="pump"
+    aria-label="Hold to pump"
+    aria-pressed={pump.is_held}
+    on.pointerdown={pump.hold_by_pointer(event)}
+    on.pointermove={}
+    on.keydown.enter={if not event.repeat { pump.hold(:key("Enter")) }}
+    on.contextmenu.prevent={}
+  >
+    <strong>"Hold to pump"</strong>
+    <small class="keyboard-only">"or hold Space"</small>
+  </button>
+  <p
+    class="advice"
+    class.calms={@is_afloat and @would_calm}
+    class.stirs={@is_afloat and not @would_calm}
+  >
+    if not @is_afloat {
+      "Aground: she can't move now"
+    } else if @would_calm {
+      "Going ahead: a burst calms her"
+    } else {
+      "Going astern: a burst stirs her up"
+    }
+  </p>
+}

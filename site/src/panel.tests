@@ -1,0 +1,44 @@
+import test_tabs { becomes_true, css, role, wait }
+import ./player { gauge, number_in, open_game }
+
+with test_tabs
+
+test "the heading gives the ship's particulars" {
+  tab = open_game()
+  expect tab.texts(css(".panel hgroup > *"))
+    == ["Morning Puffin", "365 t trawler · 1.50 m of leeway"]
+}
+
+test "the position and the advice follow her swing" {
+  // She starts 2.2 m ahead of the mark, and takes four seconds to go astern and back.
+  tab = open_game()
+  wait(1600ms)
+  expect gauge(tab, "Position").ends_with("astern")
+    and tab.is_visible("Going astern: a burst stirs her up")
+  wait(500ms)
+  expect number_in(gauge(tab, "Position")).is_near(2.2, 0.05)
+  wait(1500ms)
+  expect gauge(tab, "Position").ends_with("ahead")
+    and tab.is_visible("Going ahead: a burst calms her")
+}
+
+test "she touches as the gauge comes to nothing, pivots there, and then sits down" {
+  set_time_limit(120s)
+
+  // She's down by the stern, and block 3 is the first that's forward of her rudder.
+  tab = open_game()
+  wait(200ms)
+  tab.key_down("space")
+  var last_gap = 9.0
+  while tab.is_visible("Above the blocks") {
+    last_gap = number_in(gauge(tab, "Above the blocks"))
+    wait(100ms)
+  }
+
+  position = gauge(tab, "Position")
+  expect last_gap < 0.15 and tab.is_visible("Aground: she can't move now")
+  expect tab.texts(role(:status)) == ["Her keel is on block 3, and she pivots there. Keep pumping."]
+  expect becomes_true(5s, () => tab.is_visible("She's down fore and aft. Pump the dock dry."))
+  expect gauge(tab, "Position") == position
+  expect becomes_true(5s, () => gauge(tab, "On the blocks") == "365.0 t")
+}

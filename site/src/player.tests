@@ -1,0 +1,31 @@
+// What the page's tests do as a player.
+import test_tabs { BrowserTab, css, open_blank_tab, wait }
+
+// Ten frames a second is the slowest that the game keeps time at, and so is the quickest to test.
+pub fn open_game(address: Str = "/") -> BrowserTab {
+  tab = open_blank_tab()
+  tab.set_frame_rate(10)
+  tab.visit(address)
+  tab
+}
+
+pub fn pump_for(tab: BrowserTab, time: Duration) {
+  tab.key_down("space")
+  wait(time)
+  tab.key_up("space")
+}
+
+pub fn gauge(tab: BrowserTab, label: Str) -> Text {
+  index = tab.texts(css(".gauges dt")).find(label) else panic("there's no gauge for {label}")
+  tab.texts(css(".gauges dd"))[index]
+}
+
+// The number that a text such as "9.50 m" begins with.
+pub fn number_in(text: Str) -> F64 { text.cut(' ').0.to_float() else panic("there's no number in {text}") }
+
+pub fn is_pumping(tab: BrowserTab) -> Bool {
+  wait(500ms)
+  before = gauge(tab, "Water")
+  wait(300ms)
+  gauge(tab, "Water") != before
+}
