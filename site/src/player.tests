@@ -21,7 +21,9 @@ pub fn gauge(tab: BrowserTab, label: Str) -> Text {
 }
 
 // The number that a text such as "9.50 m" begins with.
-pub fn number_in(text: Str) -> F64 { text.cut(' ').0.to_float() else panic("there's no number in {text}") }
+pub fn number_in(text: Str) -> F64 {
+  text.cut(' ').0.to_float() else panic("there's no number in {text}")
+}
 
 pub fn is_pumping(tab: BrowserTab) -> Bool {
   wait(500ms)

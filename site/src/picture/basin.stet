@@ -20,7 +20,9 @@ pub fn draw_far_wall(pen: Pen) {
   for course in 0..12 { draw_course(pen, course) }
 
   // The wall is stained and weedy wherever the water has been.
-  pen.shade(rectangle(-half_length, 0, half_length + 4.0, sea_level), sea_level, 0, ["#3c4a3666", "#39443f5c", "#16222bd0"])
+  pen.shade(rectangle(-half_length, 0, half_length + 4.0, sea_level), sea_level, 0, [
+    "#3c4a3666", "#39443f5c", "#16222bd0",
+  ])
   for i in 0..90 {
     x = -half_length + slosh.dock_length * scatter(i)
     length = 0.2 + 1.3 * scatter(i + 300).powi(3)
@@ -38,7 +40,10 @@ fn draw_course(pen: Pen, course: Int) {
   for stone in 0..25 {
     left = -half_length + 2.3 * F64(stone) + if course % 2 == 0 { 0.0 } else { 1.15 }
     shade = scatter(course * 31 + stone)
-    if shade < 0.45 { pen.box(left, bottom, 2.3, course_height, if shade < 0.2 { "#ffffff12" } else { "#00000012" }) }
+    if shade < 0.45 {
+      pen.box(left, bottom, 2.3, course_height, if shade < 0.2 { "#ffffff12" } else { "#00000012" })
+    }
+
     pen.box(left, bottom, 0.05, course_height, "#00000022")
   }
 
@@ -66,11 +71,18 @@ fn draw_ladder(pen: Pen, x: F64) {
 pub fn draw_section(pen: Pen, camera: Camera) {
   edge = head_steps() + [(camera.right + 1.0, quay_height)]
   floor: List<Point> = [(camera.left - 1.0, 0.0)]
-  pen.shape(floor + edge + [(camera.right + 1.0, camera.bottom), (camera.left - 1.0, camera.bottom)], ground_color)
+  pen.shape(
+    floor + edge + [(camera.right + 1.0, camera.bottom), (camera.left - 1.0, camera.bottom)],
+    ground_color,
+  )
   pen.box(pier_edge, 0, 4.0, quay_height, ground_color)
   pen.line([(-half_length, -0.09), (half_length, -0.09)], 0.18, "#5d6874")
   pen.line(edge, 0.18, "#5d6874")
-  pen.line([(pier_edge, 0.0), (pier_edge, quay_height), (-half_length - 1.0, quay_height)], 0.18, "#5d6874")
+  pen.line(
+    [(pier_edge, 0.0), (pier_edge, quay_height), (-half_length - 1.0, quay_height)],
+    0.18,
+    "#5d6874",
+  )
   draw_gate(pen)
 }
 

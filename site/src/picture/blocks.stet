@@ -8,8 +8,8 @@ const half_width = in_meters(block_width) / 2.0
 const pedestal_height = 1.1
 
 table cap_color(state: State) -> Str {
-  :clear => "#a88a60"
-  :loaded => "#f4c774"
+  :clear   => "#a88a60"
+  :loaded  => "#f4c774"
   :crushed => "#f0503c"
 }
 
@@ -18,7 +18,11 @@ pub fn draw(pen: Pen, readings: [Reading]) {
     pen.moved((in_meters(reading.block.at), 0.0), 1.0, () => {
       draw_pedestal(pen)
       top = in_meters(reading.block.top)
-      if reading.state == :crushed { draw_split_cap(pen, top) } else { draw_cap(pen, top, reading.state) }
+      if reading.state == :crushed {
+        draw_split_cap(pen, top)
+      } else {
+        draw_cap(pen, top, reading.state)
+      }
     })
   }
 }
@@ -32,16 +36,29 @@ fn draw_pedestal(pen: Pen) {
 fn draw_cap(pen: Pen, top: F64, state: State) {
   pen.box(-half_width, pedestal_height, 2.0 * half_width, top - pedestal_height, cap_color(state))
   for joint in [1.1, 1.4, 1.7] {
-    if joint < top - 0.05 { pen.box(-half_width, joint, 2.0 * half_width, 0.04, "#3a271577") }
+    if joint < top - 0.05 {
+      pen.box(-half_width, joint, 2.0 * half_width, 0.04, "#3a271577")
+    }
   }
 }
 
 fn draw_split_cap(pen: Pen, top: F64) {
   (low, middle) = (pedestal_height, (pedestal_height + top) / 2.0)
-  pen.shape([
-    (-half_width, low), (-0.72, middle - 0.15), (-0.5, middle), (-0.68, middle + 0.12), (-half_width, top),
-    (half_width, top), (0.7, middle + 0.05), (0.5, middle - 0.05), (0.66, middle - 0.2), (half_width, low),
-  ], cap_color(:crushed))
+  pen.shape(
+    [
+      (-half_width, low),
+      (-0.72, middle - 0.15),
+      (-0.5, middle),
+      (-0.68, middle + 0.12),
+      (-half_width, top),
+      (half_width, top),
+      (0.7, middle + 0.05),
+      (0.5, middle - 0.05),
+      (0.66, middle - 0.2),
+      (half_width, low),
+    ],
+    cap_color(:crushed),
+  )
   pen.line([(0.1, top), (-0.12, middle), (0.12, low), (-0.1, 0.6), (0.08, 0.2)], 0.08, "#2a1210")
   pen.line([(-0.85, 0.05), (-0.55, 0.3)], 0.1, cap_color(:crushed))
   pen.line([(0.5, 0.08), (0.95, 0.14)], 0.1, cap_color(:crushed))

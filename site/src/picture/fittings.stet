@@ -17,13 +17,19 @@ pub fn draw(pen: Pen, berth: Berth, pose: Pose) {
     pen.moved((in_meters(fitting.at), in_meters(hull.keel_rise(fitting.at))), 1.0, () => {
       squeeze = deepest_squeeze(berth, fitting, pose)
       if fitting.kind == :rudder { pen.box(0.2, 1.4, 0.25, 1.4, dark_metal) }
-      if squeeze > 0.0 { draw_crushed(pen, fitting, half, min(squeeze, drop) - drop) } else { draw_whole(pen, fitting, half, -drop) }
+      if squeeze > 0.0 {
+        draw_crushed(pen, fitting, half, min(squeeze, drop) - drop)
+      } else {
+        draw_whole(pen, fitting, half, -drop)
+      }
     })
   }
 }
 
 fn deepest_squeeze(berth: Berth, fitting: Fitting, pose: Pose) -> F64 {
-  parts = berth.blocks.filter_map(block => contact.fitting_contact(berth.hull, fitting, pose.offset, block))
+  parts = berth.blocks.filter_map(
+    block => contact.fitting_contact(berth.hull, fitting, pose.offset, block)
+  )
   in_meters(parts.map(part => part.squeeze(pose)).max() else 0)
 }
 
@@ -38,10 +44,15 @@ fn draw_whole(pen: Pen, fitting: Fitting, half: F64, tip: F64) {
   match fitting.kind {
     :rudder => {
       pen.shape([(-half, tip), (half, tip), (half - 0.1, 1.6), (-half + 0.35, 1.6)], whole_color)
-      for y in [0.15, 0.85] { pen.box(-half + 0.3, y, 2.0 * half - 0.45, 0.06, "#00000038") }
+      for y in [0.15, 0.85] {
+        pen.box(-half + 0.3, y, 2.0 * half - 0.45, 0.06, "#00000038")
+      }
     }
     :sonar_dome => {
-      pen.shape(curve((-half, 0.1), (-half, tip), (0.0, tip)) + curve((0.0, tip), (half, tip), (half, 0.1)), whole_color)
+      pen.shape(
+        curve((-half, 0.1), (-half, tip), (0.0, tip)) + curve((0.0, tip), (half, tip), (half, 0.1)),
+        whole_color,
+      )
     }
     :echo_sounder => {
       pen.shape(rectangle(-half, tip, half, 0.1), whole_color)
@@ -63,7 +74,14 @@ fn draw_crushed(pen: Pen, fitting: Fitting, half: F64, tip: F64) {
   ]
   if fitting.kind != :rudder { return pen.shape(torn, crushed_color) }
 
-  folds: List<Point> = [(half - 0.35, 0.5), (half + 0.1, 0.9), (half - 0.1, 1.6), (-half + 0.35, 1.6), (-half - 0.35, 0.95), (-half + 0.15, 0.55)]
+  folds: List<Point> = [
+    (half - 0.35, 0.5),
+    (half + 0.1, 0.9),
+    (half - 0.1, 1.6),
+    (-half + 0.35, 1.6),
+    (-half - 0.35, 0.95),
+    (-half + 0.15, 0.55),
+  ]
   pen.shape(torn + folds, crushed_color)
   pen.line([(-half - 0.3, 0.95), (0.0, 0.7), (half + 0.05, 0.9)], 0.07, dark_metal)
   pen.line([(-half + 0.15, 0.55), (-0.1, 0.25), (half - 0.35, 0.5)], 0.07, dark_metal)

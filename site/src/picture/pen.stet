@@ -5,7 +5,11 @@ import math { tau }
 pub type Point = (F64, F64)
 
 // The width and the height are the canvas's, in pixels.
-pub type Pen { context: CanvasRenderingContext2D, pub readonly width: F64, pub readonly height: F64 }
+pub type Pen {
+  context: CanvasRenderingContext2D,
+  pub readonly width: F64,
+  pub readonly height: F64,
+}
 
 // Sizes a canvas to its place on the screen, and returns a pen that counts pixels from the bottom
 // left corner. It's none while the canvas has no room.
@@ -14,7 +18,8 @@ pub fn Pen.on(canvas: HTMLCanvasElement) -> Pen? {
   if width < 1.0 or height < 1.0 { return none }
 
   pixel_ratio = min(window.device_pixel_ratio, 2.0)
-  (columns, rows) = ((width * pixel_ratio).to_int_clamped(1, 9000), (height * pixel_ratio).to_int_clamped(1, 9000))
+  (columns, rows) =
+    ((width * pixel_ratio).to_int_clamped(1, 9000), (height * pixel_ratio).to_int_clamped(1, 9000))
   if canvas.width != columns { canvas.width = columns }
   if canvas.height != rows { canvas.height = rows }
 
@@ -70,7 +75,10 @@ pub fn Pen.shape(self, points: [Point], color: Str) {
 // Fills a shape with colors that are evenly spaced from the height `top` to the height `bottom`.
 pub fn Pen.shade(self, points: [Point], top: F64, bottom: F64, colors: [Str]) {
   gradient = @context.create_linear_gradient(0, top, 0, bottom)
-  for i, color in colors { gradient.add_color_stop(F64(i) / F64(colors.size - 1), color) }
+  for i, color in colors {
+    gradient.add_color_stop(F64(i) / F64(colors.size - 1), color)
+  }
+
   @trace(points)
   @context.fill_style = gradient
   @context.fill()
@@ -97,10 +105,19 @@ pub fn Pen.oval(self, center: Point, across: F64, up: F64, color: Str) {
   @context.fill()
 }
 
-pub fn Pen.disc(self, center: Point, radius: F64, color: Str) { @oval(center, radius, radius, color) }
+pub fn Pen.disc(self, center: Point, radius: F64, color: Str) {
+  @oval(center, radius, radius, color)
+}
 
 // `size` is in the picture's units, and `at` is halfway up the letters.
-pub fn Pen.write(self, text: Str, at: Point, size: F64, color: Str, align: CanvasTextAlign = :center) {
+pub fn Pen.write(
+  self,
+  text: Str,
+  at: Point,
+  size: F64,
+  color: Str,
+  align: CanvasTextAlign = :center,
+) {
   // Browsers round very small fonts, so this scales one of an ordinary size.
   @context.save()
   @context.translate(at.0, at.1)

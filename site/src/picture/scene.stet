@@ -5,7 +5,9 @@ import ../rules/survey { Reading }
 import ./basin
 import ./blocks
 import ./camera { Camera }
+import ./harbor
 import ./pen { Pen }
+import ./pump_house
 import ./vessel
 import ./water
 
@@ -13,12 +15,13 @@ import ./water
 pub fn draw(pen: Pen, docking: Docking, pose: Pose, readings: [Reading], time: F64) {
   camera = Camera(pen.width, pen.height)
   pen.moved(camera.origin(), camera.scale, () => {
-    pen.box(camera.left, 0, 2.0 * camera.right, camera.top, "#7fb2c9")
+    harbor.draw(pen, camera, harbor.sky_for(docking.ship.number), time)
     basin.draw_far_wall(pen)
     water.draw_behind(pen, docking, time)
     blocks.draw(pen, readings)
-    vessel.draw(pen, docking.ship, pose)
+    vessel.draw(pen, docking.ship, pose, time)
     water.draw_in_front(pen, docking, time)
     basin.draw_section(pen, camera)
+    pump_house.draw(pen, camera, docking, time)
   })
 }

@@ -5,21 +5,31 @@ import ../rules/hull { Hull }
 import ../rules/units { Length, in_meters }
 import ./fittings
 import ./pen { Pen, Point, curve, rectangle }
+import ./topsides
 
-const paints: List<Text> = ["#1f4f8a", "#20262e", "#1d6b5c", "#c8402f", "#27364f", "#e08a2b", "#5b2f4e"]
+const paints: List<Text> = [
+  "#1f4f8a", "#20262e", "#1d6b5c", "#c8402f", "#27364f", "#e08a2b", "#5b2f4e",
+]
 
 // The deck amidships is this far above the water.
 const freeboard = 1.7
 
-pub fn draw(pen: Pen, ship: Ship, pose: Pose) {
+pub fn draw(pen: Pen, ship: Ship, pose: Pose, time: F64) {
   hull = ship.berth.hull
-  
+
   // The rules tilt her by a shear, so the picture does too. At these angles it looks like a turn.
   pen.sheared((in_meters(pose.offset), in_meters(pose.lift)), in_meters(pose.slope), () => {
     fittings.draw(pen, ship.berth, pose)
+    pen.moved(
+      (0.0, in_meters(hull.draft) + freeboard),
+      1.0,
+      () => topsides.draw(pen, ship.rig, in_meters(hull.length) / 2.0, paint_of(ship), time),
+    )
     pen.inside(outline(hull), () => paint(pen, ship))
   })
 }
+
+fn paint_of(ship: Ship) -> Str { paints[(ship.number - 1) % paints.size] }
 
 // The top of her side, which sweeps up toward the bow.
 fn sheer(hull: Hull, x: F64) -> F64 {
@@ -38,10 +48,17 @@ fn keel_point(hull: Hull, at: Length) -> Point { (in_meters(at), in_meters(hull.
 
 fn outline(hull: Hull) -> List<Point> {
   (length, draft) = (in_meters(hull.length), in_meters(hull.draft))
-  keel = [hull.heel(), -hull.flat_reach(), hull.flat_reach(), hull.forefoot()].map(at => keel_point(hull, at))
+  keel = [hull.heel(), -hull.flat_reach(), hull.flat_reach(), hull.forefoot()].map(
+    at => keel_point(hull, at)
+  )
   (heel, forefoot) = (keel[0], keel[3])
-  stem = curve(forefoot, (0.47 * length, forefoot.1 + 0.9), (0.52 * length, sheer(hull, 0.52 * length)))
-  transom = curve((-0.52 * length, sheer(hull, -0.52 * length)), (-0.52 * length, draft + 0.5), (-0.49 * length, draft + 0.1))
+  stem =
+    curve(forefoot, (0.47 * length, forefoot.1 + 0.9), (0.52 * length, sheer(hull, 0.52 * length)))
+  transom = curve(
+    (-0.52 * length, sheer(hull, -0.52 * length)),
+    (-0.52 * length, draft + 0.5),
+    (-0.49 * length, draft + 0.1),
+  )
   counter = curve((-0.49 * length, draft + 0.1), (heel.0, draft), (heel.0, heel.1 + 0.9))
   keel + stem + sheer_line(hull, 0.0) + transom + counter
 }
@@ -49,10 +66,11 @@ fn outline(hull: Hull) -> List<Point> {
 fn paint(pen: Pen, ship: Ship) {
   hull = ship.berth.hull
   (reach, draft) = (0.53 * in_meters(hull.length), in_meters(hull.draft))
-  pen.box(-reach, 0, 2.0 * reach, 9.0, paints[(ship.number - 1) % paints.size])
+  pen.box(-reach, 0, 2.0 * reach, 9.0, paint_of(ship))
 
   // The bottom paint ends a little above the line that she floats at.
-  (aft, fore) = (draft + 0.2 + in_meters(hull.trim) * reach, draft + 0.2 - in_meters(hull.trim) * reach)
+  (aft, fore) =
+    (draft + 0.2 + in_meters(hull.trim) * reach, draft + 0.2 - in_meters(hull.trim) * reach)
   pen.shape([(-reach, 0.0), (reach, 0.0), (reach, fore), (-reach, aft)], "#b5432f")
   pen.line([(-reach, aft), (reach, fore)], 0.2, "#f3ead6")
   pen.shade(rectangle(-reach, 0, reach, draft), draft, 0, ["#2a0d0a00", "#2a0d0a1a", "#2a0d0a80"])

@@ -48,6 +48,11 @@ fn draw_specks(pen: Pen, docking: Docking, time: F64) {
 
 fn draw_puddles(pen: Pen) {
   for i in 0..9 {
-    pen.oval((-24.0 + 6.0 * F64(i) + 2.0 * scatter(i), 0.0), 0.6 + 1.4 * scatter(i + 9), 0.12, "#7cc9d6aa")
+    pen.oval(
+      (-24.0 + 6.0 * F64(i) + 2.0 * scatter(i), 0.0),
+      0.6 + 1.4 * scatter(i + 9),
+      0.12,
+      "#7cc9d6aa",
+    )
   }
 }
