@@ -40,7 +40,7 @@ canvas { position: absolute; inset: 0; width: 100%; height: 100% }
 h1 { margin: 0; font-size: 1.6rem; color: #fff; text-shadow: 0 1px 10px #0005 }
 
 /* A finger that's held on these mustn't select anything, or start to scroll. */
-#scene, .pump {
+canvas, .pump {
   touch-action: none;
   user-select: none;
   -webkit-user-select: none;
@@ -92,9 +92,12 @@ h1 { margin: 0; font-size: 1.6rem; color: #fff; text-shadow: 0 1px 10px #0005 }
 .pump[aria-pressed="true"] { translate: 0 5px; background: #e59a1c; box-shadow: 0 1px 0 #9a6512 }
 
 .advice { display: flex; align-items: center; gap: 0.5rem; padding-top: 0.3rem; font-size: 0.9rem; color: var(--faint) }
-.advice::before { content: ""; width: 0.7rem; height: 0.7rem; border-radius: 50%; background: currentColor }
-.advice.calms { color: #5fe0a0 }
-.advice.calms::before { box-shadow: 0 0 10px 2px currentColor }
-.advice.stirs { color: #f09a86 }
+.advice::before { content: ""; width: 0.7rem; height: 0.7rem; border-radius: 50%; background: currentColor; box-shadow: 0 0 8px currentColor }
+
+.sight { grid-area: sight; display: grid; grid-template-rows: minmax(9rem, 1fr) auto; gap: 0.5rem; margin: 0 }
+.sight > div { position: relative; overflow: hidden; border: 1px solid var(--rule); border-radius: 0.75rem }
+
+.legend { display: flex; flex-wrap: wrap; justify-content: center; gap: 0.1rem 1rem; font-size: 0.8rem; color: var(--faint) }
+.legend i { display: inline-block; width: 0.65rem; height: 0.65rem; margin-right: 0.35rem; border-radius: 2px }
 
 @media (hover: none) { .keyboard-only { display: none } }

@@ -1,9 +1,11 @@
 // The panel under the picture, with the ship's particulars, the gauges and the pump.
 import ./game
+import ./picture/colors
 import ./pump
 import ./rules/landings
 import ./rules/slosh
 import ./rules/units { tonne }
+import ./stage { Sight }
 import ./words
 
 pub view Panel() {
@@ -12,9 +14,11 @@ pub view Panel() {
       <ShipHeading/>
       <Gauges/>
     </section>
+    <Sight/>
     <section class="controls">
       <p role="status">{words.progress(game.current, game.readings)}</p>
       <PumpButton/>
+      <Lamp/>
     </section>
   </div>
 }
@@ -51,9 +55,6 @@ view Gauges() {
 }
 
 view PumpButton() {
-  live is_afloat = game.current.touch is none
-  live would_calm = game.current.slosh.is_calmed_by_pump()
-
   // The empty on.pointermove keeps the pointer's events coming here if it slides off the button.
   <button
     id="pump"
@@ -68,17 +69,18 @@ view PumpButton() {
     <strong>"Hold to pump"</strong>
     <small class="keyboard-only">"or hold Space"</small>
   </button>
-  <p
-    class="advice"
-    class.calms={@is_afloat and @would_calm}
-    class.stirs={@is_afloat and not @would_calm}
-  >
-    if not @is_afloat {
-      "Aground: she can't move now"
-    } else if @would_calm {
-      "Going ahead: a burst calms her"
-    } else {
-      "Going astern: a burst stirs her up"
-    }
-  </p>
+}
+
+view Lamp() {
+  live advice = words.Advice(game.current, game.forecast?.verdict)
+
+  <p class="advice" style.color={lamp_color(@advice)}>{@advice.sentence()}</p>
+}
+
+fn lamp_color(advice: words.Advice) -> Literal {
+  match advice {
+    :lands(verdict) => colors.of_verdict(verdict)
+    :calms => colors.of_verdict(:textbook)
+    :stirs | :aground => "#9fb0c0"
+  }
 }

@@ -31,3 +31,18 @@ pub fn is_pumping(tab: BrowserTab) -> Bool {
   wait(300ms)
   gauge(tab, "Water") != before
 }
+
+// The color of a canvas at a point in pixels from its top left corner, as in "#4be39a".
+pub fn color_of(tab: BrowserTab, canvas: Str, x: F64, y: F64) -> Text {
+  color = tab.color_at(css(canvas), x, y)
+  "#{color.r.hex(2)}{color.g.hex(2)}{color.b.hex(2)}"
+}
+
+// Three bursts against the first ship's swing, after which the lamp promises a textbook landing.
+pub fn calm_first_ship(tab: BrowserTab) {
+  wait(2s)
+  for (burst, pause) in [(2s, 2200ms), (2200ms, 2400ms), (2400ms, 2400ms)] {
+    pump_for(tab, burst)
+    wait(pause)
+  }
+}

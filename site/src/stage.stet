@@ -1,30 +1,69 @@
-// The canvas that shows the dock. Holding it works the pump.
+// The two canvases, which show the dock and the docking sight. Holding either works the pump.
 import browser
 import ./game
+import ./picture/colors
 import ./picture/pen { Pen }
 import ./picture/scene
+import ./picture/sight
 import ./pump
+import ./rules/landings
+import ./rules/survey { Verdict }
+import ./words
 
-fn keep_drawing(canvas: HTMLCanvasElement) {
+type Subject = dock | approach
+
+pub view Stage() {
+  <div class="stage">
+    <Picture
+      id="scene"
+      subject={:dock}
+      aria-label="The {game.current.ship.name} in the dock, seen from the side"
+    />
+  </div>
+}
+
+pub view Sight() {
+  <figure class="sight">
+    <div>
+      <Picture
+        id="sight"
+        subject={:approach}
+        aria-label="The ship's way down, over the places where she could land"
+      />
+    </div>
+    <figcaption class="legend">
+      for verdict in Verdict.all.reversed() {
+        <span>
+          <i style.background-color={colors.of_verdict(verdict)}></i>{words.legend(verdict)}
+        </span>
+      }
+      <span>"┄ If you hold now"</span>
+    </figcaption>
+  </figure>
+}
+
+view Picture(subject: Subject, ...canvas) {
+  <canvas
+    ...
+    role="img"
+    on.pointerdown={pump.hold_by_pointer(event)}
+    on.pointermove={}
+    on.contextmenu.prevent={}
+    on.mount={await keep_drawing(element, subject)}
+  ></canvas>
+}
+
+fn keep_drawing(canvas: HTMLCanvasElement, subject: Subject) {
   loop {
-    if Pen.on(canvas) is some(pen) {
-      scene.draw(pen, game.current, game.pose, game.readings, game.scenery_time)
-    }
-
+    if Pen.on(canvas) is some(pen) { draw(pen, subject) }
     _ = await Window.next_frame()
   }
 }
 
-pub view Stage() {
-  <div class="stage">
-    <canvas
-      id="scene"
-      role="img"
-      aria-label="The {game.current.ship.name} in the dock, seen from the side"
-      on.pointerdown={pump.hold_by_pointer(event)}
-      on.pointermove={}
-      on.contextmenu.prevent={}
-      on.mount={await keep_drawing(element)}
-    ></canvas>
-  </div>
+fn draw(pen: Pen, subject: Subject) {
+  match subject {
+    :dock => scene.draw(pen, game.current, game.pose, game.readings, game.scenery_time)
+    :approach =>
+      sight.draw(pen, game.chart, landings.spot_of(game.current), game.wake, game.forecast)
+  }
 }

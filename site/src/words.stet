@@ -1,6 +1,6 @@
 // How the page puts a docking into words.
 import ./rules/docking { Docking }
-import ./rules/survey { Reading }
+import ./rules/survey { Reading, Verdict }
 import ./rules/units { Kilograms, Length, in_meters, in_tonnes, millimeter }
 
 pub fn meters(length: Length) -> Text { "{in_meters(length).to_fixed(2)} m" }
@@ -25,6 +25,34 @@ pub fn progress(docking: Docking, readings: [Reading]) -> Text {
 fn is_seated(readings: [Reading], offset: Length) -> Bool {
   readings.any(it => it.load > 0 and it.block.at < offset)
     and readings.any(it => it.load > 0 and it.block.at > offset)
+}
+
+pub table legend(verdict: Verdict) -> Str {
+  :textbook        => "Textbook"
+  :safe            => "Safe"
+  :blocks_crushed  => "Crushes blocks"
+  :fitting_crushed => "Crushes a fitting"
+}
+
+// What the pump would do now. Once a landing is in view, that matters more than the swing.
+pub type Advice = calms | stirs | lands(Verdict) | aground
+
+pub fn Advice.new(docking: Docking, foretold: Verdict?) -> Advice {
+  if docking.touch is not none { return :aground }
+  if foretold is some(verdict) { return :lands(verdict) }
+  if docking.slosh.is_calmed_by_pump() { :calms } else { :stirs }
+}
+
+pub fn Advice.sentence(self) -> Str {
+  match self {
+    :calms => "Going ahead: a burst calms her"
+    :stirs => "Going astern: a burst stirs her up"
+    :lands(:textbook) => "Hold now for a textbook landing"
+    :lands(:safe) => "Hold now for a safe landing"
+    :lands(:blocks_crushed) => "Holding now would crush blocks"
+    :lands(:fitting_crushed) => "Holding now would crush a fitting"
+    :aground => "Aground: she can't move now"
+  }
 }
 
 expect position(1234 * millimeter) == "1.23 m ahead"

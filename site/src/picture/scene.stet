@@ -5,6 +5,7 @@ import ../rules/survey { Reading }
 import ./basin
 import ./blocks
 import ./camera { Camera }
+import ./guides
 import ./harbor
 import ./pen { Pen }
 import ./pump_house
@@ -18,10 +19,12 @@ pub fn draw(pen: Pen, docking: Docking, pose: Pose, readings: [Reading], time: F
     harbor.draw(pen, camera, harbor.sky_for(docking.ship.number), time)
     basin.draw_far_wall(pen)
     water.draw_behind(pen, docking, time)
+    guides.draw_in_dock(pen, camera, docking.ship.berth)
     blocks.draw(pen, readings)
     vessel.draw(pen, docking.ship, pose, time)
     water.draw_in_front(pen, docking, time)
     basin.draw_section(pen, camera)
     pump_house.draw(pen, camera, docking, time)
+    guides.draw_captions(pen, camera, docking.ship.berth)
   })
 }

@@ -3,7 +3,7 @@
 import ./balance
 import ./berth { Berth }
 import ./contact { Pose }
-import ./docking
+import ./docking { Docking }
 import ./fleet { Ship }
 import ./slosh { Slosh }
 import ./survey { Verdict }
@@ -30,4 +30,30 @@ pub fn landing_at(ship: Ship, offset: Length) -> Landing {
 pub fn clearance(berth: Berth, pose: Pose) -> Length {
   parts = berth.blocks.flat_map(block => contact.contacts(berth.hull, pose.offset, block))
   parts.map(part => -part.squeeze(pose)).min() else panic("there's no block under the ship")
+}
+
+// A point on the ship's way down.
+pub data Spot { offset: Length, level: Length }
+
+pub fn spot_of(now: Docking) -> Spot {
+  Spot { offset: now.offset(), level: now.touch?.surface.level else now.level }
+}
+
+// Where she'd go if the pump were held from now on. There's a verdict if she'd touch within it.
+pub data Forecast { path: List<Spot>, verdict: Verdict? }
+
+// It looks only two and a half seconds ahead, so it's no help until she's been brought down close.
+const forecast_steps = 25
+
+pub fn forecast(now: Docking) -> Forecast {
+  var future = copy now, path: List<Spot> = [spot_of(now)]
+  for _ in 0..forecast_steps {
+    future.advance(0.1, true)
+    path.push(spot_of(future))
+    if future.touch is some(touch) {
+      return Forecast { path, verdict: now.ship.survey_at(touch.offset).verdict }
+    }
+  }
+
+  Forecast { path, verdict: none }
 }

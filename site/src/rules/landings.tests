@@ -1,4 +1,3 @@
-import ./docking { Docking }
 import ./fleet { ShipNumber }
 import ./samples { sample_berth }
 import ./units { meter }
@@ -14,13 +13,13 @@ test "the chart foretells the verdict, and the level at which she touches" (
   number: ShipNumber,
   tenths: u8,
 ) {
-  var docking = Docking(Ship(number))
-  docking.advance(F64(tenths % 50) / 10.0, false)
-  while not docking.is_dry() { docking.advance(0.1, true) }
+  var run = Docking(Ship(number))
+  run.advance(F64(tenths % 50) / 10.0, false)
+  while not run.is_dry() { run.advance(0.1, true) }
 
-  touch = docking.touch else panic("she never touched")
-  landing = landing_at(docking.ship, touch.offset)
-  expect docking.outcome()?.verdict == landing.verdict
+  touch = run.touch else panic("she never touched")
+  landing = landing_at(run.ship, touch.offset)
+  expect run.outcome()?.verdict == landing.verdict
   expect touch.surface.level <= landing.level
 
   // A fitting can swing into the side of a block, and so be below its top when it touches.
@@ -32,4 +31,15 @@ test "the chart has a place for every offset, with the mark in the middle" {
   expect landings[landings.size / 2].offset == 0
     and landings[landings.size / 2].verdict == :textbook
   expect landings[0].offset <= -5500 * millimeter and landings[0].verdict == :fitting_crushed
+}
+
+test "the forecast comes true if the pump is held" (number: ShipNumber, tenths: u8) {
+  var run = Docking(Ship(number))
+  expect forecast(run).verdict is none
+  run.advance(F64(tenths % 50) / 10.0, false)
+  while forecast(run).verdict is none { run.advance(0.1, true) }
+
+  foretold = forecast(run)
+  while not run.is_dry() { run.advance(0.1, true) }
+  expect foretold.path.last() == spot_of(run) and foretold.verdict == run.outcome()?.verdict
 }
