@@ -12,7 +12,7 @@
 }
 
 body { background: var(--ground) }
-main { color: var(--ink); background: var(--ground) }
+main { --background: var(--ground); --card: var(--raised); --popover: var(--raised); --border: var(--rule); color: var(--ink); background: var(--ground) }
 
 /* The dock and its controls fill the window. */
 .screen {
@@ -99,5 +99,22 @@ canvas, .pump {
 
 .legend { display: flex; flex-wrap: wrap; justify-content: center; gap: 0.1rem 1rem; font-size: 0.8rem; color: var(--faint) }
 .legend i { display: inline-block; width: 0.65rem; height: 0.65rem; margin-right: 0.35rem; border-radius: 2px }
+
+.gauges .whole-row { grid-column: 1 / -1 }
+
+.verdict { display: grid; gap: 0.35rem; outline: none }
+.verdict h2 { font-size: 1.45rem }
+.stars { display: inline-flex; gap: 0.15em; color: #4a5c6f }
+.stars .earned { color: #ffd166 }
+.stars .earned svg { fill: currentColor }
+.verdict .stars svg { width: 1.8rem; height: 1.8rem }
+
+.choices { display: flex; gap: 0.6rem }
+.choices button { flex: 1; min-height: 2.9rem; font-size: 1rem }
+
+.report { width: min(100%, 46rem); margin-inline: auto; padding: 2rem 1rem 3rem }
+.report h2 { margin: 0; font-size: 1.45rem }
+.report > p { margin: 0.3rem 0 1rem; color: var(--faint) }
+.report .state { font-weight: 600 }
 
 @media (hover: none) { .keyboard-only { display: none } }

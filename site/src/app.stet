@@ -1,11 +1,15 @@
 // A game in which the player drains a dry dock, so that a drifting ship settles on her blocks.
+import ./game
 import ./panel { Panel }
 import ./pump
+import ./report
 import ./stage { Stage }
 
-// Space works the pump wherever the focus is, and so mustn't also scroll or press a button.
+// Space works the pump wherever the focus is, and so mustn't also scroll or press a button. It's an
+// ordinary key again once it's been let go and the verdict is in.
 fn press_key(event: KeyEvent) {
   if event.key != " " { return }
+  if game.revealed == 1.0 and not event.repeat { return }
   event.prevent_default()
   if not event.repeat { pump.hold(:key(" ")) }
 }
@@ -23,5 +27,6 @@ view Page() {
       <Stage/>
       <Panel/>
     </div>
+    if game.outcome is some(outcome) { <report.BlockTable survey={outcome}/> }
   </main>
 }

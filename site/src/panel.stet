@@ -2,6 +2,7 @@
 import ./game
 import ./picture/colors
 import ./pump
+import ./report
 import ./rules/landings
 import ./rules/slosh
 import ./rules/units { tonne }
@@ -12,13 +13,18 @@ pub view Panel() {
   <div class="panel">
     <section class="particulars">
       <ShipHeading/>
-      <Gauges/>
+      if game.outcome is some(outcome) { <report.Totals survey={outcome}/> } else { <Gauges/> }
     </section>
     <Sight/>
     <section class="controls">
-      <p role="status">{words.progress(game.current, game.readings)}</p>
-      <PumpButton/>
-      <Lamp/>
+      if game.outcome is some(outcome) {
+        <report.Summary survey={outcome}/>
+        <Choices/>
+      } else {
+        <p role="status">{words.progress(game.current, game.readings)}</p>
+        <PumpButton/>
+        <Lamp/>
+      }
     </section>
   </div>
 }
@@ -52,6 +58,15 @@ view Gauges() {
       </div>
     }
   </dl>
+}
+
+// These take the pump's place, so they wait a moment in case it's still being tapped.
+view Choices() {
+  <div class="choices">
+    <button class="primary" disabled={game.revealed < 1.0} on.click={game.start_over()}>
+      "Try again"
+    </button>
+  </div>
 }
 
 view PumpButton() {

@@ -1,5 +1,5 @@
 // What the page's tests do as a player.
-import test_tabs { BrowserTab, css, open_blank_tab, wait }
+import test_tabs { BrowserTab, becomes_true, css, open_blank_tab, wait }
 
 // Ten frames a second is the slowest that the game keeps time at, and so is the quickest to test.
 pub fn open_game(address: Str = "/") -> BrowserTab {
@@ -45,4 +45,18 @@ pub fn calm_first_ship(tab: BrowserTab) {
     pump_for(tab, burst)
     wait(pause)
   }
+}
+
+// Pumps the dock dry, and waits for the loads to be revealed.
+pub fn drain(tab: BrowserTab) {
+  tab.key_down("space")
+  expect becomes_true(20s, () => tab.is_visible("Block by block"))
+  tab.key_up("space")
+  wait(1400ms)
+}
+
+// Holding the pump from this moment swings the first ship's rudder into the side of block 3.
+pub fn crush_first_rudder(tab: BrowserTab) {
+  wait(700ms)
+  drain(tab)
 }

@@ -62,7 +62,12 @@ fn keep_drawing(canvas: HTMLCanvasElement, subject: Subject) {
 
 fn draw(pen: Pen, subject: Subject) {
   match subject {
-    :dock => scene.draw(pen, game.current, game.pose, game.readings, game.scenery_time)
+    :dock => {
+      scene.draw(pen, game.current, game.pose, game.readings, game.scenery_time)
+      if game.outcome is some(outcome) {
+        scene.draw_outcome(pen, game.current, game.pose, outcome, game.revealed)
+      }
+    }
     :approach =>
       sight.draw(pen, game.chart, landings.spot_of(game.current), game.wake, game.forecast)
   }

@@ -1,15 +1,18 @@
 // How the page puts a docking into words.
+import ./rules/berth { Berth }
 import ./rules/docking { Docking }
-import ./rules/survey { Reading, Verdict }
+import ./rules/survey { Reading, Survey, Verdict }
 import ./rules/units { Kilograms, Length, in_meters, in_tonnes, millimeter }
 
 pub fn meters(length: Length) -> Text { "{in_meters(length).to_fixed(2)} m" }
 
 pub fn tonnes(weight: Kilograms) -> Text { "{in_tonnes(weight).to_fixed(1)} t" }
 
+// It's rounded away from the mark, so that a landing outside the leeway never reads as just on it.
 pub fn position(offset: Length) -> Text {
   if offset.abs() < 5 * millimeter { return "on the mark" }
-  "{meters(offset.abs())} {if offset > 0 { "ahead" } else { "astern" }}"
+  distance = offset.abs().ceil_div(10 * millimeter) * 10 * millimeter
+  "{meters(distance)} {if offset > 0 { "ahead" } else { "astern" }}"
 }
 
 // What's happening while there's still water in the dock.
@@ -25,6 +28,36 @@ pub fn progress(docking: Docking, readings: [Reading]) -> Text {
 fn is_seated(readings: [Reading], offset: Length) -> Bool {
   readings.any(it => it.load > 0 and it.block.at < offset)
     and readings.any(it => it.load > 0 and it.block.at > offset)
+}
+
+// It's rounded up, so that a block that's over a limit never reads as just on it.
+pub fn percent(load: Kilograms, rating: Kilograms) -> Int { (100 * load).ceil_div(rating) }
+
+pub fn headline(outcome: Survey) -> Text {
+  match outcome.verdict {
+    :textbook => "A textbook docking"
+    :safe => "Safely down"
+    :blocks_crushed => "{outcome.count(:crushed).with_noun("block", "blocks")} crushed"
+    :fitting_crushed =>
+      "Crushed {series(outcome.crushed_fittings.map(fitting => Text(fitting.kind.label)))}"
+  }
+}
+
+pub fn explanation(outcome: Survey, berth: Berth) -> Text {
+  heaviest =
+    "The heaviest load is {percent(outcome.peak_load(), berth.rating)}% of a block's rating"
+  match outcome.verdict {
+    :textbook => "She sits easy. {heaviest}."
+    :safe => "Nothing broke. {heaviest}, and a textbook docking keeps to {survey.easy_percent}%."
+    :blocks_crushed => "Her fittings are whole, but she doesn't fit her blocks here. {heaviest}."
+    :fitting_crushed =>
+      "Her fittings clear the blocks only within {meters(berth.leeway)} of the mark."
+  }
+}
+
+fn series(names: [Text]) -> Text {
+  if names.size < 2 { return names.join("") }
+  "{names[..names.size - 1].join(", ")} and {names[names.size - 1]}"
 }
 
 pub table legend(verdict: Verdict) -> Str {
@@ -55,7 +88,11 @@ pub fn Advice.sentence(self) -> Str {
   }
 }
 
-expect position(1234 * millimeter) == "1.23 m ahead"
+expect position(1500 * millimeter) == "1.50 m ahead"
+expect position(1501 * millimeter) == "1.51 m ahead"
 expect position(-6 * millimeter) == "0.01 m astern"
 expect position(-4 * millimeter) == "on the mark"
+expect series(["rudder"]) == "rudder"
+expect series(["rudder", "dome", "thruster"]) == "rudder, dome and thruster"
+expect (percent(32_000, 40_000), percent(32_001, 40_000), percent(0, 40_000)) == (80, 81, 0)
 expect tonnes(18_449) == "18.4 t"

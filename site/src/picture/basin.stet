@@ -12,7 +12,7 @@ pub const sea_level = in_meters(docking.full_level)
 // The gate is astern of the ship, and the pier that the pump stands on is beyond it.
 pub const pier_edge = -half_length - 5.0
 
-const ground_color = "#141d27"
+pub const ground_color = "#141d27"
 const course_height = quay_height / 12.0
 
 pub fn draw_far_wall(pen: Pen) {

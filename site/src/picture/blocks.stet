@@ -59,7 +59,7 @@ fn draw_split_cap(pen: Pen, top: F64) {
     ],
     cap_color(:crushed),
   )
-  pen.line([(0.1, top), (-0.12, middle), (0.12, low), (-0.1, 0.6), (0.08, 0.2)], 0.08, "#2a1210")
+  pen.line([(0.1, top), (-0.12, middle), (0.12, low), (0.0, 0.85)], 0.08, "#2a1210")
   pen.line([(-0.85, 0.05), (-0.55, 0.3)], 0.1, cap_color(:crushed))
   pen.line([(0.5, 0.08), (0.95, 0.14)], 0.1, cap_color(:crushed))
 }

@@ -1,9 +1,19 @@
 // The colors that mean something, which the pictures and their legends share.
-import ../rules/survey { Verdict }
+import ../rules/survey { Reading, Verdict }
+import ../rules/units { Kilograms }
 
 pub table of_verdict(verdict: Verdict) -> Literal {
   :textbook        => "#4be39a"
   :safe            => "#5db6e8"
   :blocks_crushed  => "#f5b23d"
   :fitting_crushed => "#f0594a"
+}
+
+// A loaded block is green if it's easy enough for a textbook docking, and a crushed one is red.
+pub fn of_reading(reading: Reading, rating: Kilograms) -> Literal {
+  match reading.state {
+    :clear => "#8495a6"
+    :loaded => of_verdict(if survey.is_easy(reading.load, rating) { :textbook } else { :safe })
+    :crushed => of_verdict(:fitting_crushed)
+  }
 }

@@ -109,6 +109,14 @@ pub fn Pen.disc(self, center: Point, radius: F64, color: Str) {
   @oval(center, radius, radius, color)
 }
 
+pub fn Pen.ring(self, center: Point, radius: F64, width: F64, color: Str) {
+  @context.begin_path()
+  @context.arc(center.0, center.1, radius, 0, tau)
+  @context.line_width = width
+  @context.stroke_style = color
+  @context.stroke()
+}
+
 // `size` is in the picture's units, and `at` is halfway up the letters.
 pub fn Pen.write(
   self,

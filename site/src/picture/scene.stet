@@ -1,12 +1,13 @@
 // Puts the picture of the dock together, from back to front.
 import ../rules/contact { Pose }
 import ../rules/docking { Docking }
-import ../rules/survey { Reading }
+import ../rules/survey { Reading, Survey }
 import ./basin
 import ./blocks
 import ./camera { Camera }
 import ./guides
 import ./harbor
+import ./loads
 import ./pen { Pen }
 import ./pump_house
 import ./vessel
@@ -25,6 +26,16 @@ pub fn draw(pen: Pen, docking: Docking, pose: Pose, readings: [Reading], time: F
     water.draw_in_front(pen, docking, time)
     basin.draw_section(pen, camera)
     pump_house.draw(pen, camera, docking, time)
-    guides.draw_captions(pen, camera, docking.ship.berth)
+    if not docking.is_dry() { guides.draw_captions(pen, camera, docking.ship.berth) }
   })
+}
+
+// This goes over the rest once the dock is dry.
+pub fn draw_outcome(pen: Pen, docking: Docking, pose: Pose, outcome: Survey, progress: F64) {
+  camera = Camera(pen.width, pen.height)
+  pen.moved(
+    camera.origin(),
+    camera.scale,
+    () => loads.draw(pen, camera, docking.ship.berth, pose, outcome, progress),
+  )
 }

@@ -1,0 +1,87 @@
+// What the dry dock reveals: a bar in the ground for each block's load, and a flag on each fitting
+// that was crushed.
+import ../rules/berth { Berth }
+import ../rules/contact { Pose }
+import ../rules/hull { Fitting }
+import ../rules/survey { Reading, Survey }
+import ../rules/units { in_meters, in_tonnes }
+import ./basin
+import ./camera { Camera }
+import ./colors
+import ./pen { Pen }
+
+// The bars hang from `top`, and are `meters_per_kilogram` long for each kilogram.
+data Chart { top: F64, meters_per_kilogram: F64, has_figures: Bool }
+
+// `progress` goes from 0 to 1 as the bars grow, from aft to forward.
+pub fn draw(pen: Pen, camera: Camera, berth: Berth, pose: Pose, survey: Survey, progress: F64) {
+  top = -camera.pixels(6.0)
+  room = top - camera.bottom - camera.pixels(20.0)
+  longest = max(survey.peak_load(), berth.rating * 11 / 10)
+  chart = Chart { top, meters_per_kilogram: room / F64(longest), has_figures: camera.scale > 12.0 }
+  pen.faded(progress * 3.0, () => draw_rating(pen, camera, chart, berth))
+  for i, reading in survey.readings {
+    grown = (2.0 * progress - F64(i) / F64(survey.readings.size)).clamp(0.0, 1.0)
+    pen.faded(
+      grown * 4.0,
+      () => draw_bar(pen, camera, chart, berth, reading, 1.0 - (1.0 - grown).powi(3)),
+    )
+    if chart.has_figures {
+      pen.write("{i + 1}", (in_meters(reading.block.at), 0.5), 0.58, "#1d2832")
+    }
+  }
+
+  for i, fitting in survey.crushed_fittings {
+    pen.faded(progress * 3.0, () => draw_flag(pen, camera, berth, pose, fitting, i))
+  }
+}
+
+fn draw_rating(pen: Pen, camera: Camera, chart: Chart, berth: Berth) {
+  y = chart.top - F64(berth.rating) * chart.meters_per_kilogram
+  reach = in_meters(berth.hull.length) / 2.0 + 5.0
+  color = colors.of_verdict(:fitting_crushed)
+  pen.line([(-reach, y), (reach, y)], camera.pixels(1.0), color, dash: camera.pixels(4.0))
+
+  label = "crushed over {in_tonnes(berth.rating).to_fixed(0)} t"
+  if chart.has_figures {
+    pen.write(label, (reach + 0.5, y), camera.pixels(12.0), color, align: :left)
+    pen.write(
+      "load in tonnes",
+      (-reach - 0.5, chart.top - camera.pixels(8.0)),
+      camera.pixels(12.0),
+      "#9fb0c0",
+      align: :right,
+    )
+  } else {
+    pen.write(label, (0.0, camera.bottom + camera.pixels(10.0)), camera.pixels(11.0), color)
+  }
+}
+
+fn draw_bar(pen: Pen, camera: Camera, chart: Chart, berth: Berth, reading: Reading, grown: F64) {
+  x = in_meters(reading.block.at)
+  length = max(grown * F64(reading.load) * chart.meters_per_kilogram, camera.pixels(1.5))
+  color = colors.of_reading(reading, berth.rating)
+  pen.box(x - 0.5, chart.top - length, 1.0, length, color)
+  if not chart.has_figures { return }
+
+  // The figure has the ground behind it, in case it falls on the line of the rating.
+  y = chart.top - length - camera.pixels(9.0)
+  pen.box(x - 0.6, y - camera.pixels(6.0), 1.2, camera.pixels(13.0), basin.ground_color)
+  pen.write(in_tonnes(reading.load).to_fixed(0), (x, y), camera.pixels(11.0), color)
+}
+
+// Each flag is higher than the last, so that they don't cover each other on a narrow screen.
+fn draw_flag(pen: Pen, camera: Camera, berth: Berth, pose: Pose, fitting: Fitting, index: Int) {
+  x = in_meters(fitting.at + pose.offset)
+  y = in_meters(pose.baseline(fitting.at) + berth.hull.keel_rise(fitting.at))
+  color = colors.of_verdict(:fitting_crushed)
+  pen.ring((x, y), 1.7, camera.pixels(2.0), "#ffffff")
+
+  text = "{fitting.kind.label} crushed"
+  pen.moved((x, y + 1.7), camera.pixels(1.0), () => {
+    (height, half) = (44.0 + 26.0 * F64(index), 3.9 * F64(text.size) + 8.0)
+    pen.line([(0.0, 0.0), (0.0, height)], 2.0, "#ffffff")
+    pen.box(-half, height, 2.0 * half, 22.0, color)
+    pen.write(text, (0.0, height + 11.0), 12.0, "#1b0503")
+  })
+}

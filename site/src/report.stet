@@ -1,0 +1,91 @@
+// What the dockmaster reports once the dock is dry.
+import fields
+import icons { Icon }
+import extra/data_table
+import ./game
+import ./picture/colors
+import ./rules/survey { Survey, Verdict }
+import ./rules/units { Kilograms, Length }
+import ./words
+
+pub view Stars(verdict: Verdict) {
+  <span class="stars" role="img" aria-label="{verdict.stars} of 3 stars">
+    for star in 1..=3 {
+      <span class.earned={star <= verdict.stars}><Icon name={icons.star}/></span>
+    }
+  </span>
+}
+
+pub view Summary(survey: Survey) {
+  <div class="verdict" id="verdict" tabindex="-1" autofocus>
+    <Stars verdict={survey.verdict}/>
+    <h2 style.color={colors.of_verdict(survey.verdict)}>{words.headline(survey)}</h2>
+    <p>{words.explanation(survey, game.current.ship.berth)}</p>
+  </div>
+}
+
+pub view Totals(survey: Survey) {
+  <dl class="gauges">
+    <div><dt>"Landed"</dt><dd>{words.position(game.current.offset())}</dd></div>
+    <div><dt>"Heaviest load"</dt><dd>{words.tonnes(survey.peak_load())}</dd></div>
+    <div class="whole-row">
+      <dt>"Blocks · " <a href="#blocks">"see each one"</a></dt>
+      <dd>
+        "{survey.count(:loaded)} loaded, {survey.count(:clear)} clear, {survey.count(:crushed)} crushed"
+      </dd>
+    </div>
+  </dl>
+}
+
+data Row { number: Int, place: Length, state: Text, load: Kilograms, percent: Int }
+Row is fields.Fields
+
+fn rows_of(survey: Survey, rating: Kilograms) -> List<Row> {
+  List.filled_by(survey.readings.size, i => {
+    reading = survey.readings[i]
+    percent = words.percent(reading.load, rating)
+    Row {
+      number: i + 1,
+      place: reading.block.at,
+      state: reading.state.name,
+      load: reading.load,
+      percent,
+    }
+  })
+}
+
+pub view BlockTable(survey: Survey) {
+  live rating = game.current.ship.berth.rating
+  live columns = [
+    data_table.column("number", "Block"),
+    data_table.column("place", "From the mark"),
+    data_table.column("state", "State"),
+    data_table.column("load", "Load", numeric: true),
+    data_table.column("percent", "Of rating", numeric: true),
+  ]
+  live table =
+    data_table.table(rows_of(survey, @rating), row => "{row.number}", @columns, is_paged: false)
+
+  <section id="blocks" class="report">
+    <h2>"Block by block"</h2>
+    <p>
+      "Together they carry {words.tonnes(survey.total_load())}. Each is rated for {words.tonnes(@rating)}."
+    </p>
+    <data_table.Table table={@table} label="Blocks" cards={false}>
+      view cell(row, field) {
+        match field {
+          "place" => "{words.position(row.place)}"
+          "state" => <span
+            class="state"
+            style.color={colors.of_reading(survey.readings[row.number - 1], @rating)}
+          >
+            {row.state}
+          </span>
+          "load" => "{words.tonnes(row.load)}"
+          "percent" => "{row.percent}%"
+          else => "{row.number}"
+        }
+      }
+    </data_table.Table>
+  </section>
+}

@@ -1,0 +1,111 @@
+import test_tabs { BrowserTab, becomes_true, css, role, wait }
+import ./player {
+  calm_first_ship, color_of, crush_first_rudder, drain, gauge, is_pumping, number_in, open_game,
+}
+
+with test_tabs
+
+fn column(tab: BrowserTab, number: Int) -> List<Text> {
+  tab.texts(css("#blocks tbody tr > :nth-child({number})"))
+}
+
+fn places(tab: BrowserTab) -> List<F64> {
+  column(tab, 2).map(text => number_in(text) * if text.ends_with("astern") { -1.0 } else { 1.0 })
+}
+
+// The first ship has 24 blocks that are rated for 36 t. She weighs 365 t, and her trim of 0.026
+// puts that weight 0.88 m aft of amidships.
+fn expect_table_to_hold_her_up(tab: BrowserTab) {
+  expect column(tab, 1) == List.filled_by(24, i => "{i + 1}")
+  loads = column(tab, 4).map(number_in)
+  (states, percents, at) = (column(tab, 3), column(tab, 5), places(tab))
+  var moment = 0.0
+  for i, load in loads {
+    expect states[i]
+      == if load == 0.0 { "clear" } else if load > 36.0 { "crushed" } else { "loaded" }
+    expect number_in(percents[i].replace("%", "")).is_near(load / 0.36 + 0.5, 0.7)
+    moment += load * at[i]
+  }
+
+  landed = gauge(tab, "Landed")
+  offset = number_in(landed) * if landed.ends_with("astern") { -1.0 } else { 1.0 }
+  expect loads.sum().is_near(365.0, 0.6) and (moment / 365.0).is_near(offset - 0.88, 0.08)
+  expect tab.is_visible("Together they carry 365.0 t. Each is rated for 36.0 t.")
+  expect number_in(gauge(tab, "Heaviest load")) == loads.max()
+}
+
+test "a careful docking is a textbook one, with every block under the keel loaded" {
+  set_time_limit(120s)
+  tab = open_game()
+  calm_first_ship(tab)
+  expect not tab.is_visible("Block by block")
+  drain(tab)
+  expect tab.is_visible("A textbook docking") and tab.is_visible(role(:img, "3 of 3 stars"))
+  expect tab.is_visible("17 loaded, 7 clear, 0 crushed")
+  expect column(tab, 3)
+    == List.filled(2, Text("clear"))
+      + List.filled(17, Text("loaded"))
+      + List.filled(5, Text("clear"))
+  expect_table_to_hold_her_up(tab)
+}
+
+test "a careless docking crushes the rudder, and each block is still reported once" {
+  set_time_limit(120s)
+  tab = open_game()
+  crush_first_rudder(tab)
+  expect tab.is_visible("Crushed rudder") and tab.is_visible(role(:img, "0 of 3 stars"))
+  expect gauge(tab, "Landed").ends_with("ahead") and number_in(gauge(tab, "Landed")) > 1.5
+  expect tab.is_visible("11 loaded, 9 clear, 4 crushed")
+  expect ["loaded", "clear", "crushed"].map(state => column(tab, 3).count(it => it == state))
+    == [11, 9, 4]
+  expect_table_to_hold_her_up(tab)
+
+  tab.click("Load")
+  expect column(tab, 4).map(number_in)
+    == column(tab, 4).map(number_in).sorted_by(it => it.ordered_bits())
+}
+
+test "the bar under each block is as long as its load, and is red just if it's crushed" {
+  set_time_limit(120s)
+  tab = open_game()
+  tab.resize(1400, 900)
+  crush_first_rudder(tab)
+
+  // There are 20 pixels to a meter. The bars start 94 pixels from the bottom, and the longest
+  // is 74.
+  top = tab.bounding_box(css("#scene")).height - 94.0
+  (loads, states) = (column(tab, 4).map(number_in), column(tab, 3))
+  heaviest = number_in(gauge(tab, "Heaviest load"))
+  for i, place in places(tab) {
+    (x, end) = (700.0 + 20.0 * place + 8.8, top + 74.0 * loads[i] / heaviest)
+    expect color_of(tab, "#scene", x, end + 4.5) == "#141d27"
+    if loads[i] < 2.0 { continue }
+    expected = if states[i] == "crushed" {
+      "#f0594a"
+    } else if loads[i] > 28.8 {
+      "#5db6e8"
+    } else {
+      "#4be39a"
+    }
+
+    expect color_of(tab, "#scene", x, end - 2.0) == expected
+  }
+}
+
+test "a pump that's still being held or tapped doesn't dismiss the verdict" {
+  set_time_limit(120s)
+  tab = open_game()
+  tab.focus("Hold to pump")
+  tab.key_down("space")
+  expect becomes_true(20s, () => tab.is_visible("Block by block"))
+  expect tab.is_disabled("Try again") and tab.is_focused(css("#verdict"))
+  wait(1400ms)
+  tab.key_repeat("space")
+  tab.key_up("space")
+  tab.press("enter")
+  expect tab.is_visible("Block by block")
+
+  tab.click("Try again")
+  expect not tab.is_visible("Block by block") and gauge(tab, "Water") == "9.50 m"
+  expect tab.is_focused("Hold to pump") and not is_pumping(tab)
+}
