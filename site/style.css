@@ -39,6 +39,10 @@ canvas { position: absolute; inset: 0; width: 100%; height: 100% }
 
 h1 { margin: 0; font-size: 1.6rem; color: #fff; text-shadow: 0 1px 10px #0005 }
 
+.tools { display: flex; align-items: center; padding: 0.15rem; border-radius: 2rem; background: #0b1722a6 }
+.tools button { border-radius: 50%; color: #fff }
+.ship-number { min-width: 3.6rem; text-align: center; font-weight: 600; white-space: nowrap }
+
 /* A finger that's held on these mustn't select anything, or start to scroll. */
 canvas, .pump {
   touch-action: none;
@@ -116,5 +120,12 @@ canvas, .pump {
 .report h2 { margin: 0; font-size: 1.45rem }
 .report > p { margin: 0.3rem 0 1rem; color: var(--faint) }
 .report .state { font-weight: 600 }
+
+.best { display: flex; align-items: center; gap: 0.4rem }
+
+dialog.reading { width: min(36rem, 100% - 2rem); max-width: none; color: var(--ink); background: var(--raised); --background: var(--raised) }
+dialog.reading h2 { outline: none }
+dialog.reading li + li { margin-top: 0.5rem }
+dialog.reading strong { color: #ffd166 }
 
 @media (hover: none) { .keyboard-only { display: none } }

@@ -1,32 +1,63 @@
 // A game in which the player drains a dry dock, so that a drifting ship settles on her blocks.
+import widgets/shortcuts
+import widgets/tooltips
+import ./commands
 import ./game
+import ./help { HelpDialog }
 import ./panel { Panel }
 import ./pump
-import ./report
+import ./records { LogbookDialog }
+import ./report { BlockTable }
 import ./stage { Stage }
+import ./toolbar { Toolbar }
+
+var listener = shortcuts.Listener()
+
+fn press_key(event: KeyEvent) {
+  if event.key == " " { return press_space(event) }
+  if @listener.press(event, commands.all) is some(chosen) and not event.repeat {
+    commands.run(chosen)
+  }
+}
 
 // Space works the pump wherever the focus is, and so mustn't also scroll or press a button. It's an
 // ordinary key again once it's been let go and the verdict is in.
-fn press_key(event: KeyEvent) {
-  if event.key != " " { return }
+fn press_space(event: KeyEvent) {
   if game.revealed == 1.0 and not event.repeat { return }
   event.prevent_default()
   if not event.repeat { pump.hold(:key(" ")) }
+}
+
+// Some browsers press the focused button as Space comes up.
+fn release_key(event: KeyEvent) {
+  if pump.is_held_by(:key(event.key)) { event.prevent_default() }
+  pump.release(:key(event.key))
 }
 
 view Page() {
   <main
     class="dark"
     on.keydown={press_key(event)}
-    on.keyup={pump.release(:key(event.key))}
+    on.keyup={release_key(event)}
     on.pointerup={pump.release(:pointer(event.id))}
     on.pointercancel={pump.release(:pointer(event.id))}
   >
     <div class="screen">
-      <header><h1>"Down on the Blocks"</h1></header>
+      <Toolbar/>
       <Stage/>
       <Panel/>
     </div>
-    if game.outcome is some(outcome) { <report.BlockTable survey={outcome}/> }
+    if game.outcome is some(outcome) { <BlockTable survey={outcome}/> }
+    if commands.popup == :help { <HelpDialog on.close={commands.close_popup()}/> }
+    if commands.popup == :logbook {
+      <LogbookDialog
+        on.choose={
+          commands.close_popup()
+          game.bring_in(value)
+        }
+        on.close={commands.close_popup()}
+      />
+    }
+    <tooltips.Tooltips/>
   </main>
 }

@@ -1,8 +1,76 @@
-import test_tabs { open_tab, role }
+import test_tabs { BrowserTab, css, role, wait }
+import ./player { gauge, is_pumping, open_game, pump_for }
 
 with test_tabs
 
+fn ship_shown(tab: BrowserTab) -> List<Text> { tab.texts(css(".ship-number, .panel hgroup h2")) }
+
 test "the page opens on the first ship" {
-  tab = open_tab("/")
+  tab = open_game()
   expect tab.is_visible(role(:img, "The Morning Puffin in the dock, seen from the side"))
+  expect tab.is_disabled("Previous ship")
+}
+
+test "the arrows bring in another ship with a full dock, and the address names her" {
+  tab = open_game()
+  pump_for(tab, 1s)
+  tab.click("Skip to the next ship")
+  expect ship_shown(tab) == ["Ship 2", "Silver Star"] and gauge(tab, "Water") == "9.50 m"
+  expect tab.address() == "/?ship=2"
+  tab.reload()
+  expect ship_shown(tab) == ["Ship 2", "Silver Star"]
+  tab.click("Previous ship")
+  expect ship_shown(tab) == ["Ship 1", "Morning Puffin"]
+}
+
+test "a link to a ship that doesn't exist opens the first" {
+  tab = open_game("/?ship={each("0", "501", "-3", "seven", "")}")
+  expect ship_shown(tab) == ["Ship 1", "Morning Puffin"]
+}
+
+test "there's no ship after the last" {
+  tab = open_game("/?ship=500")
+  tab.press("n")
+  expect ship_shown(tab)[0] == "Ship 500" and tab.is_disabled("Skip to the next ship")
+}
+
+test "the shortcuts do what the help says" {
+  tab = open_game()
+  tab.press("?")
+  expect tab.is_visible(role(:dialog, "How to play"))
+  tab.press("escape")
+  tab.press("n")
+  tab.press("n")
+  tab.press("p")
+  expect ship_shown(tab)[0] == "Ship 2"
+  pump_for(tab, 1s)
+  tab.press("r")
+  expect ship_shown(tab)[0] == "Ship 2" and not is_pumping(tab) and gauge(tab, "Water") == "9.50 m"
+  tab.press("l")
+  expect tab.is_visible(role(:dialog, "Logbook"))
+}
+
+test "Space pumps, and doesn't press the button that has the focus" {
+  tab = open_game()
+  tab.focus("Skip to the next ship")
+  pump_for(tab, 1s)
+  expect ship_shown(tab)[0] == "Ship 1" and gauge(tab, "Water") != "9.50 m"
+}
+
+test "a dialog that opens while the pump is held stops it" {
+  tab = open_game()
+  tab.key_down("space")
+  tab.press(each("l", "?"))
+  expect not is_pumping(tab)
+  tab.press("escape")
+  tab.key_repeat("space")
+  expect not is_pumping(tab)
+}
+
+test "random clicks and keys never break the page" {
+  set_time_limit(120s)
+  tab = open_game()
+  tab.run_random_steps(40)
+  wait(200ms)
+  expect tab.count(css("canvas")) == 2
 }

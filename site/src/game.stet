@@ -1,19 +1,24 @@
 // The docking that's under way, and the frame loop that moves it.
+import router
 import ./pump
+import ./records
 import ./rules/docking { Docking }
-import ./rules/fleet { Ship }
+import ./rules/fleet { Ship, ShipNumber }
 import ./rules/landings { Spot }
+import ./rules/logbook { Entry }
 import ./rules/survey { Reading, Survey }
 
 const wake_seconds = 12.0
 const reveal_seconds = 1.2
 
-pub var current = Docking(Ship(1))
-pub var chart = landings.chart(Ship(1))
+pub var current = Docking(Ship(first_ship()))
+pub var chart = landings.chart(@current.ship)
 
 // Where the ship has lately been, and when.
 var footprints = List<(F64, Spot)>()
 
+pub live previous_ship = ShipNumber.of(@current.ship.number - 1)
+pub live next_ship = ShipNumber.of(@current.ship.number + 1)
 pub live pose = @current.pose()
 pub live readings = readings_now()
 pub live outcome = @current.outcome()
@@ -36,6 +41,18 @@ fn readings_now() -> List<Reading> {
 
 // The seconds since the page opened, which move the scenery.
 pub var scenery_time = 0.0
+
+// A link can name a ship. Otherwise the player goes on from where the logbook leaves off.
+fn first_ship() -> ShipNumber {
+  ShipNumber.of(router.query("ship")?.to_int() else 0) else records.book.next_due()
+}
+
+pub fn bring_in(number: ShipNumber) {
+  @current = Docking(Ship(number))
+  @chart = landings.chart(@current.ship)
+  router.replace("?ship={number}")
+  start_over()
+}
 
 pub fn start_over() {
   @current = Docking(@current.ship)
@@ -62,9 +79,15 @@ fn advance(seconds: F64) {
   if @current.is_dry() { @revealed = min(@revealed + seconds / reveal_seconds, 1.0) }
   if @current.is_dry() and @current.flow == 0.0 { return }
 
-  was_afloat = @current.touch is none
+  (was_afloat, was_dry) = (@current.touch is none, @current.is_dry())
   @current.advance(seconds, pump.is_held)
   if was_afloat { leave_footprint() }
+  if not was_dry and @outcome is some(outcome) {
+    records.record(@current.ship.number, Entry {
+      verdict: outcome.verdict,
+      offset: @current.offset(),
+    })
+  }
 }
 
 fn leave_footprint() {

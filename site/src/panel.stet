@@ -2,6 +2,7 @@
 import ./game
 import ./picture/colors
 import ./pump
+import ./records
 import ./report
 import ./rules/landings
 import ./rules/slosh
@@ -19,7 +20,7 @@ pub view Panel() {
     <section class="controls">
       if game.outcome is some(outcome) {
         <report.Summary survey={outcome}/>
-        <Choices/>
+        <Choices is_undamaged={outcome.verdict.stars >= 2}/>
       } else {
         <p role="status">{words.progress(game.current, game.readings)}</p>
         <PumpButton/>
@@ -37,6 +38,9 @@ view ShipHeading() {
     <p>
       "{@ship.berth.hull.weight / tonne} t {@ship.rig.label} · {words.meters(@ship.berth.leeway)} of leeway"
     </p>
+    if records.book.best.get(@ship.number) is some(best) {
+      <p class="best">"Your best " <report.Stars count={best.verdict.stars}/></p>
+    }
   </hgroup>
 }
 
@@ -61,11 +65,18 @@ view Gauges() {
 }
 
 // These take the pump's place, so they wait a moment in case it's still being tapped.
-view Choices() {
+view Choices(is_undamaged: Bool) {
+  live is_waiting = game.revealed < 1.0
+
   <div class="choices">
-    <button class="primary" disabled={game.revealed < 1.0} on.click={game.start_over()}>
+    <button class.primary={not is_undamaged} disabled={@is_waiting} on.click={game.start_over()}>
       "Try again"
     </button>
+    if game.next_ship is some(number) {
+      <button class.primary={is_undamaged} disabled={@is_waiting} on.click={game.bring_in(number)}>
+        "Next ship"
+      </button>
+    }
   </div>
 }
 

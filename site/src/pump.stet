@@ -10,6 +10,8 @@ pub fn hold(grip: Grip) { @grips.add(grip) }
 
 pub fn release(grip: Grip) { _ = @grips.swap_remove(grip) }
 
+pub fn is_held_by(grip: Grip) -> Bool { @grips.has(grip) }
+
 pub fn release_all() { @grips = Set<Grip>() }
 
 pub fn hold_by_pointer(event: PointerEvent) {

@@ -4,21 +4,21 @@ import icons { Icon }
 import extra/data_table
 import ./game
 import ./picture/colors
-import ./rules/survey { Survey, Verdict }
+import ./rules/survey { Survey }
 import ./rules/units { Kilograms, Length }
 import ./words
 
-pub view Stars(verdict: Verdict) {
-  <span class="stars" role="img" aria-label="{verdict.stars} of 3 stars">
+pub view Stars(count: Int) {
+  <span class="stars" role="img" aria-label="{count} of 3 stars">
     for star in 1..=3 {
-      <span class.earned={star <= verdict.stars}><Icon name={icons.star}/></span>
+      <span class.earned={star <= count}><Icon name={icons.star}/></span>
     }
   </span>
 }
 
 pub view Summary(survey: Survey) {
   <div class="verdict" id="verdict" tabindex="-1" autofocus>
-    <Stars verdict={survey.verdict}/>
+    <Stars count={survey.verdict.stars}/>
     <h2 style.color={colors.of_verdict(survey.verdict)}>{words.headline(survey)}</h2>
     <p>{words.explanation(survey, game.current.ship.berth)}</p>
   </div>

@@ -9,10 +9,13 @@ pub fn meters(length: Length) -> Text { "{in_meters(length).to_fixed(2)} m" }
 pub fn tonnes(weight: Kilograms) -> Text { "{in_tonnes(weight).to_fixed(1)} t" }
 
 // It's rounded away from the mark, so that a landing outside the leeway never reads as just on it.
+pub fn distance(offset: Length) -> Text {
+  meters(offset.abs().ceil_div(10 * millimeter) * 10 * millimeter)
+}
+
 pub fn position(offset: Length) -> Text {
   if offset.abs() < 5 * millimeter { return "on the mark" }
-  distance = offset.abs().ceil_div(10 * millimeter) * 10 * millimeter
-  "{meters(distance)} {if offset > 0 { "ahead" } else { "astern" }}"
+  "{distance(offset)} {if offset > 0 { "ahead" } else { "astern" }}"
 }
 
 // What's happening while there's still water in the dock.

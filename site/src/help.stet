@@ -1,0 +1,33 @@
+// The dialog that explains the game.
+import widgets/dialog
+import widgets/shortcuts
+import ./commands
+
+pub view HelpDialog(on.close) {
+  <dialog.Dialog aria-label="How to play" class="reading" on.close={on.close()}>
+    <h2 tabindex="-1" autofocus>"How to play"</h2>
+    <p>
+      "Drain the dock so that the ship comes down on the mark, with her rudder and her other fittings in the gaps between the blocks."
+    </p>
+    <ol>
+      <li>
+        <strong>"Calm her. "</strong>
+        "The pump draws the water astern, so a burst while she's going ahead is a brake. The swing slows as the water falls, and you can't put any back."
+      </li>
+      <li>
+        <strong>"Get close. "</strong>
+        "In the sight under the dock, she's the white dot. Stop just above the red ledges, where a fitting would meet a block."
+      </li>
+      <li>
+        <strong>"Drop her in. "</strong>
+        "The dotted line is where she'll go if you hold the pump. Hold it when the line ends on green."
+      </li>
+      <li>
+        <strong>"Pump dry. "</strong>
+        "Once one end touches, she pivots there and can't be moved. The dry dock shows what each block carries."
+      </li>
+    </ol>
+    <div class="keyboard-only"><shortcuts.Sheet commands={commands.all}/></div>
+    <footer><button class="primary" on.click={on.close()}>"Close"</button></footer>
+  </dialog.Dialog>
+}

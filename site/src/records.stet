@@ -1,0 +1,71 @@
+// The logbook that's kept in this browser, and the dialog that shows it.
+import fields
+import storage
+import extra/data_table
+import widgets/dialog
+import ./report { Stars }
+import ./rules/fleet { ShipNumber }
+import ./rules/logbook { Entry, Logbook }
+import ./rules/units { Length }
+import ./words
+
+live saved = storage.slot("logbook", Logbook())
+
+pub live book = @saved.value
+
+pub fn record(ship: ShipNumber, entry: Entry) { @saved.change(it => it.record(ship, entry)) }
+
+data Row { number: ShipNumber, name: Text, stars: Int, distance: Length }
+Row is fields.Fields
+
+pub view LogbookDialog(on.choose: ShipNumber, on.close) {
+  live rows = @book.best.map((number, entry) => Row {
+    number,
+    name: fleet.name_of(number),
+    stars: entry.verdict.stars,
+    distance: entry.offset.abs(),
+  })
+
+  live columns = [
+    data_table.column("number", "No."),
+    data_table.column("name", "Ship"),
+    data_table.column("stars", "Best"),
+    data_table.column("distance", "Off the mark", numeric: true),
+  ]
+  live table = data_table.table(
+    @rows,
+    row => "{row.number}",
+    @columns,
+    default_sort: "number",
+    is_paged: false,
+  )
+
+  <dialog.Dialog aria-label="Logbook" class="reading" on.close={on.close()}>
+    <h2>"Logbook"</h2>
+    if @rows.is_empty() {
+      <p>
+        "There's nothing here yet. Pump a dock dry, and your best docking of that ship is written down."
+      </p>
+    } else {
+      <p>
+        "{@book.stars().with_noun("star", "stars")} from {@rows.size.with_noun("ship", "ships")}. Choose one to dock her again."
+      </p>
+      <data_table.Table table={@table} label="Ships" cards={false} style.max-height="50vh">
+        view cell(row, field) {
+          match field {
+            "name" => <button class="link" on.click={on.choose(row.number)}>{row.name}</button>
+            "stars" => <Stars count={row.stars}/>
+            "distance" => "{words.distance(row.distance)}"
+            else => "{row.number}"
+          }
+        }
+      </data_table.Table>
+    }
+    <footer>
+      <button on.click={on.choose(ShipNumber(1 + Random.below(fleet.fleet_size)))}>
+        "Any ship"
+      </button>
+      <button class="primary" autofocus on.click={on.close()}>"Close"</button>
+    </footer>
+  </dialog.Dialog>
+}

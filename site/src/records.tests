@@ -1,0 +1,56 @@
+import test_tabs { css, in_row, role }
+import ./player { calm_first_ship, crush_first_rudder, drain, gauge, open_game, pump_for }
+
+with test_tabs
+
+test "an empty logbook says how to fill it, and an unfinished docking isn't written down" {
+  tab = open_game()
+  pump_for(tab, 2s)
+  tab.click("Start over")
+  tab.click("Logbook")
+  expect tab.has_text(role(:dialog), "There's nothing here yet.")
+  tab.click("Any ship")
+  expect not tab.is_visible(role(:dialog)) and tab.address().starts_with("/?ship=")
+}
+
+test "the logbook keeps the best docking, and the next visit goes on to the next ship" {
+  set_time_limit(180s)
+  tab = open_game()
+  calm_first_ship(tab)
+  drain(tab)
+  landed = gauge(tab, "Landed")
+  tab.click("Try again")
+  crush_first_rudder(tab)
+  expect tab.is_visible("Crushed rudder")
+
+  tab.reload()
+  expect tab.is_visible("Ship 2") and not tab.is_visible(css(".best"))
+  tab.click("Logbook")
+  expect tab.is_visible("3 stars from 1 ship. Choose one to dock her again.")
+  cells = tab.texts(css("dialog tbody tr > *"))
+  expect cells[..2] == ["1", "Morning Puffin"] and landed.starts_with(cells[3])
+  tab.click("Morning Puffin")
+  expect tab.is_visible("Ship 1")
+    and tab.attribute(css(".best .stars"), "aria-label") == "3 of 3 stars"
+}
+
+test "the logbook lists each ship's own result, in order" {
+  tab = open_game()
+  tab.store(
+    :local,
+    "logbook",
+    `{"best":[[12,{"verdict":"safe","offset":-431000}],[2,{"verdict":"blocks_crushed","offset":1200000}]]}`,
+  )
+  tab.click("Logbook")
+  expect tab.texts(css("dialog tbody tr > :not(:nth-child(3))"))
+    == ["2", "Silver Star", "1.20 m", "12", "Island Rose", "0.44 m"]
+  expect tab.is_visible(in_row("Island Rose", role(:img, "2 of 3 stars")))
+  expect tab.is_visible("3 stars from 2 ships. Choose one to dock her again.")
+}
+
+test "a logbook that can't be read doesn't stop the game" {
+  tab = open_game()
+  tab.store(:local, "logbook", `{"best":[[900,{"verdict":"safe","offset":0}]]}`)
+  tab.reload()
+  expect tab.is_visible("Ship 1") and gauge(tab, "Water") == "9.50 m"
+}
