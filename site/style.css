@@ -12,7 +12,7 @@
 }
 
 body { background: var(--ground) }
-main { --background: var(--ground); --card: var(--raised); --popover: var(--raised); --border: var(--rule); color: var(--ink); background: var(--ground) }
+main { --background: var(--ground); --card: var(--raised); --popover: var(--raised); --border: var(--rule); --muted-foreground: var(--faint); color: var(--ink); background: var(--ground) }
 
 /* The dock and its controls fill the window. */
 .screen {
@@ -116,6 +116,8 @@ canvas, .pump {
 .choices { display: flex; gap: 0.6rem }
 .choices button { flex: 1; min-height: 2.9rem; font-size: 1rem }
 
+.choices button:not(.primary), dialog footer button:not(.primary) { background: var(--rule) }
+
 .report { width: min(100%, 46rem); margin-inline: auto; padding: 2rem 1rem 3rem }
 .report h2 { margin: 0; font-size: 1.45rem }
 .report > p { margin: 0.3rem 0 1rem; color: var(--faint) }
@@ -129,3 +131,39 @@ dialog.reading li + li { margin-top: 0.5rem }
 dialog.reading strong { color: #ffd166 }
 
 @media (hover: none) { .keyboard-only { display: none } }
+
+/* On a tablet, the sight has a row of its own. */
+@media (width < 60rem) {
+  .panel { grid-template: "sight sight" 13rem "particulars controls" auto / 1fr 1fr; gap: 1rem 1.5rem }
+}
+
+/* On a phone, all that's needed to play fits on the screen, and the gauges come last. */
+@media (width < 36rem) {
+  .screen { grid-template-rows: minmax(18rem, 1fr) auto }
+  .screen > header { flex-direction: column; gap: 0.25rem; padding: 0.4rem }
+  h1 { font-size: 1.15rem }
+
+  .panel { grid-template: "name" auto "sight" auto "controls" auto "gauges" auto / minmax(0, 1fr); gap: 0.6rem; padding: 0 1rem 1rem }
+  .particulars { display: contents }
+  .panel hgroup { grid-area: name; position: relative }
+  .panel hgroup h2 { font-size: 1.2rem }
+  .panel .best { position: absolute; top: 0; right: 0; margin: 0 }
+  .gauges { grid-area: gauges }
+  .controls { gap: 0.4rem }
+  .controls [role="status"] { order: 1; min-height: 0; margin-top: 0.4rem }
+  .advice { order: -1; padding: 0 }
+  .legend { gap: 0.1rem 0.6rem; font-size: 0.7rem }
+}
+
+/* On a phone that's held sideways, the panel goes beside the dock. */
+@media (height < 32rem) and (width >= 36rem) {
+  .screen { grid-template: minmax(18rem, 1fr) / minmax(0, 1fr) 19rem }
+  .screen > header { right: 19rem; padding: 0.5rem }
+  h1 { font-size: 1.1rem }
+
+  .panel { grid-template: "sight" 1fr "controls" auto / minmax(0, 1fr); gap: 0.5rem; padding: 0.5rem 0.75rem }
+  .particulars { display: none }
+  .sight { grid-template-rows: minmax(6rem, 1fr) auto }
+  .controls { gap: 0.4rem }
+  .legend { gap: 0 0.6rem; font-size: 0.7rem }
+}

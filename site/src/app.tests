@@ -74,3 +74,14 @@ test "random clicks and keys never break the page" {
   wait(200ms)
   expect tab.count(css("canvas")) == 2
 }
+
+test "on a phone, the dock, the sight and the pump are on the screen together" {
+  tab = open_game()
+  (width, height) = each((360, 640), (390, 760), (844, 390))
+  tab.resize(width, height)
+  expect not tab.overflows_horizontally(css("html"))
+  for part in ["#scene", "#sight", "#pump"] {
+    box = tab.bounding_box(css(part))
+    expect box.height >= 60.0 and box.y + box.height <= F64(height)
+  }
+}

@@ -39,8 +39,8 @@ fn readings_now() -> List<Reading> {
   })
 }
 
-// The seconds since the page opened, which move the scenery.
-pub var scenery_time = 0.0
+// The seconds since the page opened, leaving out any while it was hidden.
+pub var clock = 0.0
 
 // A link can name a ship. Otherwise the player goes on from where the logbook leaves off.
 fn first_ship() -> ShipNumber {
@@ -70,7 +70,7 @@ task run_frames {
     // A hidden tab gets no frames, so a long gap counts as a short one.
     seconds = min(now - last_frame, 100.0) / 1000.0
     last_frame = now
-    @scenery_time += seconds
+    @clock += seconds
     advance(seconds)
   }
 }
@@ -91,7 +91,7 @@ fn advance(seconds: F64) {
 }
 
 fn leave_footprint() {
-  now = @scenery_time
+  now = @clock
   @footprints.retain(((time, _)) => now - time < wake_seconds)
   @footprints.push((now, landings.spot_of(@current)))
 }

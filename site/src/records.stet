@@ -27,10 +27,10 @@ pub view LogbookDialog(on.choose: ShipNumber, on.close) {
   })
 
   live columns = [
-    data_table.column("number", "No."),
+    data_table.column("number", "No.", width: 64),
     data_table.column("name", "Ship"),
-    data_table.column("stars", "Best"),
-    data_table.column("distance", "Off the mark", numeric: true),
+    data_table.column("stars", "Best", width: 84),
+    data_table.column("distance", "Off by", width: 84, numeric: true),
   ]
   live table = data_table.table(
     @rows,

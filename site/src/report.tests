@@ -3,6 +3,8 @@ import ./player {
   calm_first_ship, color_of, crush_first_rudder, drain, gauge, is_pumping, number_in, open_game,
 }
 
+import ./rules/fleet { Ship }
+
 with test_tabs
 
 fn column(tab: BrowserTab, number: Int) -> List<Text> {
@@ -108,4 +110,13 @@ test "a pump that's still being held or tapped doesn't dismiss the verdict" {
   tab.click("Try again")
   expect not tab.is_visible("Block by block") and gauge(tab, "Water") == "9.50 m"
   expect tab.is_focused("Hold to pump") and not is_pumping(tab)
+}
+
+test "on a phone, a long row of blocks is listed in full" {
+  set_time_limit(120s)
+  tab = open_game("/?ship=5")
+  tab.resize(360, 640)
+  drain(tab)
+  expect column(tab, 1) == List.filled_by(Ship(5).berth.blocks.size, i => "{i + 1}")
+  expect not tab.overflows_horizontally(css("html"))
 }

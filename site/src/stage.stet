@@ -60,10 +60,15 @@ fn keep_drawing(canvas: HTMLCanvasElement, subject: Subject) {
   }
 }
 
+// The ship has to move, but the clouds, the gulls and the ripples don't.
+fn scenery_time() -> F64 {
+  if Window.matches_media("(prefers-reduced-motion: reduce)") { 0.0 } else { game.clock }
+}
+
 fn draw(pen: Pen, subject: Subject) {
   match subject {
     :dock => {
-      scene.draw(pen, game.current, game.pose, game.readings, game.scenery_time)
+      scene.draw(pen, game.current, game.pose, game.readings, scenery_time())
       if game.outcome is some(outcome) {
         scene.draw_outcome(pen, game.current, game.pose, outcome, game.revealed)
       }

@@ -20,7 +20,8 @@ pub fn position(offset: Length) -> Text {
 
 // What's happening while there's still water in the dock.
 pub fn progress(docking: Docking, readings: [Reading]) -> Text {
-  touch = docking.touch else return "Afloat. Calm her with short bursts, then drop her on the mark."
+  touch =
+    docking.touch else return "Set her down on the mark. Pump in bursts, while the lamp is green."
   if is_seated(readings, touch.offset) { return "She's down fore and aft. Pump the dock dry." }
 
   part = if touch.fitting is some(fitting) { fitting.kind.label } else { "keel" }

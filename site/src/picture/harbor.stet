@@ -8,7 +8,7 @@ pub table Sky | high: Str | middle: Str | low: Str  | hills: Str | town: Str | y
   morning     | "#2f6494" | "#86b4cb"   | "#fbe2b4" | "#9db2b8"  | "#7d98a6" | "#55707f"
   noon        | "#1f66ad" | "#62a9d8"   | "#d6ecef" | "#93bcc4"  | "#7ba0b2" | "#4f7389"
   evening     | "#2b3566" | "#a86a8c"   | "#ffbf7d" | "#a87d8c"  | "#7d6080" | "#4f4364"
-  overcast    | "#41566b" | "#8b9fae"   | "#dfe2dc" | "#a5b3b6"  | "#87989f" | "#5b6c76"
+  hazy        | "#41566b" | "#8b9fae"   | "#dfe2dc" | "#a5b3b6"  | "#87989f" | "#5b6c76"
 }
 
 pub fn sky_for(ship_number: Int) -> Sky { Sky.all[(ship_number - 1) % Sky.all.size] }

@@ -31,7 +31,7 @@ pub fn draw(pen: Pen, camera: Camera, berth: Berth, pose: Pose, survey: Survey, 
     }
   }
 
-  for i, fitting in survey.crushed_fittings {
+  for i, fitting in reverse survey.crushed_fittings {
     pen.faded(progress * 3.0, () => draw_flag(pen, camera, berth, pose, fitting, i))
   }
 }
@@ -47,7 +47,7 @@ fn draw_rating(pen: Pen, camera: Camera, chart: Chart, berth: Berth) {
     pen.write(label, (reach + 0.5, y), camera.pixels(12.0), color, align: :left)
     pen.write(
       "load in tonnes",
-      (-reach - 0.5, chart.top - camera.pixels(8.0)),
+      (-reach - 0.5, chart.top - camera.pixels(11.0)),
       camera.pixels(12.0),
       "#9fb0c0",
       align: :right,
@@ -74,14 +74,13 @@ fn draw_bar(pen: Pen, camera: Camera, chart: Chart, berth: Berth, reading: Readi
 fn draw_flag(pen: Pen, camera: Camera, berth: Berth, pose: Pose, fitting: Fitting, index: Int) {
   x = in_meters(fitting.at + pose.offset)
   y = in_meters(pose.baseline(fitting.at) + berth.hull.keel_rise(fitting.at))
-  color = colors.of_verdict(:fitting_crushed)
   pen.ring((x, y), 1.7, camera.pixels(2.0), "#ffffff")
 
   text = "{fitting.kind.label} crushed"
   pen.moved((x, y + 1.7), camera.pixels(1.0), () => {
-    (height, half) = (44.0 + 26.0 * F64(index), 3.9 * F64(text.size) + 8.0)
+    (height, half) = (30.0 + 26.0 * F64(index), 3.9 * F64(text.size) + 8.0)
     pen.line([(0.0, 0.0), (0.0, height)], 2.0, "#ffffff")
-    pen.box(-half, height, 2.0 * half, 22.0, color)
-    pen.write(text, (0.0, height + 11.0), 12.0, "#1b0503")
+    pen.box(-half, height, 2.0 * half, 22.0, "#ffffff")
+    pen.write(text, (0.0, height + 11.0), 12.0, "#b3261a")
   })
 }

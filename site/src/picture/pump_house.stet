@@ -12,8 +12,10 @@ const pipe: List<Point> = [
 ]
 
 pub fn draw(pen: Pen, camera: Camera, docking: Docking, time: F64) {
-  pen.shade(rectangle(min(camera.left, pier_edge), 0, pier_edge, sea_level), sea_level, 0, [
-    "#2590ab", "#115a80", "#12283d",
+  pen.shade(rectangle(min(camera.left, pier_edge), -0.2, pier_edge, sea_level), sea_level, 0, [
+    "#2590ab",
+    "#115a80",
+    basin.ground_color,
   ])
   pen.line(pipe, 1.0, "#5b6f86")
   pen.line(pipe, 0.66, "#0c141c")

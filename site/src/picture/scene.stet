@@ -24,6 +24,7 @@ pub fn draw(pen: Pen, docking: Docking, pose: Pose, readings: [Reading], time: F
     blocks.draw(pen, readings)
     vessel.draw(pen, docking.ship, pose, time)
     water.draw_in_front(pen, docking, time)
+    guides.draw_pivot(pen, camera, docking)
     basin.draw_section(pen, camera)
     pump_house.draw(pen, camera, docking, time)
     if not docking.is_dry() { guides.draw_captions(pen, camera, docking.ship.berth) }

@@ -64,6 +64,7 @@ fn draw_ground(pen: Pen, frame: Frame, chart: [Landing]) {
 fn draw_scale(pen: Pen, frame: Frame) {
   for meters in -5..=5 {
     x = frame.x(meters * meter)
+    if x < 14.0 or x > pen.width - 14.0 { continue }
     pen.box(x - 0.5, 20.0, 1.0, pen.height, if meters == 0 { "#ffffff55" } else { "#ffffff10" })
     pen.write(if meters == 0 { "mark" } else { "{meters.abs()} m" }, (x, 10.0), 11.0, "#f3ead6")
   }

@@ -27,6 +27,8 @@ pub data Ship {
   berth: Berth,
   // Left to herself, she surges this far to each side of the mark.
   natural_swing: Length,
+  // The docking sight looks this many tenths of a second ahead for her.
+  foresight: Int,
 }
 
 const first_words: List<Text> = [
@@ -54,7 +56,7 @@ pub fn Ship.new(number: ShipNumber) -> Ship {
   var berth = Berth(make_hull(edit rng, rig, difficulty), leeway)
   berth.rating = rating_for(berth)
   natural_swing = (2200 + 100 * difficulty) * millimeter
-  Ship { number, name: name_of(number), rig, berth, natural_swing }
+  Ship { number, name: name_of(number), rig, berth, natural_swing, foresight: 22 - difficulty }
 }
 
 // This climbs from 0 to 11 over the first dozen ships, and then wanders over the harder half.

@@ -42,12 +42,10 @@ pub fn spot_of(now: Docking) -> Spot {
 // Where she'd go if the pump were held from now on. There's a verdict if she'd touch within it.
 pub data Forecast { path: List<Spot>, verdict: Verdict? }
 
-// It looks only two and a half seconds ahead, so it's no help until she's been brought down close.
-const forecast_steps = 25
-
+// It looks only a second or two ahead, so it's no help until she's been brought down close.
 pub fn forecast(now: Docking) -> Forecast {
   var future = copy now, path: List<Spot> = [spot_of(now)]
-  for _ in 0..forecast_steps {
+  for _ in 0..now.ship.foresight {
     future.advance(0.1, true)
     path.push(spot_of(future))
     if future.touch is some(touch) {
