@@ -8,6 +8,7 @@ import ./panel { Panel }
 import ./pump
 import ./records { LogbookDialog }
 import ./report { BlockTable }
+import ./sound
 import ./stage { Stage }
 import ./toolbar { Toolbar }
 
@@ -37,9 +38,16 @@ fn release_key(event: KeyEvent) {
 view Page() {
   <main
     class="dark"
-    on.keydown={press_key(event)}
+    on.keydown={
+      sound.wake()
+      press_key(event)
+    }
     on.keyup={release_key(event)}
-    on.pointerup={pump.release(:pointer(event.id))}
+    on.pointerdown={sound.wake()}
+    on.pointerup={
+      sound.wake()
+      pump.release(:pointer(event.id))
+    }
     on.pointercancel={pump.release(:pointer(event.id))}
   >
     <div class="screen">

@@ -2,8 +2,9 @@
 import widgets/shortcuts { Command }
 import ./game
 import ./pump
+import ./sound
 
-pub type Action = start_over | previous_ship | next_ship | logbook | help
+pub type Action = start_over | previous_ship | next_ship | logbook | sound | help
 pub type Popup = logbook | help
 
 pub const all: List<Command<Action>> = [
@@ -11,6 +12,7 @@ pub const all: List<Command<Action>> = [
   Command { id: :next_ship, label: "Next ship", keys: "n" },
   Command { id: :previous_ship, label: "Previous ship", keys: "p" },
   Command { id: :logbook, label: "Logbook", keys: "l" },
+  Command { id: :sound, label: "Sound on or off", keys: "m" },
   Command { id: :help, label: "How to play", keys: "?" },
 ]
 
@@ -22,6 +24,7 @@ pub fn run(chosen: Action) {
     :previous_ship => if game.previous_ship is some(number) { game.bring_in(number) }
     :next_ship => if game.next_ship is some(number) { game.bring_in(number) }
     :logbook => open(:logbook)
+    :sound => sound.toggle()
     :help => open(:help)
   }
 }

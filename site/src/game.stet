@@ -7,9 +7,11 @@ import ./rules/fleet { Ship, ShipNumber }
 import ./rules/landings { Spot }
 import ./rules/logbook { Entry }
 import ./rules/survey { Reading, Survey }
+import ./sound
 
 const wake_seconds = 12.0
 const reveal_seconds = 1.2
+const stroke_seconds = 0.15
 
 pub var current = Docking(Ship(first_ship()))
 pub var chart = landings.chart(@current.ship)
@@ -79,15 +81,32 @@ fn advance(seconds: F64) {
   if @current.is_dry() { @revealed = min(@revealed + seconds / reveal_seconds, 1.0) }
   if @current.is_dry() and @current.flow == 0.0 { return }
 
-  (was_afloat, was_dry) = (@current.touch is none, @current.is_dry())
+  (was_afloat, was_dry, crushed_before) =
+    (@current.touch is none, @current.is_dry(), crushed_count())
   @current.advance(seconds, pump.is_held)
   if was_afloat { leave_footprint() }
-  if not was_dry and @outcome is some(outcome) {
-    records.record(@current.ship.number, Entry {
-      verdict: outcome.verdict,
-      offset: @current.offset(),
-    })
+  if was_afloat and @current.touch is some(touch) {
+    sound.thud()
+    if touch.fitting is not none { sound.crunch() }
   }
+
+  if crushed_count() > crushed_before { sound.crunch() }
+  if @current.flow > 0.0 and @clock.floor_mod(stroke_seconds) < seconds {
+    sound.chug(@current.flow)
+  }
+
+  if not was_dry and @outcome is some(outcome) { finish(outcome) }
+}
+
+fn crushed_count() -> Int { @readings.count(reading => reading.state == :crushed) }
+
+fn finish(outcome: Survey) {
+  records.record(@current.ship.number, Entry {
+    verdict: outcome.verdict,
+    offset: @current.offset(),
+  })
+
+  sound.ring(outcome.verdict)
 }
 
 fn leave_footprint() {

@@ -2,6 +2,7 @@
 import icons { Icon }
 import ./commands { Action }
 import ./game
+import ./sound
 
 pub view Toolbar() {
   <header>
@@ -16,6 +17,12 @@ pub view Toolbar() {
       </Tool>
       <Tool label="Start over" does={:start_over}><Icon name={icons.rotate_ccw}/></Tool>
       <Tool label="Logbook" does={:logbook}><Icon name={icons.book_open}/></Tool>
+      <Tool
+        label={if sound.is_on { "Turn the sound off" } else { "Turn the sound on" }}
+        does={:sound}
+      >
+        <Icon name={if sound.is_on { icons.volume_2 } else { icons.volume_x }}/>
+      </Tool>
       <Tool label="How to play" does={:help}><Icon name={icons.circle_question_mark}/></Tool>
     </div>
   </header>

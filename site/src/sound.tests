@@ -1,0 +1,14 @@
+import test_tabs
+import ./player { is_pumping, open_game }
+
+with test_tabs
+
+test "the sound stays off after a reload, and the pump works either way" {
+  tab = open_game()
+  tab.click("Turn the sound off")
+  tab.reload()
+  tab.key_down("space")
+  expect tab.is_visible("Turn the sound on") and is_pumping(tab)
+  tab.press("m")
+  expect tab.is_visible("Turn the sound off") and is_pumping(tab)
+}
