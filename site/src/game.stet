@@ -6,7 +6,7 @@ import ./rules/docking { Docking }
 import ./rules/fleet { Ship, ShipNumber }
 import ./rules/landings { Spot }
 import ./rules/logbook { Entry }
-import ./rules/survey { Reading, Survey }
+import ./rules/survey { Survey }
 import ./sound
 
 const wake_seconds = 12.0
@@ -22,24 +22,13 @@ var footprints = List<(F64, Spot)>()
 pub live previous_ship = ShipNumber.of(@current.ship.number - 1)
 pub live next_ship = ShipNumber.of(@current.ship.number + 1)
 pub live pose = @current.pose()
-pub live readings = readings_now()
+pub live readings = @current.readings()
 pub live outcome = @current.outcome()
 pub live wake = @footprints.map(((_, spot)) => spot)
 pub live forecast = if @current.touch is none { some(landings.forecast(@current)) } else { none }
 
 // This goes from 0 to 1 as the loads are revealed.
 pub var revealed = 0.0
-
-// A block can be overloaded for a moment as she settles, but it's judged by what it's left with.
-fn readings_now() -> List<Reading> {
-  now = Survey(@current.ship.berth, @pose).readings
-  touch = @current.touch else return now
-  at_rest = @current.ship.survey_at(touch.offset).readings
-  List.filled_by(now.size, i => {
-    is_passing = now[i].state == :crushed and at_rest[i].state != :crushed
-    if is_passing { Reading { ..now[i], state: :loaded } } else { now[i] }
-  })
-}
 
 // The seconds since the page opened, leaving out any while it was hidden.
 pub var clock = 0.0

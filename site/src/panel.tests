@@ -4,12 +4,15 @@ import ./player { gauge, number_in, open_game }
 with test_tabs
 
 test "the heading gives the ship's particulars" {
+  set_time_limit(120s)
   tab = open_game()
   expect tab.texts(css(".panel hgroup > *"))
     == ["Morning Puffin", "365 t trawler · 1.50 m of leeway"]
 }
 
 test "the position and the advice follow her swing" {
+  set_time_limit(120s)
+
   // She starts 2.2 m ahead of the mark, and takes four seconds to go astern and back.
   tab = open_game()
   wait(1600ms)

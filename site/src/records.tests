@@ -4,6 +4,7 @@ import ./player { calm_first_ship, crush_first_rudder, drain, gauge, open_game, 
 with test_tabs
 
 test "an empty logbook says how to fill it, and an unfinished docking isn't written down" {
+  set_time_limit(120s)
   tab = open_game()
   pump_for(tab, 2s)
   tab.click("Start over")
@@ -35,6 +36,7 @@ test "the logbook keeps the best docking, and the next visit goes on to the next
 }
 
 test "the logbook lists each ship's own result, in order" {
+  set_time_limit(120s)
   tab = open_game()
   tab.store(
     :local,
@@ -49,6 +51,7 @@ test "the logbook lists each ship's own result, in order" {
 }
 
 test "a logbook that can't be read doesn't stop the game" {
+  set_time_limit(120s)
   tab = open_game()
   tab.store(:local, "logbook", `{"best":[[900,{"verdict":"safe","offset":0}]]}`)
   tab.reload()

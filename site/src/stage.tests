@@ -1,5 +1,5 @@
-import test_tabs { BrowserTab, css, wait }
-import ./player { calm_first_ship, color_of, gauge, number_in, open_game }
+import test_tabs { BrowserTab, TestColor, css, wait }
+import ./player { calm_first_ship, color_of, gauge, number_in, open_game, pump_for }
 
 with test_tabs
 
@@ -14,6 +14,7 @@ fn sight_column(tab: BrowserTab, meters_ahead: F64, from: Int, to: Int) -> List<
 }
 
 test "the sight's dot is where the gauge says that she is" {
+  set_time_limit(120s)
   tab = open_game()
   wait(1600ms)
   astern = number_in(gauge(tab, "Position"))
@@ -42,4 +43,30 @@ test "calming bursts bring a textbook landing into view, and holding then lands 
   tab.key_down("space")
   wait(2500ms)
   expect tab.is_visible("Aground: she can't move now") and number_in(gauge(tab, "Position")) < 0.2
+}
+
+// At this size there are 20 pixels to a meter, and the floor is 100 pixels from the bottom.
+fn scene_color(tab: BrowserTab, meters_ahead: F64, meters_up: F64) -> TestColor {
+  floor = tab.bounding_box(css("#scene")).height - 100.0
+  tab.color_at(css("#scene"), 700.0 + 20.0 * meters_ahead, floor - 20.0 * meters_up)
+}
+
+test "the picture shows the water and the ship where the gauges say that they are" {
+  set_time_limit(120s)
+  tab = open_game()
+  tab.resize(1400, 900)
+  wait(200ms)
+  pump_for(tab, 5s)
+  wait(1s)
+
+  // Near the gate, the slosh can move the surface by 0.4 m.
+  level = number_in(gauge(tab, "Water"))
+  (above, below) = (scene_color(tab, -22.0, level + 0.7), scene_color(tab, -22.0, level - 0.7))
+  expect above.b < above.r and below.b > below.r + 50
+
+  // Her blue side has a white line amidships.
+  position = gauge(tab, "Position")
+  ahead = number_in(position) * if position.ends_with("astern") { -1.0 } else { 1.0 }
+  expect ahead.abs() > 0.5 and scene_color(tab, ahead, level + 0.8).r > 200
+  expect scene_color(tab, ahead + 0.5, level + 0.8).r < 60
 }

@@ -64,6 +64,12 @@ pub fn is_keel_on(hull: Hull, pose: Pose, block: Block) -> Bool {
     }
   }
 
+  // And a keel that's over the middle of the block, and lower than its top there, always counts.
+  spec middle = block.at - pose.offset
+  claim if hull.heel() <= middle <= hull.forefoot() {
+    result == (pose.baseline(middle) + hull.keel_rise(middle) < block.top)
+  }
+
   keel_contact(hull, pose.offset, block) is some(contact) and contact.squeeze(pose) > 0
 }
 
@@ -75,6 +81,15 @@ pub fn is_fitting_on(hull: Hull, fitting: Fitting, pose: Pose, block: Block) -> 
         and pose.baseline(at) + hull.tip_height(fitting) < block.top
     }
   }
+
+  // And a fitting that's over any of the block, and wholly lower than its top, always counts.
+  spec is_over = block.aft_edge() < fitting.fore_edge() + pose.offset
+    and fitting.aft_edge() + pose.offset < block.fore_edge()
+  spec is_lower = every at in fitting.aft_edge()..=fitting.fore_edge() {
+    pose.baseline(at) + hull.tip_height(fitting) < block.top
+  }
+
+  claim if is_over and is_lower { result }
 
   fitting_contact(hull, fitting, pose.offset, block) is some(contact) and contact.squeeze(pose) > 0
 }

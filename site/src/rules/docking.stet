@@ -4,7 +4,7 @@ import ./contact { Pose }
 import ./fleet { Ship }
 import ./hull { Fitting }
 import ./slosh { Slosh }
-import ./survey { Survey }
+import ./survey { Reading, Survey }
 import ./units { Length, from_meters, in_meters, millimeter }
 
 pub const full_level = 9500 * millimeter
@@ -58,9 +58,26 @@ pub fn Docking.pose(self) -> Pose {
   balance.resting_pose(@ship.berth, touch.offset, Surface { level: @level, slope })
 }
 
+// The blocks as they are now. One can be overloaded for a moment as she settles, and doesn't count
+// as crushed unless it's left that way.
+pub fn Docking.readings(self) -> List<Reading> {
+  now = Survey(@ship.berth, @pose()).readings
+  touch = @touch else return now
+  at_rest = @ship.survey_at(touch.offset).readings
+  List.filled_by(now.size, i => {
+    is_passing = now[i].state == :crushed and at_rest[i].state != :crushed
+    if is_passing { Reading { ..now[i], state: :loaded } } else { now[i] }
+  })
+}
+
 // There's no verdict until the dock is dry.
 pub fn Docking.outcome(self) -> Survey? {
   claim (result is none) == (@level > 0)
+  claim if result is some(found)
+      and @touch is some(touch)
+      and touch.offset.abs() <= @ship.berth.leeway {
+    found.crushed_fittings.is_empty()
+  }
 
   if @is_dry() { Survey(@ship.berth, @pose()) } else { none }
 }

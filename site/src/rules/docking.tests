@@ -76,3 +76,19 @@ test "every fitting that meets a block on the way down is in the verdict" (
   expect (outcome.total_load() - docking.ship.berth.hull.weight).abs() < 50
   if docking.touch?.fitting is some(first) { expect outcome.crushed_fittings.has(first) }
 }
+
+test "a block that's shown crushed on the way down is crushed in the verdict" (
+  number: ShipNumber,
+  bursts: List<Burst>,
+) {
+  set_time_limit(120s)
+  var shown = Set<Length>()
+  docking = play(number, bursts, docking => {
+    for reading in docking.readings() {
+      if reading.state == :crushed { shown.add(reading.block.at) }
+    }
+  })
+
+  expect docking.outcome()?.readings == docking.readings()
+  expect docking.outcome()?.count(:crushed) == shown.size
+}
