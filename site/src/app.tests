@@ -93,3 +93,13 @@ test "on a phone, the dock, the sight and the pump are on the screen together" {
     expect box.height >= 60.0 and box.y + box.height <= F64(height)
   }
 }
+
+test "starting over with the pump held doesn't waste the new dock's water" {
+  set_time_limit(120s)
+  tab = open_game()
+  tab.key_down("space")
+  expect is_pumping(tab)
+  tab.press("r")
+  tab.key_repeat("space")
+  expect not is_pumping(tab) and gauge(tab, "Water") == "9.50 m"
+}

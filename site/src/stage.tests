@@ -1,5 +1,5 @@
 import test_tabs { BrowserTab, TestColor, css, wait }
-import ./player { calm_first_ship, color_of, gauge, number_in, open_game, pump_for }
+import ./player { calm_first_ship, color_of, drain, gauge, number_in, open_game, pump_for }
 
 with test_tabs
 
@@ -69,4 +69,41 @@ test "the picture shows the water and the ship where the gauges say that they ar
   ahead = number_in(position) * if position.ends_with("astern") { -1.0 } else { 1.0 }
   expect ahead.abs() > 0.5 and scene_color(tab, ahead, level + 0.8).r > 200
   expect scene_color(tab, ahead + 0.5, level + 0.8).r < 60
+}
+
+test "a ship that's down by the stern is drawn that way" {
+  set_time_limit(120s)
+  tab = open_game()
+  tab.resize(1400, 900)
+  wait(200ms)
+
+  // She's about 2 m ahead, and her keel is 7 m up amidships. Her bottom is red, and the water
+  // isn't.
+  expect scene_color(tab, -5.0, 7.0).r > 60 and scene_color(tab, 9.0, 7.0).r < 60
+}
+
+test "the sight's ground changes with the ship" {
+  set_time_limit(120s)
+  tab = open_game("/?ship=13")
+  wait(200ms)
+  bottom = tab.bounding_box(css("#sight")).height.to_int_clamped(0, 1000) - 20
+  expect not sight_column(tab, -0.85, bottom - 40, bottom).has("#f0594a")
+
+  // This one has only 0.73 m of leeway.
+  tab.click("Previous ship")
+  wait(200ms)
+  expect sight_column(tab, -0.85, bottom - 40, bottom).has("#f0594a")
+}
+
+test "the rudder is drawn crushed just if it was" {
+  set_time_limit(120s)
+  tab = open_game()
+  tab.resize(1400, 900)
+  is_careful = each(true, false)
+  if is_careful { calm_first_ship(tab) } else { wait(700ms) }
+  drain(tab)
+
+  // It's 14.72 m aft of amidships. It's yellow while it's whole, and orange once it isn't.
+  color = scene_color(tab, if is_careful { -14.72 } else { -13.2 }, 3.35)
+  expect (color.r, color.g) == if is_careful { (255, 210) } else { (255, 106) }
 }
