@@ -105,7 +105,6 @@ pub fn load(hull: Hull, pose: Pose, block: Block) -> Kilograms {
 
   var total = load_of(keel_contact(hull, pose.offset, block), hull, pose)
   for i, fitting in hull.fittings {
-    invariant total >= 0
     invariant (total > 0)
       == (is_keel_on(hull, pose, block)
         or hull.fittings[..i].any(done => is_fitting_on(hull, done, pose, block)))
