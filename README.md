@@ -5,7 +5,7 @@ her rudder in the gap that was left for it. It's written in Stet, whose pages ar
 it has been tried only in Chromium.
 
     stet run --watch    # serves it at http://127.0.0.1:8080
-    stet test           # runs the tests, for which the page's need Chromium
+    stet test           # runs the tests; those of the page need Chromium
     stet prove          # proves the claims
 
 ## How to play

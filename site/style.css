@@ -121,6 +121,7 @@ canvas, .pump {
 .report { width: min(100%, 46rem); margin-inline: auto; padding: 2rem 1rem 3rem }
 .report h2 { margin: 0; font-size: 1.45rem }
 .report > p { margin: 0.3rem 0 1rem; color: var(--faint) }
+.report :is(th, td), .report table, .report tr { background: var(--ground) }
 .report .state { font-weight: 600 }
 
 .best { display: flex; align-items: center; gap: 0.4rem }
@@ -153,6 +154,11 @@ dialog.reading strong { color: #ffd166 }
   .controls [role="status"] { order: 1; min-height: 0; margin-top: 0.4rem }
   .advice { order: -1; padding: 0 }
   .legend { gap: 0.1rem 0.6rem; font-size: 0.7rem }
+
+  /* A data table gives each column a set width, which would push the last ones off the screen. */
+  main table { table-layout: auto; width: 100% !important; min-width: 0 !important }
+  main :is(col, th) { width: auto !important }
+  main :is(th, td) { padding-inline: 0.3rem !important; font-size: 0.8rem }
 }
 
 /* On a phone that's held sideways, the panel goes beside the dock. */

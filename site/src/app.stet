@@ -43,7 +43,7 @@ view Page() {
       press_key(event)
     }
     on.keyup={release_key(event)}
-    on.pointerdown={sound.wake()}
+    on.pointerdown={if not event.touch { sound.wake() }}
     on.pointerup={
       sound.wake()
       pump.release(:pointer(event.id))

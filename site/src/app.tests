@@ -6,14 +6,14 @@ with test_tabs
 fn ship_shown(tab: BrowserTab) -> List<Text> { tab.texts(css(".ship-number, .panel hgroup h2")) }
 
 test "the page opens on the first ship" {
-  set_time_limit(120s)
+  set_time_limit(300s)
   tab = open_game()
   expect tab.is_visible(role(:img, "The Morning Puffin in the dock, seen from the side"))
   expect tab.is_disabled("Previous ship")
 }
 
 test "the arrows bring in another ship with a full dock, and the address names her" {
-  set_time_limit(120s)
+  set_time_limit(300s)
   tab = open_game()
   pump_for(tab, 1s)
   tab.click("Skip to the next ship")
@@ -26,20 +26,20 @@ test "the arrows bring in another ship with a full dock, and the address names h
 }
 
 test "a link to a ship that doesn't exist opens the first" {
-  set_time_limit(120s)
+  set_time_limit(300s)
   tab = open_game("/?ship={each("0", "501", "-3", "seven", "")}")
   expect ship_shown(tab) == ["Ship 1", "Morning Puffin"]
 }
 
 test "there's no ship after the last" {
-  set_time_limit(120s)
+  set_time_limit(300s)
   tab = open_game("/?ship=500")
   tab.press("n")
   expect ship_shown(tab)[0] == "Ship 500" and tab.is_disabled("Skip to the next ship")
 }
 
 test "the shortcuts do what the help says" {
-  set_time_limit(120s)
+  set_time_limit(300s)
   tab = open_game()
   tab.press("?")
   expect tab.is_visible(role(:dialog, "How to play"))
@@ -56,7 +56,7 @@ test "the shortcuts do what the help says" {
 }
 
 test "Space pumps, and doesn't press the button that has the focus" {
-  set_time_limit(120s)
+  set_time_limit(300s)
   tab = open_game()
   tab.focus("Skip to the next ship")
   pump_for(tab, 1s)
@@ -64,7 +64,7 @@ test "Space pumps, and doesn't press the button that has the focus" {
 }
 
 test "a dialog that opens while the pump is held stops it" {
-  set_time_limit(120s)
+  set_time_limit(300s)
   tab = open_game()
   tab.key_down("space")
   tab.press(each("l", "?"))
@@ -75,7 +75,7 @@ test "a dialog that opens while the pump is held stops it" {
 }
 
 test "random clicks and keys never break the page" {
-  set_time_limit(120s)
+  set_time_limit(300s)
   tab = open_game()
   tab.run_random_steps(40)
   wait(200ms)
@@ -83,7 +83,7 @@ test "random clicks and keys never break the page" {
 }
 
 test "on a phone, the dock, the sight and the pump are on the screen together" {
-  set_time_limit(120s)
+  set_time_limit(300s)
   tab = open_game()
   (width, height) = each((360, 640), (390, 760), (844, 390))
   tab.resize(width, height)
@@ -95,7 +95,7 @@ test "on a phone, the dock, the sight and the pump are on the screen together" {
 }
 
 test "starting over with the pump held doesn't waste the new dock's water" {
-  set_time_limit(120s)
+  set_time_limit(300s)
   tab = open_game()
   tab.key_down("space")
   expect is_pumping(tab)

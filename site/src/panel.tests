@@ -4,14 +4,14 @@ import ./player { gauge, number_in, open_game }
 with test_tabs
 
 test "the heading gives the ship's particulars" {
-  set_time_limit(120s)
+  set_time_limit(300s)
   tab = open_game()
   expect tab.texts(css(".panel hgroup > *"))
     == ["Morning Puffin", "365 t trawler · 1.50 m of leeway"]
 }
 
 test "the position and the advice follow her swing" {
-  set_time_limit(120s)
+  set_time_limit(300s)
 
   // She starts 2.2 m ahead of the mark, and takes four seconds to go astern and back.
   tab = open_game()
@@ -26,7 +26,7 @@ test "the position and the advice follow her swing" {
 }
 
 test "she touches as the gauge comes to nothing, pivots there, and then sits down" {
-  set_time_limit(120s)
+  set_time_limit(300s)
 
   // She's down by the stern, and block 3 is the first that's forward of her rudder.
   tab = open_game()

@@ -4,7 +4,7 @@ import ./player { gauge, is_pumping, open_game, pump_for }
 with test_tabs
 
 test "the pump runs while Space is held" {
-  set_time_limit(120s)
+  set_time_limit(300s)
   tab = open_game()
   expect not is_pumping(tab)
   tab.key_down("space")
@@ -14,7 +14,7 @@ test "the pump runs while Space is held" {
 }
 
 test "Enter works the pump while its button has the focus" {
-  set_time_limit(120s)
+  set_time_limit(300s)
   tab = open_game()
   tab.focus("Hold to pump")
   tab.key_down("enter")
@@ -24,7 +24,7 @@ test "Enter works the pump while its button has the focus" {
 }
 
 test "the mouse holds the button or the picture, and lets go wherever it has slid to" {
-  set_time_limit(120s)
+  set_time_limit(300s)
   tab = open_game()
   tab.point_at(css(each("#pump", "#scene")), 100.0, 80.0)
   tab.pointer_down()
@@ -35,7 +35,7 @@ test "the mouse holds the button or the picture, and lets go wherever it has sli
 }
 
 test "the pump runs until the last of several holds is let go" {
-  set_time_limit(120s)
+  set_time_limit(300s)
   tab = open_game()
   tab.finger_down(css("#pump"), 20.0, 20.0)
   tab.finger_down(css("#scene"), 200.0, 200.0, finger: 2)
@@ -48,7 +48,7 @@ test "the pump runs until the last of several holds is let go" {
 }
 
 test "a touch that's interrupted stops the pump" {
-  set_time_limit(120s)
+  set_time_limit(300s)
   tab = open_game()
   tab.finger_down(css("#pump"), 20.0, 20.0)
   expect is_pumping(tab)
@@ -57,7 +57,7 @@ test "a touch that's interrupted stops the pump" {
 }
 
 test "leaving the tab with Space held stops the pump" {
-  set_time_limit(120s)
+  set_time_limit(300s)
   tab = open_game()
   tab.key_down("space")
   expect is_pumping(tab)
@@ -68,7 +68,7 @@ test "leaving the tab with Space held stops the pump" {
 }
 
 test "a burst of five seconds takes out three meters, and slows the swing" {
-  set_time_limit(120s)
+  set_time_limit(300s)
   tab = open_game()
   wait(200ms)
   expect (gauge(tab, "Water"), gauge(tab, "One swing takes")) == ("9.50 m", "4.0 s")

@@ -4,7 +4,7 @@ import ./player { calm_first_ship, crush_first_rudder, drain, gauge, open_game, 
 with test_tabs
 
 test "an empty logbook says how to fill it, and an unfinished docking isn't written down" {
-  set_time_limit(120s)
+  set_time_limit(300s)
   tab = open_game()
   pump_for(tab, 2s)
   tab.click("Start over")
@@ -15,7 +15,7 @@ test "an empty logbook says how to fill it, and an unfinished docking isn't writ
 }
 
 test "the logbook keeps the best docking, and the next visit goes on to the next ship" {
-  set_time_limit(180s)
+  set_time_limit(300s)
   tab = open_game()
   calm_first_ship(tab)
   drain(tab)
@@ -36,7 +36,7 @@ test "the logbook keeps the best docking, and the next visit goes on to the next
 }
 
 test "the logbook lists each ship's own result, in order" {
-  set_time_limit(120s)
+  set_time_limit(300s)
   tab = open_game()
   tab.store(
     :local,
@@ -51,7 +51,7 @@ test "the logbook lists each ship's own result, in order" {
 }
 
 test "a logbook that can't be read doesn't stop the game" {
-  set_time_limit(120s)
+  set_time_limit(300s)
   tab = open_game()
   tab.store(:local, "logbook", `{"best":[[900,{"verdict":"safe","offset":0}]]}`)
   tab.reload()

@@ -58,10 +58,10 @@ pub view BlockTable(survey: Survey) {
   live rating = game.current.ship.berth.rating
   live columns = [
     data_table.column("number", "Block"),
-    data_table.column("place", "From the mark"),
+    data_table.column("place", "Place"),
     data_table.column("state", "State"),
     data_table.column("load", "Load", numeric: true),
-    data_table.column("percent", "Of rating", numeric: true),
+    data_table.column("percent", "Strain", numeric: true),
   ]
   live table =
     data_table.table(rows_of(survey, @rating), row => "{row.number}", @columns, is_paged: false)
@@ -69,7 +69,7 @@ pub view BlockTable(survey: Survey) {
   <section id="blocks" class="report">
     <h2>"Block by block"</h2>
     <p>
-      "Together they carry {words.tonnes(survey.total_load())}. Each is rated for {words.tonnes(@rating)}."
+      "Together they carry {words.tonnes(survey.total_load())}. Each is rated for {words.tonnes(@rating)}, which is a strain of 100%."
     </p>
     <data_table.Table table={@table} label="Blocks" cards={false}>
       view cell(row, field) {

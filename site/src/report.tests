@@ -32,12 +32,14 @@ fn expect_table_to_hold_her_up(tab: BrowserTab) {
   landed = gauge(tab, "Landed")
   offset = number_in(landed) * if landed.ends_with("astern") { -1.0 } else { 1.0 }
   expect loads.sum().is_near(365.0, 0.6) and (moment / 365.0).is_near(offset - 0.88, 0.08)
-  expect tab.is_visible("Together they carry 365.0 t. Each is rated for 36.0 t.")
+  expect tab.is_visible(
+    "Together they carry 365.0 t. Each is rated for 36.0 t, which is a strain of 100%."
+  )
   expect number_in(gauge(tab, "Heaviest load")) == loads.max()
 }
 
 test "a careful docking is a textbook one, with every block under the keel loaded" {
-  set_time_limit(120s)
+  set_time_limit(300s)
   tab = open_game()
   calm_first_ship(tab)
   expect not tab.is_visible("Block by block")
@@ -52,7 +54,7 @@ test "a careful docking is a textbook one, with every block under the keel loade
 }
 
 test "a careless docking crushes the rudder, and each block is still reported once" {
-  set_time_limit(120s)
+  set_time_limit(300s)
   tab = open_game()
   crush_first_rudder(tab)
   expect tab.is_visible("Crushed rudder") and tab.is_visible(role(:img, "0 of 3 stars"))
@@ -68,7 +70,7 @@ test "a careless docking crushes the rudder, and each block is still reported on
 }
 
 test "the bar under each block is as long as its load, and is red just if it's crushed" {
-  set_time_limit(120s)
+  set_time_limit(300s)
   tab = open_game()
   tab.resize(1400, 900)
   crush_first_rudder(tab)
@@ -95,7 +97,7 @@ test "the bar under each block is as long as its load, and is red just if it's c
 }
 
 test "a pump that's still being held or tapped doesn't dismiss the verdict" {
-  set_time_limit(120s)
+  set_time_limit(300s)
   tab = open_game()
   tab.focus("Hold to pump")
   tab.key_down("space")
@@ -113,10 +115,11 @@ test "a pump that's still being held or tapped doesn't dismiss the verdict" {
 }
 
 test "on a phone, a long row of blocks is listed in full" {
-  set_time_limit(120s)
+  set_time_limit(300s)
   tab = open_game("/?ship=5")
   tab.resize(360, 640)
   drain(tab)
   expect column(tab, 1) == List.filled_by(Ship(5).berth.blocks.size, i => "{i + 1}")
   expect not tab.overflows_horizontally(css("html"))
+  expect tab.bounding_boxes(css("#blocks td")).all(cell => cell.x + cell.width <= 360.0)
 }

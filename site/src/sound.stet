@@ -11,15 +11,18 @@ var audio: AudioContext? = none
 
 pub fn toggle() { @setting.set(not @is_on) }
 
-// A browser allows sound only from a key press or a click, so each of those calls this.
+// A browser allows sound only from a key press, a click or a lifted finger, so each calls this.
 pub action wake() {
   overlap if running
 
   if not @is_on or not window.supports("AudioContext") { return }
-  if @audio is none { @audio = AudioContext() }
-  context = @audio else return
+  context = @audio else {
+    @audio = AudioContext()
+    return
+  }
 
-  // If the browser still refuses, the game goes on in silence.
+  // A new context starts by itself if it may. If the browser refuses again, the game goes on in
+  // silence.
   if context.state != :running {
     await context.resume() catch _ { return }
   }

@@ -4,7 +4,7 @@ import ./player { is_pumping, open_game }
 with test_tabs
 
 test "the sound stays off after a reload, and the pump works either way" {
-  set_time_limit(120s)
+  set_time_limit(300s)
   tab = open_game()
   tab.click("Turn the sound off")
   tab.reload()

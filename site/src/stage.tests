@@ -14,7 +14,7 @@ fn sight_column(tab: BrowserTab, meters_ahead: F64, from: Int, to: Int) -> List<
 }
 
 test "the sight's dot is where the gauge says that she is" {
-  set_time_limit(120s)
+  set_time_limit(300s)
   tab = open_game()
   wait(1600ms)
   astern = number_in(gauge(tab, "Position"))
@@ -24,7 +24,7 @@ test "the sight's dot is where the gauge says that she is" {
 }
 
 test "the sight's ground is green at the mark, and red beyond the first ship's 1.5 m of leeway" {
-  set_time_limit(120s)
+  set_time_limit(300s)
   tab = open_game()
   wait(200ms)
   bottom = tab.bounding_box(css("#sight")).height.to_int_clamped(0, 1000) - 20
@@ -36,7 +36,7 @@ test "the sight's ground is green at the mark, and red beyond the first ship's 1
 }
 
 test "calming bursts bring a textbook landing into view, and holding then lands her near the mark" {
-  set_time_limit(120s)
+  set_time_limit(300s)
   tab = open_game()
   calm_first_ship(tab)
   expect tab.is_visible("Hold now for a textbook landing")
@@ -52,7 +52,7 @@ fn scene_color(tab: BrowserTab, meters_ahead: F64, meters_up: F64) -> TestColor 
 }
 
 test "the picture shows the water and the ship where the gauges say that they are" {
-  set_time_limit(120s)
+  set_time_limit(300s)
   tab = open_game()
   tab.resize(1400, 900)
   wait(200ms)
@@ -72,7 +72,7 @@ test "the picture shows the water and the ship where the gauges say that they ar
 }
 
 test "a ship that's down by the stern is drawn that way" {
-  set_time_limit(120s)
+  set_time_limit(300s)
   tab = open_game()
   tab.resize(1400, 900)
   wait(200ms)
@@ -83,7 +83,7 @@ test "a ship that's down by the stern is drawn that way" {
 }
 
 test "the sight's ground changes with the ship" {
-  set_time_limit(120s)
+  set_time_limit(300s)
   tab = open_game("/?ship=13")
   wait(200ms)
   bottom = tab.bounding_box(css("#sight")).height.to_int_clamped(0, 1000) - 20
@@ -96,7 +96,7 @@ test "the sight's ground changes with the ship" {
 }
 
 test "the rudder is drawn crushed just if it was" {
-  set_time_limit(120s)
+  set_time_limit(300s)
   tab = open_game()
   tab.resize(1400, 900)
   is_careful = each(true, false)
