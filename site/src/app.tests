@@ -25,6 +25,12 @@ test "the arrows bring in another ship with a full dock, and the address names h
   expect ship_shown(tab) == ["Ship 1", "Morning Puffin"]
 }
 
+test "a link to a later ship gives the same ship in a browser as in the fleet's tests" {
+  set_time_limit(300s)
+  tab = open_game("/?ship=137")
+  expect tab.texts(css(".panel hgroup > *")) == ["Quiet Lass", "508 t coaster · 0.94 m of leeway"]
+}
+
 test "a link to a ship that doesn't exist opens the first" {
   set_time_limit(300s)
   tab = open_game("/?ship={each("0", "501", "-3", "seven", "")}")

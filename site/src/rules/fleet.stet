@@ -82,7 +82,9 @@ fn make_hull(edit rng: Rng, rig: Rig, difficulty: Int) -> Hull {
 // Most ships are down by the stern, but now and then a later one comes in down by the head.
 fn choose_trim(edit rng: Rng, difficulty: Int) -> Slope {
   size = (20 + rng.below(12)) * millimeter
-  if difficulty >= 3 and rng.chance(0.3) { -size } else { size }
+
+  // Stet promises that `float` gives the same numbers in every release, but not that `chance` does.
+  if difficulty >= 3 and rng.float() < 0.3 { -size } else { size }
 }
 
 fn choose_fittings(edit rng: Rng, length: Length, difficulty: Int) -> List<Fitting> {

@@ -1,3 +1,5 @@
+import codec
+import sha256
 import ./berth { block_height }
 
 fn all_ships() -> List<Ship> { List.filled_by(fleet_size, i => Ship(ShipNumber(i + 1))) }
@@ -53,4 +55,58 @@ test "a number always gives the same ship" {
   expect (ship.name, ship.rig, ship.berth.hull.weight) == ("Morning Puffin", Rig.trawler, 365_000)
   expect Ship(12).berth.hull.fittings.map(it => it.kind.name)
     == ["rudder", "echo_sounder", "thruster"]
+}
+
+// All that makes one ship differ from another, but for her blocks. Lengths are in millimeters.
+fn particulars(ship: Ship) -> List<Text> {
+  (berth, hull) = (ship.berth, ship.berth.hull)
+  [
+    "{ship.name}, {ship.rig.label} of {hull.weight} kg",
+    "length {hull.length / millimeter}, draft {hull.draft / millimeter}, trim {hull.trim / millimeter}",
+    hull.fittings.map(it => "{it.kind.label} at {it.at / millimeter}").join(", "),
+    "leeway {berth.leeway / millimeter}, swing {ship.natural_swing / millimeter}, foresight {ship.foresight}",
+    "{berth.blocks.size} blocks rated for {berth.rating} kg",
+  ]
+}
+
+fn fingerprint(ships: [Ship]) -> Text {
+  var lines = List<Text>()
+  for ship in ships {
+    lines.append(particulars(ship))
+    for fitting in ship.berth.hull.fittings {
+      lines.push("{fitting.aft_edge()} {fitting.fore_edge()} {ship.berth.hull.tip_height(fitting)}")
+    }
+
+    for block in ship.berth.blocks {
+      lines.push("{block.aft_edge()} {block.fore_edge()} {block.top}")
+    }
+  }
+
+  codec.hex(sha256.sha256(lines.join("\n"))[..8])
+}
+
+test "a ship from beyond the first dozen is the one that she was" {
+  expect particulars(Ship(28)) == [
+    "Bonny Heron, lightship of 357000 kg",
+    "length 33000, draft 2300, trim 24",
+    "rudder at -15180, echo sounder at -3300, thruster at 5940",
+    "leeway 1080, swing 2800, foresight 16",
+    "20 blocks rated for 45000 kg",
+  ]
+  expect particulars(Ship(137)) == [
+    "Quiet Lass, coaster of 508000 kg",
+    "length 37000, draft 2600, trim -23",
+    "rudder at -17020, sonar dome at -3700, thruster at 5180",
+    "leeway 940, swing 3000, foresight 14",
+    "24 blocks rated for 53000 kg",
+  ]
+}
+
+// If this fails, links and logbooks no longer mean what they did. Mend the code, and not the list.
+test "all 500 ships and their blocks are the ones that they were" {
+  set_time_limit(120s)
+  expect all_ships().chunks(100).map(ships => fingerprint(ships)) == [
+    "b0f08a32d2c069ed", "ae3bd1ea7a49a90f", "43fd52341e67ce7e", "47d4158f662d821d",
+    "1ebee29da10e8f3a",
+  ]
 }
