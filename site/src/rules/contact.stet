@@ -55,6 +55,11 @@ pub fn contacts(hull: Hull, offset: Length, block: Block) -> List<Contact> {
   found
 }
 
+// Whether any of the ship between `from` and `to` is over the block.
+spec fn is_over(from: Length, to: Length, pose: Pose, block: Block) -> Bool {
+  block.aft_edge() < to + pose.offset and from + pose.offset < block.fore_edge()
+}
+
 pub fn is_keel_on(hull: Hull, pose: Pose, block: Block) -> Bool {
   // Some point of the keel really is over the block, and lower than its top.
   claim if result {
@@ -70,6 +75,14 @@ pub fn is_keel_on(hull: Hull, pose: Pose, block: Block) -> Bool {
     result == (pose.baseline(middle) + hull.keel_rise(middle) < block.top)
   }
 
+  // If the keel stops short of the middle, it's judged at that end.
+  spec end = if middle < 0 { hull.heel() } else { hull.forefoot() }
+  claim if middle < hull.heel() or hull.forefoot() < middle {
+    result
+      == (is_over(hull.heel(), hull.forefoot(), pose, block)
+        and pose.baseline(end) + hull.keel_rise(end) < block.top)
+  }
+
   keel_contact(hull, pose.offset, block) is some(contact) and contact.squeeze(pose) > 0
 }
 
@@ -83,18 +96,26 @@ pub fn is_fitting_on(hull: Hull, fitting: Fitting, pose: Pose, block: Block) -> 
   }
 
   // And a fitting that's over any of the block, and wholly lower than its top, always counts.
-  spec is_over = block.aft_edge() < fitting.fore_edge() + pose.offset
-    and fitting.aft_edge() + pose.offset < block.fore_edge()
+  spec is_above = is_over(fitting.aft_edge(), fitting.fore_edge(), pose, block)
   spec is_lower = every at in fitting.aft_edge()..=fitting.fore_edge() {
     pose.baseline(at) + hull.tip_height(fitting) < block.top
   }
 
-  claim if is_over and is_lower { result }
+  claim if is_above and is_lower { result }
+
+  // In between, it's judged at its nearest point to the block's middle.
+  spec nearest = (block.at - pose.offset).clamp(fitting.aft_edge(), fitting.fore_edge())
+  claim result == (is_above and pose.baseline(nearest) + hull.tip_height(fitting) < block.top)
 
   fitting_contact(hull, fitting, pose.offset, block) is some(contact) and contact.squeeze(pose) > 0
 }
 
 pub fn is_touching(hull: Hull, pose: Pose, block: Block) -> Bool {
+  // The keel and every fitting count, and nothing else does.
+  claim result
+    == (is_keel_on(hull, pose, block)
+      or any fitting in hull.fittings { is_fitting_on(hull, fitting, pose, block) })
+
   is_keel_on(hull, pose, block)
     or hull.fittings.any(fitting => is_fitting_on(hull, fitting, pose, block))
 }

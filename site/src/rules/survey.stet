@@ -26,10 +26,29 @@ pub type Survey {
   pub readonly verdict: Verdict,
 }
 
+// The table of stars in README.md. It goes by the loads and contacts, and not by any survey of
+// them.
+pub spec fn stars_earned(berth: Berth, pose: Pose) -> Int {
+  if any fitting in berth.hull.fittings { is_on_a_block(berth, pose, fitting) } { return 0 }
+  if any block in berth.blocks { contact.load(berth.hull, pose, block) > berth.rating } { return 1 }
+  if any block in berth.blocks {
+    100 * contact.load(berth.hull, pose, block) > 80 * berth.rating
+  } {
+    return 2
+  }
+
+  3
+}
+
 pub fn Survey.new(berth: Berth, pose: Pose) -> Survey {
   // Each block is reported exactly once.
   claim result.readings.size == berth.blocks.size
   claim every i, reading in result.readings { reading.block == berth.blocks[i] }
+
+  // It's reported with its own load.
+  claim every reading in result.readings {
+    reading.load == contact.load(berth.hull, pose, reading.block)
+  }
 
   // A block that doesn't touch the hull is clear and carries nothing. Any other carries weight, and
   // is crushed just if that's more than its rating.
@@ -54,6 +73,8 @@ pub fn Survey.new(berth: Berth, pose: Pose) -> Survey {
   claim if result.verdict == :safe or result.verdict == :textbook {
     (result.verdict == :textbook) == result.readings.all(it => is_easy(it.load, berth.rating))
   }
+
+  claim result.verdict.stars == stars_earned(berth, pose)
 
   readings = berth.blocks.map(block => read_block(berth, pose, block))
   crushed_fittings = berth.hull.fittings.filter(fitting => is_on_a_block(berth, pose, fitting))
@@ -91,7 +112,12 @@ pub fn Survey.count(self, state: State) -> Int {
 
 pub fn Survey.total_load(self) -> Kilograms { @readings.sum(reading => reading.load) }
 
-pub fn Survey.peak_load(self) -> Kilograms { @readings.map(reading => reading.load).max() else 0 }
+pub fn Survey.peak_load(self) -> Kilograms {
+  claim every reading in @readings { reading.load <= result }
+  claim @readings.is_empty() or any reading in @readings { reading.load == result }
+
+  @readings.map(reading => reading.load).max() else 0
+}
 
 // No block is left out of the three totals, or counted in two.
 pub proof fn totals_add_up(survey: Survey) {
