@@ -9,16 +9,16 @@ const whole_color = "#ffd23e"
 const crushed_color = "#ff6a3d"
 const dark_metal = "#3a2a14"
 
-pub fn draw(pen: Pen, berth: Berth, pose: Pose) {
+pub fn draw(pen: Pen, berth: Berth, pose: Pose, struck: [Fitting]) {
   hull = berth.hull
   draw_propeller(pen, (in_meters(hull.heel()) - 0.4, in_meters(hull.keel_rise(hull.heel())) + 0.95))
   for fitting in hull.fittings {
     (half, drop) = (in_meters(fitting.kind.width) / 2.0, in_meters(fitting.kind.drop))
     pen.moved((in_meters(fitting.at), in_meters(hull.keel_rise(fitting.at))), 1.0, () => {
-      squeeze = deepest_squeeze(berth, fitting, pose)
       if fitting.kind == :rudder { pen.box(0.2, 1.4, 0.25, 1.4, dark_metal) }
-      if squeeze > 0.0 {
-        draw_crushed(pen, fitting, half, min(squeeze, drop) - drop)
+      if struck.has(fitting) {
+        squeeze = deepest_squeeze(berth, fitting, pose).clamp(0.0, drop)
+        draw_crushed(pen, fitting, half, squeeze - drop)
       } else {
         draw_whole(pen, fitting, half, -drop)
       }

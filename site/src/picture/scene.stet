@@ -22,7 +22,7 @@ pub fn draw(pen: Pen, docking: Docking, pose: Pose, readings: [Reading], time: F
     water.draw_behind(pen, docking, time)
     guides.draw_in_dock(pen, camera, docking.ship.berth)
     blocks.draw(pen, readings)
-    vessel.draw(pen, docking.ship, pose, time)
+    vessel.draw(pen, docking.ship, pose, docking.struck, time)
     water.draw_in_front(pen, docking, time)
     guides.draw_pivot(pen, camera, docking)
     basin.draw_section(pen, camera)

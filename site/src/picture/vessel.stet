@@ -1,7 +1,7 @@
 // The ship's hull, which is drawn from her baseline amidships.
 import ../rules/contact { Pose }
 import ../rules/fleet { Ship }
-import ../rules/hull { Hull }
+import ../rules/hull { Fitting, Hull }
 import ../rules/units { Length, in_meters }
 import ./fittings
 import ./pen { Pen, Point, curve, rectangle }
@@ -14,12 +14,12 @@ const paints: List<Text> = [
 // The deck amidships is this far above the water.
 const freeboard = 1.7
 
-pub fn draw(pen: Pen, ship: Ship, pose: Pose, time: F64) {
+pub fn draw(pen: Pen, ship: Ship, pose: Pose, struck: [Fitting], time: F64) {
   hull = ship.berth.hull
 
   // The rules tilt her by a shear, so the picture does too. At these angles it looks like a turn.
   pen.sheared((in_meters(pose.offset), in_meters(pose.lift)), in_meters(pose.slope), () => {
-    fittings.draw(pen, ship.berth, pose)
+    fittings.draw(pen, ship.berth, pose, struck)
     pen.moved(
       (0.0, in_meters(hull.draft) + freeboard),
       1.0,

@@ -28,7 +28,14 @@ pub type Docking {
   // This is 0 when the pump is still, and 1 at full speed.
   pub readonly flow: F64 = 0.0,
   pub readonly touch: Touch? = none,
+  // The fittings that have met a block. One can be lifted clear again as she pivots, but it's still
+  // crushed.
+  pub readonly struck: List<Fitting> = [],
 }
+  // No fitting is harmed while she's afloat, or if she has landed within her leeway.
+  claim @struck.is_empty() or (@touch is some(touch) and touch.offset.abs() > @ship.berth.leeway)
+  // A fitting that's the first part of her to meet a block is crushed.
+  claim if @touch?.fitting is some(first) { @struck.has(first) }
 
 pub fn Docking.new(ship: Ship) -> Docking {
   Docking { ship, level: full_level, slosh: Slosh { shift: in_meters(ship.natural_swing) } }
@@ -49,6 +56,7 @@ pub fn surface_of(slosh: Slosh, level: Length) -> Surface {
 
 pub fn Docking.pose(self) -> Pose {
   claim if @touch is some(touch) { result.offset == touch.offset }
+  claim result.offset == @offset()
 
   touch = @touch else return balance.floating_pose(@ship.berth.hull, @offset(), @surface())
 
@@ -79,13 +87,17 @@ pub fn Docking.outcome(self) -> Survey? {
     found.crushed_fittings.is_empty()
   }
 
-  if @is_dry() { Survey(@ship.berth, @pose()) } else { none }
+  if @is_dry() { Survey(@ship.berth, @pose(), struck: @struck) } else { none }
 }
 
 pub fn Docking.advance(edit self, seconds: F64, is_pumping: Bool) {
   // The water never rises, and a ship that has touched stays where she touched.
   claim @level <= old @level
   claim if old @touch is not none { identical(@touch, old @touch) }
+
+  // A crushed fitting is never whole again.
+  claim every fitting in old @struck { @struck.has(fitting) }
+  claim if has_missed_nothing(old self) { has_missed_nothing(self) }
 
   steps = (seconds / longest_step).ceil().to_int_clamped(0, 1000)
   for _ in 0..steps { @step(seconds / F64(steps), is_pumping) }
@@ -94,16 +106,79 @@ pub fn Docking.advance(edit self, seconds: F64, is_pumping: Bool) {
 fn Docking.step(edit self, seconds: F64, is_pumping: Bool) {
   claim @level <= old @level
   claim if old @touch is not none { identical(@touch, old @touch) }
+  claim every fitting in old @struck { @struck.has(fitting) }
+  claim has_missed_nothing(self)
 
   spin = seconds / spin_seconds
   @flow = (@flow + if is_pumping and not @is_dry() { spin } else { -spin }).clamp(0.0, 1.0)
   rate = if @touch is none { afloat_rate } else { aground_rate }
   @level -= from_meters(rate * @flow * seconds).clamp(0, @level)
   @slosh.advance(seconds, @depth(), @flow, in_meters(@ship.natural_swing))
-  if @touch is none { @touch = @find_touch() }
+  @notice_contacts()
+}
+
+// She's afloat only if nothing touches a block, and every fitting that's on a block is crushed.
+spec fn has_missed_nothing(docking: Docking) -> Bool {
+  berth = docking.ship.berth
+  if docking.pose() returns pose {
+    if docking.touch is none {
+      every block in berth.blocks { not contact.is_touching(berth.hull, pose, block) }
+    } else {
+      every it in berth.hull.fittings {
+        docking.struck.has(it) or not survey.is_on_a_block(berth, pose, it)
+      }
+    }
+  }
+}
+
+fn Docking.notice_contacts(edit self) {
+  claim @level == old @level
+  claim if old @touch is not none { identical(@touch, old @touch) }
+  claim every fitting in old @struck { @struck.has(fitting) }
+  claim has_missed_nothing(self)
+
+  if @touch is none {
+    touch = @find_touch() else return
+    if touch.fitting is some(first) { @struck.push(first) }
+    @touch = touch
+  }
+
+  @struck.append(@new_strikes())
+}
+
+fn Docking.new_strikes(self) -> List<Fitting> {
+  require @touch is not none
+  claim every it in result {
+    survey.is_on_a_block(@ship.berth, @pose(), it) and @ship.berth.hull.fittings.has(it)
+  }
+
+  claim if @pose() returns now {
+    every it in @ship.berth.hull.fittings {
+      if survey.is_on_a_block(@ship.berth, now, it) { result.has(it) != @struck.has(it) }
+    }
+  }
+
+  // Her pose is slow to find, so it's skipped where nothing can be struck.
+  berth = @ship.berth
+  if @offset().abs() <= berth.leeway or berth.hull.fittings.all(it => @struck.has(it)) { return [] }
+  pose = @pose()
+  berth.hull.fittings.filter(it => not @struck.has(it) and survey.is_on_a_block(berth, pose, it))
 }
 
 fn Docking.find_touch(self) -> Touch? {
+  spec hull = @ship.berth.hull
+  spec blocks = @ship.berth.blocks
+  claim (result is none) == every block in blocks { not contact.is_touching(hull, @pose(), block) }
+
+  // She's held where she is, by a block that the named part of her really touches.
+  claim if result is some(touch) {
+    touch.offset == @offset() and 0 <= touch.block_index < blocks.size and match touch.fitting {
+      some(part) => hull.fittings.has(part)
+        and contact.is_fitting_on(hull, part, @pose(), blocks[touch.block_index])
+      none => contact.is_keel_on(hull, @pose(), blocks[touch.block_index])
+    }
+  }
+
   (berth, pose) = (@ship.berth, @pose())
   block_index = try berth.blocks.find_where(block => contact.is_touching(berth.hull, pose, block))
   block = berth.blocks[block_index]

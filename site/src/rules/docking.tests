@@ -1,4 +1,5 @@
 import ./fleet { ShipNumber }
+import ./samples { stirred_up }
 
 const frame = 1.0 / 30.0
 
@@ -75,6 +76,37 @@ test "every fitting that meets a block on the way down is in the verdict" (
   expect outcome.crushed_fittings.map(fitting => fitting.at) == struck.keys().sorted()
   expect (outcome.total_load() - docking.ship.berth.hull.weight).abs() < 50
   if docking.touch?.fitting is some(first) { expect outcome.crushed_fittings.has(first) }
+}
+
+// Pumps the dock dry a step at a time, and returns every fitting that was ever on a block.
+fn drain_and_watch(edit docking: Docking) -> List<Fitting> {
+  var struck = List<Fitting>()
+  while not docking.is_dry() {
+    docking.advance(longest_step, true)
+    struck.append(Survey(docking.ship.berth, docking.pose()).crushed_fittings)
+  }
+
+  docking.ship.berth.hull.fittings.filter(it => struck.has(it) or docking.touch?.fitting == it)
+}
+
+test "a rudder that strikes a block as she pivots stays crushed, though she settles with it clear" {
+  var docking = stirred_up(498, 5500 * millimeter, 31)
+  struck = drain_and_watch(edit docking)
+  at_rest = docking.ship.survey_at(docking.offset()).crushed_fittings
+  expect at_rest.map(it => it.kind.name) == ["sonar_dome", "thruster"]
+  expect struck.map(it => it.kind.name) == ["rudder", "sonar_dome", "thruster"]
+  expect docking.outcome()?.crushed_fittings == struck
+}
+
+test "however wide she's swinging, the verdict has just the fittings that met a block" (
+  number: ShipNumber,
+  tenths: u8,
+) {
+  set_time_limit(120s)
+  var docking = stirred_up(number, 5500 * millimeter, Int(tenths) % 60)
+  struck = drain_and_watch(edit docking)
+  expect docking.outcome()?.crushed_fittings == struck
+  expect docking.outcome()?.verdict == docking.ship.survey_at(docking.offset()).verdict
 }
 
 test "a block that's shown crushed on the way down is crushed in the verdict" (

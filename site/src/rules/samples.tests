@@ -1,7 +1,9 @@
 // A ship with round numbers, for tests whose answers are worked out by hand.
 import ./berth { Berth }
+import ./docking { Docking }
+import ./fleet { Ship, ShipNumber }
 import ./hull { Fitting, Hull }
-import ./units { meter, millimeter, tonne }
+import ./units { Length, meter, millimeter, tonne }
 
 // Her keel runs from -12 m to 12 m. Her rudder is from -14.8 m to -13.2 m, and her sonar dome is
 // from 2.25 m to 3.75 m.
@@ -19,3 +21,13 @@ pub fn sample_hull() -> Hull {
 }
 
 pub fn sample_berth() -> Berth { Berth(sample_hull(), meter) }
+
+// A ship whose player has pumped at all the wrong times until the water was down to `level`, and
+// has then waited. She's swinging as far as the mooring lines let her, which random bursts seldom
+// do.
+pub fn stirred_up(number: ShipNumber, level: Length, tenths_waited: Int) -> Docking {
+  var docking = Docking(Ship(number))
+  while docking.level > level { docking.advance(0.1, not docking.slosh.is_calmed_by_pump()) }
+  for _ in 0..tenths_waited { docking.advance(0.1, false) }
+  docking
+}

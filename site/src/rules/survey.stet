@@ -26,21 +26,17 @@ pub type Survey {
   pub readonly verdict: Verdict,
 }
 
-// The table of stars in README.md. It goes by the loads and contacts, and not by any survey of
-// them.
-pub spec fn stars_earned(berth: Berth, pose: Pose) -> Int {
-  if any fitting in berth.hull.fittings { is_on_a_block(berth, pose, fitting) } { return 0 }
-  if any block in berth.blocks { contact.load(berth.hull, pose, block) > berth.rating } { return 1 }
-  if any block in berth.blocks {
-    100 * contact.load(berth.hull, pose, block) > 80 * berth.rating
-  } {
-    return 2
-  }
-
+// The table of stars in README.md, worked out from the loads and contacts themselves.
+pub spec fn stars_earned(berth: Berth, pose: Pose, struck: [Fitting]) -> Int {
+  (hull, blocks, rating) = (berth.hull, berth.blocks, berth.rating)
+  if any it in hull.fittings { struck.has(it) or is_on_a_block(berth, pose, it) } { return 0 }
+  if any block in blocks { contact.load(hull, pose, block) > rating } { return 1 }
+  if any block in blocks { 100 * contact.load(hull, pose, block) > 80 * rating } { return 2 }
   3
 }
 
-pub fn Survey.new(berth: Berth, pose: Pose) -> Survey {
+// `struck` has the fittings that met a block on her way down to this pose.
+pub fn Survey.new(berth: Berth, pose: Pose, struck: [Fitting] = []) -> Survey {
   // Each block is reported exactly once.
   claim result.readings.size == berth.blocks.size
   claim every i, reading in result.readings { reading.block == berth.blocks[i] }
@@ -61,8 +57,9 @@ pub fn Survey.new(berth: Berth, pose: Pose) -> Survey {
     }
   }
 
-  // A fitting is crushed just if it's on a block.
-  claim result.crushed_fittings == berth.hull.fittings.filter(it => is_on_a_block(berth, pose, it))
+  // A fitting is crushed just if it's on a block, or has been.
+  claim result.crushed_fittings
+    == berth.hull.fittings.filter(it => struck.has(it) or is_on_a_block(berth, pose, it))
 
   // The verdict comes from those loads and contacts.
   claim (result.verdict == :fitting_crushed) == (result.crushed_fittings.size > 0)
@@ -74,10 +71,11 @@ pub fn Survey.new(berth: Berth, pose: Pose) -> Survey {
     (result.verdict == :textbook) == result.readings.all(it => is_easy(it.load, berth.rating))
   }
 
-  claim result.verdict.stars == stars_earned(berth, pose)
+  claim result.verdict.stars == stars_earned(berth, pose, struck)
 
   readings = berth.blocks.map(block => read_block(berth, pose, block))
-  crushed_fittings = berth.hull.fittings.filter(fitting => is_on_a_block(berth, pose, fitting))
+  crushed_fittings =
+    berth.hull.fittings.filter(it => struck.has(it) or is_on_a_block(berth, pose, it))
   Survey { readings, crushed_fittings, verdict: judge(readings, crushed_fittings, berth.rating) }
 }
 
@@ -87,9 +85,10 @@ fn read_block(berth: Berth, pose: Pose, block: Block) -> Reading {
   Reading { block, load, state }
 }
 
-fn is_on_a_block(berth: Berth, pose: Pose, fitting: Fitting) -> Bool {
+pub fn is_on_a_block(berth: Berth, pose: Pose, fitting: Fitting) -> Bool {
   claim result
     == any block in berth.blocks { contact.is_fitting_on(berth.hull, fitting, pose, block) }
+  claim if result and berth.hull.fittings.has(fitting) { pose.offset.abs() > berth.leeway }
 
   berth.blocks.any(block => contact.is_fitting_on(berth.hull, fitting, pose, block))
 }
@@ -133,8 +132,12 @@ pub proof fn the_mark_spares_every_fitting(berth: Berth, pose: Pose) {
 }
 
 // Nobody is praised for a docking that broke something.
-pub proof fn praise_means_no_damage(berth: Berth, pose: Pose) {
-  claim if Survey(berth, pose).verdict.stars >= 2 {
+pub proof fn praise_means_no_damage(berth: Berth, pose: Pose, struck: [Fitting]) {
+  claim if Survey(berth, pose, struck: struck).verdict.stars >= 2 {
+    every fitting in berth.hull.fittings { not struck.has(fitting) }
+  }
+
+  claim if Survey(berth, pose, struck: struck).verdict.stars >= 2 {
     every block in berth.blocks {
       contact.load(berth.hull, pose, block) <= berth.rating
         and every fitting in berth.hull.fittings {
