@@ -28,6 +28,8 @@ const slice_count = 12
 
 // The pose of a ship that's held `offset` from the mark, and is free to sink and to tilt.
 pub fn resting_pose(berth: Berth, offset: Length, surface: Surface) -> Pose {
+  claim result.offset == offset
+
   supports = block_supports(berth, offset) + water_supports(berth.hull, offset, surface)
   center = center_of_weight(berth.hull)
 

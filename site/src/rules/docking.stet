@@ -38,6 +38,8 @@ pub type Docking {
   claim if @touch?.fitting is some(first) { @struck.has(first) }
 
 pub fn Docking.new(ship: Ship) -> Docking {
+  claim identical(result.ship, ship) and result.level == full_level and result.touch is none
+
   Docking { ship, level: full_level, slosh: Slosh { shift: in_meters(ship.natural_swing) } }
 }
 
@@ -46,7 +48,11 @@ pub fn Docking.is_dry(self) -> Bool { @level == 0 }
 pub fn Docking.depth(self) -> F64 { in_meters(@level) }
 
 // How far the ship is ahead of the mark.
-pub fn Docking.offset(self) -> Length { @touch?.offset else from_meters(@slosh.shift) }
+pub fn Docking.offset(self) -> Length {
+  claim if @touch is some(touch) { result == touch.offset }
+
+  @touch?.offset else from_meters(@slosh.shift)
+}
 
 pub fn Docking.surface(self) -> Surface { surface_of(@slosh, @level) }
 
@@ -57,6 +63,15 @@ pub fn surface_of(slosh: Slosh, level: Length) -> Surface {
 pub fn Docking.pose(self) -> Pose {
   claim if @touch is some(touch) { result.offset == touch.offset }
   claim result.offset == @offset()
+
+  // She floats until she touches, and in a dry dock nothing but the blocks holds her up.
+  claim if @touch is none {
+    result == balance.floating_pose(@ship.berth.hull, @offset(), @surface())
+  }
+
+  claim if @touch is some(touch) and @level == 0 {
+    result == balance.resting_pose(@ship.berth, touch.offset, balance.dry)
+  }
 
   touch = @touch else return balance.floating_pose(@ship.berth.hull, @offset(), @surface())
 
@@ -69,9 +84,48 @@ pub fn Docking.pose(self) -> Pose {
 // The blocks as they are now. One can be overloaded for a moment as she settles, and doesn't count
 // as crushed unless it's left that way.
 pub fn Docking.readings(self) -> List<Reading> {
+  spec berth = @ship.berth
+
+  // Each block is shown exactly once, with the load that it has now.
+  claim result.size == berth.blocks.size
+  claim every i, it in result {
+    it.block == berth.blocks[i] and it.load == contact.load(berth.hull, @pose(), it.block)
+  }
+
+  // It's shown clear just if it doesn't touch her, so one that carries weight never is.
+  claim every it in result { (it.state == :clear) == (it.load == 0) }
+  claim if @pose() returns pose {
+    every it in result {
+      (it.state != :clear) == contact.is_touching(berth.hull, pose, it.block)
+    }
+  }
+
+  // It's shown crushed just if it's overloaded, and still will be once the dock is dry.
+  claim if @touch is some(touch) {
+    lies = balance.resting_pose(berth, touch.offset, balance.dry)
+    every it in result {
+      last_load = contact.load(berth.hull, lies, it.block)
+      (it.state == :crushed) == (it.load > berth.rating and last_load > berth.rating)
+    }
+  }
+
+  // The picture of a dry dock agrees with the report.
+  claim if @outcome() is some(found) { result == found.readings }
+
   now = Survey(@ship.berth, @pose()).readings
   touch = @touch else return now
-  at_rest = @ship.survey_at(touch.offset).readings
+  without_passing_overloads(now, @ship.survey_at(touch.offset).readings)
+}
+
+fn without_passing_overloads(now: [Reading], at_rest: [Reading]) -> List<Reading> {
+  require now.size == at_rest.size
+  claim result.size == now.size
+  claim every i, it in result { it.block == now[i].block and it.load == now[i].load }
+  claim every i, it in result { (it.state == :clear) == (now[i].state == :clear) }
+  claim every i, it in result {
+    (it.state == :crushed) == (now[i].state == :crushed and at_rest[i].state == :crushed)
+  }
+
   List.filled_by(now.size, i => {
     is_passing = now[i].state == :crushed and at_rest[i].state != :crushed
     if is_passing { Reading { ..now[i], state: :loaded } } else { now[i] }
@@ -87,6 +141,13 @@ pub fn Docking.outcome(self) -> Survey? {
     found.crushed_fittings.is_empty()
   }
 
+  // It's the survey of this ship, as she lies where she came down.
+  claim if result is some(found) { found == Survey(@ship.berth, @pose(), struck: @struck) }
+  claim if result is some(found) and @touch is some(touch) {
+    lies = balance.resting_pose(@ship.berth, touch.offset, balance.dry)
+    found.verdict.stars == survey.stars_earned(@ship.berth, lies, @struck)
+  }
+
   if @is_dry() { Survey(@ship.berth, @pose(), struck: @struck) } else { none }
 }
 
@@ -95,7 +156,8 @@ pub fn Docking.advance(edit self, seconds: F64, is_pumping: Bool) {
   claim @level <= old @level
   claim if old @touch is not none { identical(@touch, old @touch) }
 
-  // A crushed fitting is never whole again.
+  // It's the same ship on the same blocks, and a crushed fitting is never whole again.
+  claim identical(@ship, old @ship)
   claim every fitting in old @struck { @struck.has(fitting) }
   claim if has_missed_nothing(old self) { has_missed_nothing(self) }
 
@@ -106,6 +168,7 @@ pub fn Docking.advance(edit self, seconds: F64, is_pumping: Bool) {
 fn Docking.step(edit self, seconds: F64, is_pumping: Bool) {
   claim @level <= old @level
   claim if old @touch is not none { identical(@touch, old @touch) }
+  claim identical(@ship, old @ship)
   claim every fitting in old @struck { @struck.has(fitting) }
   claim has_missed_nothing(self)
 
@@ -132,7 +195,7 @@ spec fn has_missed_nothing(docking: Docking) -> Bool {
 }
 
 fn Docking.notice_contacts(edit self) {
-  claim @level == old @level
+  claim @level == old @level and identical(@ship, old @ship)
   claim if old @touch is not none { identical(@touch, old @touch) }
   claim every fitting in old @struck { @struck.has(fitting) }
   claim has_missed_nothing(self)

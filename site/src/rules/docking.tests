@@ -109,6 +109,23 @@ test "however wide she's swinging, the verdict has just the fittings that met a 
   expect docking.outcome()?.verdict == docking.ship.survey_at(docking.offset()).verdict
 }
 
+test "a block that's overloaded only while she settles is shown as loaded" {
+  var docking = Docking(Ship(28))
+  var passing = Set<Int>()
+  docking.advance(3.5, false)
+  while not docking.is_dry() {
+    docking.advance(frame, true)
+    for i, reading in docking.readings() {
+      if reading.load > docking.ship.berth.rating and reading.state == :loaded {
+        passing.add(i + 1)
+      }
+    }
+  }
+
+  expect in_meters(docking.offset()).is_near(-2.67, 0.01) and passing.keys() == [3]
+  expect docking.readings()[2].state == :loaded
+}
+
 test "a block that's shown crushed on the way down is crushed in the verdict" (
   number: ShipNumber,
   bursts: List<Burst>,

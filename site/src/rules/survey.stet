@@ -57,6 +57,11 @@ pub fn Survey.new(berth: Berth, pose: Pose, struck: [Fitting] = []) -> Survey {
     }
   }
 
+  claim every reading in result.readings {
+    (reading.state == :clear) == (reading.load == 0)
+      and (reading.state == :crushed) == (reading.load > berth.rating)
+  }
+
   // A fitting is crushed just if it's on a block, or has been.
   claim result.crushed_fittings
     == berth.hull.fittings.filter(it => struck.has(it) or is_on_a_block(berth, pose, it))
