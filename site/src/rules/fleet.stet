@@ -3,6 +3,7 @@ import random { Rng }
 import ./balance
 import ./berth { Berth, Leeway }
 import ./hull { Fitting, FittingKind, Hull }
+import ./standing
 import ./survey { Survey }
 import ./units { Kilograms, Length, Slope, in_meters, meter, millimeter, tonne }
 
@@ -48,12 +49,32 @@ pub fn name_of(number: ShipNumber) -> Text {
   "{first_words[(number - 1) % first_words.size]} {second_words[(number - 1) % second_words.size]}"
 }
 
-pub fn Ship.new(number: ShipNumber) -> Ship {
+// A ship whose blocks haven't been rated yet, which is the slow part of making one.
+data Design { rig: Rig, difficulty: Int, berth: Berth }
+
+fn design(number: ShipNumber) -> Design {
   var rng = random.new(number)
   rig = Rig.all[(number - 1) % Rig.all.size]
   difficulty = difficulty_of(edit rng, number)
   leeway = Leeway((1500 - 70 * difficulty) * millimeter)
-  var berth = Berth(make_hull(edit rng, rig, difficulty), leeway)
+  Design { rig, difficulty, berth: Berth(make_hull(edit rng, rig, difficulty), leeway) }
+}
+
+// The build works this out by trying every ship.
+const ships_that_can_rest: Int = List
+  .filled_by(fleet_size, i => design(ShipNumber(i + 1)).berth)
+  .count(berth => standing.can_rest_unharmed(berth) and standing.has_footing(berth))
+
+pub proof fn every_ship_has_a_resting_position() { claim ships_that_can_rest == 500 }
+
+pub fn Ship.new(number: ShipNumber) -> Ship {
+  // Her hull and her blocks are the ones that the build tried.
+  spec tried = design(number).berth
+  claim result.berth.hull == tried.hull and result.berth.blocks == tried.blocks
+  claim result.berth.leeway == tried.leeway and result.number == number
+
+  Design { rig, difficulty, berth: unrated } = design(number)
+  var berth = copy unrated
   berth.rating = rating_for(berth)
   natural_swing = (2200 + 100 * difficulty) * millimeter
   Ship { number, name: name_of(number), rig, berth, natural_swing, foresight: 22 - difficulty }

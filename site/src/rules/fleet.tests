@@ -8,15 +8,43 @@ test "every ship in the fleet can stand on her blocks, anywhere in the leeway, w
   set_time_limit(120s)
   for ship in all_ships() {
     (hull, leeway) = (ship.berth.hull, ship.berth.leeway)
-    for offset in [-leeway, 0, leeway] {
+    for twentieths in -20..=20 {
+      offset = leeway * twentieths / 20
       pose = balance.resting_pose(ship.berth, offset, balance.dry)
       survey = Survey(ship.berth, pose)
       expect survey.crushed_fittings.is_empty()
       expect (survey.total_load() - hull.weight).abs() < 50
+      expect standing.is_standing(ship.berth, pose)
       for fitting in hull.fittings {
         expect pose.baseline(fitting.at) + hull.tip_height(fitting) > block_height / 2
       }
     }
+  }
+}
+
+test "every ship stands, if not unharmed, as far from the mark as the mooring lines reach" {
+  set_time_limit(120s)
+  for ship in all_ships() {
+    for offset_mm in -5500..=5500 by 250 {
+      pose = balance.resting_pose(ship.berth, offset_mm * millimeter, balance.dry)
+      expect standing.is_standing(ship.berth, pose)
+    }
+  }
+}
+
+type Reach = Int where -5_500_000 <= it <= 5_500_000
+
+test "a ship stands at the places in between too" (number: ShipNumber, offset: Reach) {
+  berth = design(number).berth
+  expect standing.is_standing(berth, balance.resting_pose(berth, offset, balance.dry))
+}
+
+test "on the mark, the game brings every ship to the resting position that's proved of her" {
+  set_time_limit(120s)
+  for ship in all_ships() {
+    proved = standing.pose_on_the_mark(ship.berth) else panic("she has no blocks")
+    found = balance.resting_pose(ship.berth, 0, balance.dry)
+    expect (found.lift - proved.lift).abs() <= 3 and (found.slope - proved.slope).abs() <= 3
   }
 }
 
