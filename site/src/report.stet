@@ -41,6 +41,17 @@ data Row { number: Int, place: Length, state: Text, load: Kilograms, percent: In
 Row is fields.Fields
 
 fn rows_of(survey: Survey, rating: Kilograms) -> List<Row> {
+  // There's one row for each block, with that block's own place, state and load.
+  claim result.size == survey.readings.size
+  claim every i, row in result {
+    it = survey.readings[i]
+    row.number == i + 1
+      and row.place == it.block.at
+      and row.state == it.state.name
+      and row.load == it.load
+      and row.percent == words.percent(it.load, rating)
+  }
+
   List.filled_by(survey.readings.size, i => {
     reading = survey.readings[i]
     percent = words.percent(reading.load, rating)

@@ -35,7 +35,13 @@ fn is_seated(readings: [Reading], offset: Length) -> Bool {
 }
 
 // It's rounded up, so that a block that's over a limit never reads as just on it.
-pub fn percent(load: Kilograms, rating: Kilograms) -> Int { (100 * load).ceil_div(rating) }
+pub fn percent(load: Kilograms, rating: Kilograms) -> Int {
+  claim if rating > 0 {
+    (result > 100) == (load > rating) and (result > 80) == (100 * load > 80 * rating)
+  }
+
+  (100 * load).ceil_div(rating)
+}
 
 pub fn headline(outcome: Survey) -> Text {
   match outcome.verdict {

@@ -14,16 +14,28 @@ table cap_color(state: State) -> Str {
 }
 
 pub fn draw(pen: Pen, readings: [Reading]) {
+  // Each block is drawn exactly once.
+  claim draw_block.calls.size == readings.size
+  claim before draw_block(_, drawn) { readings.get(draw_block.calls.size) == drawn }
+
   for reading in readings {
-    pen.moved((in_meters(reading.block.at), 0.0), 1.0, () => {
-      draw_pedestal(pen)
-      top = in_meters(reading.block.top)
-      if reading.state == :crushed {
-        draw_split_cap(pen, top)
-      } else {
-        draw_cap(pen, top, reading.state)
-      }
-    })
+    pen.moved((in_meters(reading.block.at), 0.0), 1.0, () => draw_block(pen, reading))
+  }
+}
+
+fn draw_block(pen: Pen, reading: Reading) {
+  claim if reading.state == :crushed {
+    draw_split_cap called and draw_cap never called
+  } else {
+    draw_cap(state: reading.state) called and draw_split_cap never called
+  }
+
+  draw_pedestal(pen)
+  top = in_meters(reading.block.top)
+  if reading.state == :crushed {
+    draw_split_cap(pen, top)
+  } else {
+    draw_cap(pen, top, reading.state)
   }
 }
 

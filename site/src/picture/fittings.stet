@@ -10,6 +10,14 @@ const crushed_color = "#ff6a3d"
 const dark_metal = "#3a2a14"
 
 pub fn draw(pen: Pen, berth: Berth, pose: Pose, struck: [Fitting]) {
+  // Every fitting is drawn, and it's drawn crushed just if it has met a block.
+  claim every it in berth.hull.fittings {
+    if struck.has(it) { draw_crushed(fitting: it) called } else { draw_whole(fitting: it) called }
+  }
+
+  claim before draw_crushed(_, drawn) { struck.has(drawn) }
+  claim before draw_whole(_, drawn) { not struck.has(drawn) }
+
   hull = berth.hull
   draw_propeller(pen, (in_meters(hull.heel()) - 0.4, in_meters(hull.keel_rise(hull.heel())) + 0.95))
   for fitting in hull.fittings {

@@ -1,6 +1,6 @@
 // What the dry dock reveals: a bar in the ground for each block's load, and a flag on each fitting
 // that was crushed.
-import ../rules/berth { Berth }
+import ../rules/berth { Berth, Block }
 import ../rules/contact { Pose }
 import ../rules/hull { Fitting }
 import ../rules/survey { Reading, Survey }
@@ -15,6 +15,19 @@ data Chart { top: F64, meters_per_kilogram: F64, has_figures: Bool }
 
 // `progress` goes from 0 to 1 as the bars grow, from aft to forward.
 pub fn draw(pen: Pen, camera: Camera, berth: Berth, pose: Pose, survey: Survey, progress: F64) {
+  // Each block gets one bar, and each crushed fitting one flag.
+  claim draw_bar.calls.size == survey.readings.size
+  claim before draw_bar(reading: drawn) { survey.readings.get(draw_bar.calls.size) == drawn }
+  claim draw_flag.calls.size == survey.crushed_fittings.size
+  claim every fitting in survey.crushed_fittings { draw_flag(fitting: fitting) called }
+
+  // Where there's room for figures, the blocks are numbered from 1, as they are in the table.
+  claim before draw_number(_, number, block) {
+    number == draw_number.calls.size + 1 and survey.readings.get(number - 1)?.block == block
+  }
+
+  claim if camera.scale > 12.0 { draw_number.calls.size == survey.readings.size }
+
   top = -camera.pixels(6.0)
   room = top - camera.bottom - camera.pixels(20.0)
   longest = max(survey.peak_load(), berth.rating * 11 / 10)
@@ -26,14 +39,18 @@ pub fn draw(pen: Pen, camera: Camera, berth: Berth, pose: Pose, survey: Survey, 
       grown * 4.0,
       () => draw_bar(pen, camera, chart, berth, reading, 1.0 - (1.0 - grown).powi(3)),
     )
-    if chart.has_figures {
-      pen.write("{i + 1}", (in_meters(reading.block.at), 0.5), 0.58, "#1d2832")
-    }
+    if chart.has_figures { draw_number(pen, i + 1, reading.block) }
   }
 
   for i, fitting in reverse survey.crushed_fittings {
     pen.faded(progress * 3.0, () => draw_flag(pen, camera, berth, pose, fitting, i))
   }
+}
+
+fn draw_number(pen: Pen, number: Int, block: Block) {
+  claim Pen.write(text: "{number}") called
+
+  pen.write("{number}", (in_meters(block.at), 0.5), 0.58, "#1d2832")
 }
 
 fn draw_rating(pen: Pen, camera: Camera, chart: Chart, berth: Berth) {
@@ -58,6 +75,10 @@ fn draw_rating(pen: Pen, camera: Camera, chart: Chart, berth: Berth) {
 }
 
 fn draw_bar(pen: Pen, camera: Camera, chart: Chart, berth: Berth, reading: Reading, grown: F64) {
+  // Its figure is the block's whole load, in tonnes.
+  claim before Pen.write(_, text) { text == in_tonnes(reading.load).to_fixed(0) }
+  claim if chart.has_figures { Pen.write called }
+
   x = in_meters(reading.block.at)
   length = max(grown * F64(reading.load) * chart.meters_per_kilogram, camera.pixels(1.5))
   color = colors.of_reading(reading, berth.rating)
@@ -72,6 +93,8 @@ fn draw_bar(pen: Pen, camera: Camera, chart: Chart, berth: Berth, reading: Readi
 
 // Each flag is higher than the last, so that they don't cover each other on a narrow screen.
 fn draw_flag(pen: Pen, camera: Camera, berth: Berth, pose: Pose, fitting: Fitting, index: Int) {
+  claim Pen.write(text: "{fitting.kind.label} crushed") called
+
   x = in_meters(fitting.at + pose.offset)
   y = in_meters(pose.baseline(fitting.at) + berth.hull.keel_rise(fitting.at))
   pen.ring((x, y), 1.7, camera.pixels(2.0), "#ffffff")

@@ -5,6 +5,7 @@ import ../rules/survey { Reading, Survey }
 import ./basin
 import ./blocks
 import ./camera { Camera }
+import ./fittings
 import ./guides
 import ./harbor
 import ./loads
@@ -15,6 +16,9 @@ import ./water
 
 // `time` is in seconds, and moves only the scenery.
 pub fn draw(pen: Pen, docking: Docking, pose: Pose, readings: [Reading], time: F64) {
+  claim blocks.draw(readings: readings) called
+  claim fittings.draw(pose: pose, struck: docking.struck) called
+
   camera = Camera(pen.width, pen.height)
   pen.moved(camera.origin(), camera.scale, () => {
     harbor.draw(pen, camera, harbor.sky_for(docking.ship.number), time)
@@ -33,6 +37,8 @@ pub fn draw(pen: Pen, docking: Docking, pose: Pose, readings: [Reading], time: F
 
 // This goes over the rest once the dock is dry.
 pub fn draw_outcome(pen: Pen, docking: Docking, pose: Pose, outcome: Survey, progress: F64) {
+  claim loads.draw(pose: pose, survey: outcome) called
+
   camera = Camera(pen.width, pen.height)
   pen.moved(
     camera.origin(),
