@@ -4,6 +4,7 @@ import ./player {
 }
 
 import ./rules/fleet { Ship }
+import ./rules/units { in_meters }
 
 with test_tabs
 
@@ -93,6 +94,67 @@ test "the bar under each block is as long as its load, and is red just if it's c
     }
 
     expect color_of(tab, "#scene", x, end - 2.0) == expected
+  }
+}
+
+// Holding the pump from the start lands the twelfth ship 3.41 m astern, on all three fittings.
+fn wreck_twelfth_ship() -> BrowserTab {
+  tab = open_game("/?ship=12")
+  tab.resize(1400, 900)
+  drain(tab)
+  expect gauge(tab, "Landed") == "3.41 m astern"
+  tab
+}
+
+// How many pixels wide the writing is that's centered on a point, and that has a plain ground for
+// `reach` pixels to each side.
+fn ink_width(tab: BrowserTab, x: F64, y: F64, reach: Int) -> Int {
+  ground = tab.color_at(css("#scene"), x - F64(reach), y)
+  inked = List
+    .filled_by(2 * reach + 1, i => i - reach)
+    .filter(across => [-2.0, 0.0, 2.0].any(down => {
+      color = tab.color_at(css("#scene"), x + F64(across), y + down)
+      max((color.r - ground.r).abs(), (color.g - ground.g).abs()) > 70
+    }))
+
+  (inked.last() else 0) - (inked.first() else 0)
+}
+
+test "the picture agrees with the table about each block's state, number and figure" {
+  set_time_limit(300s)
+  tab = wreck_twelfth_ship()
+  floor = tab.bounding_box(css("#scene")).height - 100.0
+  (xs, states) = (places(tab).map(place => 700.0 + 20.0 * place), column(tab, 3))
+  for (number, state, cap) in [
+    (5, "crushed", "#f0503c"), (6, "loaded", "#f4c774"), (15, "clear", "#a88a60"),
+  ] {
+    expect states[number - 1] == state
+    expect color_of(tab, "#scene", xs[number - 1] - 6.0, floor - 25.5) == cap
+  }
+
+  // A test can't read a canvas's writing, but it can tell one digit from two, and two from three.
+  // The tenth block is the first whose number has two.
+  (nine, ten) = (ink_width(tab, xs[8], floor - 10.0, 8), ink_width(tab, xs[9], floor - 10.0, 8))
+  expect nine > 0 and 2 * ten > 3 * nine
+
+  loads = column(tab, 4).map(number_in)
+  expect (loads[8], loads[9], loads[12]) == (0.0, 10.9, 110.6)
+  widths =
+    [8, 9, 12].map(i => ink_width(tab, xs[i], floor + 15.0 + max(74.0 * loads[i] / 110.6, 1.5), 14))
+  expect widths[0] > 0 and 2 * widths[1] > 3 * widths[0] and 4 * widths[2] > 5 * widths[1]
+}
+
+test "each crushed fitting has a flag, which stands where that fitting is" {
+  set_time_limit(300s)
+  tab = wreck_twelfth_ship()
+  expect tab.is_visible("Crushed rudder, echo sounder and thruster")
+
+  // Every flag's white pole passes 4.8 m above the floor.
+  y = tab.bounding_box(css("#scene")).height - 100.0 - 20.0 * 4.8
+  for fitting in Ship(12).berth.hull.fittings {
+    x = 700.0 + 20.0 * (in_meters(fitting.at) - 3.41)
+    expect color_of(tab, "#scene", x, y) == "#ffffff"
+    expect color_of(tab, "#scene", x + 6.0, y) != "#ffffff"
   }
 }
 

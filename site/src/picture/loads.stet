@@ -54,6 +54,8 @@ fn draw_number(pen: Pen, number: Int, block: Block) {
 }
 
 fn draw_rating(pen: Pen, camera: Camera, chart: Chart, berth: Berth) {
+  claim Pen.write(text: "crushed over {in_tonnes(berth.rating).to_fixed(0)} t") called
+
   y = chart.top - F64(berth.rating) * chart.meters_per_kilogram
   reach = in_meters(berth.hull.length) / 2.0 + 5.0
   color = colors.of_verdict(:fitting_crushed)
