@@ -12,6 +12,9 @@ import ./sound
 import ./stage { Stage }
 import ./toolbar { Toolbar }
 
+// Nothing is written in the logbook but the end of a docking.
+claim never uses records.record except [game.finish]
+
 var listener = shortcuts.Listener()
 
 fn press_key(event: KeyEvent) {

@@ -1,4 +1,4 @@
-import test_tabs { css, in_row, role }
+import test_tabs { becomes_true, css, in_row, role }
 import ./player { calm_first_ship, crush_first_rudder, drain, gauge, open_game, pump_for }
 
 with test_tabs
@@ -48,6 +48,23 @@ test "the logbook lists each ship's own result, in order" {
     == ["2", "Silver Star", "1.20 m", "12", "Island Rose", "0.44 m"]
   expect tab.is_visible(in_row("Island Rose", role(:img, "2 of 3 stars")))
   expect tab.is_visible("3 stars from 2 ships. Choose one to dock her again.")
+}
+
+test "two tabs that dock at the same time each add their own ship, and keep the rest" {
+  set_time_limit(300s)
+  (first, second) = (open_game("/?ship=12"), open_game("/?ship=3"))
+  first.store(:local, "logbook", `{"best":[[7,{"verdict":"textbook","offset":90000}]]}`)
+  for tab in [first, second] { tab.key_down("space") }
+  expect becomes_true(20s, () => [first, second].all(tab => tab.is_visible("Block by block")))
+  for tab in [first, second] { tab.key_up("space") }
+
+  landed = [second, first].map(tab => Text(gauge(tab, "Landed").cut_last(' ').0))
+  for tab in [first, second] {
+    tab.click("Logbook")
+    expect tab.texts(css("dialog tbody tr > :first-child")) == ["3", "7", "12"]
+    expect tab.texts(css("dialog tbody tr > :last-child")) == [landed[0], "0.09 m", landed[1]]
+    expect tab.is_visible("3 stars from 3 ships. Choose one to dock her again.")
+  }
 }
 
 test "a logbook that can't be read doesn't stop the game" {

@@ -29,6 +29,13 @@ pub fn Logbook.record(edit self, ship: ShipNumber, entry: Entry) {
     (old @best).get(number) == kept or (number == ship and kept == entry)
   }
 
+  // What's kept is the better of the two, and the earlier if neither is better.
+  claim if (old @best).get(ship) is some(before) {
+    (gain, is_nearer) =
+      (entry.verdict.stars - before.verdict.stars, entry.offset.abs() < before.offset.abs())
+    @best.get(ship) == if gain > 0 or (gain == 0 and is_nearer) { entry } else { before }
+  }
+
   if @best.get(ship) is some(before) and not entry.beats(before) { return }
   @best[ship] = entry
 }
@@ -37,6 +44,9 @@ pub fn Logbook.stars(self) -> Int { @best.values().sum(entry => entry.verdict.st
 
 // The first ship that hasn't yet been docked without damage, or the last if they all have.
 pub fn Logbook.next_due(self) -> ShipNumber {
+  claim every number in 1..result { (@best.get(number)?.verdict.stars else 0) >= 2 }
+  claim result == fleet_size or (@best.get(result)?.verdict.stars else 0) < 2
+
   for number in 1..fleet_size {
     if not (@best.get(number)?.verdict is some(:safe | :textbook)) { return number }
   }
