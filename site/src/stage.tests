@@ -71,6 +71,18 @@ test "the picture shows the water and the ship where the gauges say that they ar
   expect scene_color(tab, ahead + 0.5, level + 0.8).r < 60
 }
 
+test "the bracket under the floor spans the gap that was left for the rudder" {
+  set_time_limit(300s)
+  tab = open_game()
+  tab.resize(1400, 900)
+  wait(200ms)
+
+  // The rudder is 1.6 m wide and 14.72 m aft, and has 1.5 m of leeway on each side. The bracket is
+  // yellow, and the ground is dark.
+  is_yellow = [-17.2, -16.9, -12.55, -12.25].map(ahead => scene_color(tab, ahead, -0.45).r > 120)
+  expect is_yellow == [false, true, true, false]
+}
+
 test "a ship that's down by the stern is drawn that way" {
   set_time_limit(300s)
   tab = open_game()

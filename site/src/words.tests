@@ -36,3 +36,31 @@ test "each verdict is explained by its own loads and contacts" {
     "Her fittings clear the blocks only within 0.73 m of the mark.",
   ]
 }
+
+test "the lamp and the sight's legend name each verdict for what it is" {
+  afloat = Docking(Ship(1))
+  expect Verdict.all.map(it => "{it.stars} {legend(it)}: {Advice(afloat, it).sentence()}") == [
+    "0 Crushes a fitting: Holding now would crush a fitting",
+    "1 Crushes blocks: Holding now would crush blocks",
+    "2 Safe: Hold now for a safe landing",
+    "3 Textbook: Hold now for a textbook landing",
+  ]
+}
+
+test "the status names the fitting that she's held by, until there's weight on both her ends" {
+  var run = Docking(Ship(1)), said = Set<Text>()
+  run.advance(0.7, false)
+  while not run.is_dry() {
+    now = progress(run, run.readings())
+    is_forward_loaded = run.readings().any(it => it.load > 0 and it.block.at > run.offset())
+    expect now.starts_with("She's down") == is_forward_loaded
+    said.add(now)
+    run.advance(0.1, true)
+  }
+
+  expect said.keys() == [
+    "Set her down on the mark. Pump in bursts, while the lamp is green.",
+    "Her rudder is on block 3, and she pivots there. Keep pumping.",
+    "She's down fore and aft. Pump the dock dry.",
+  ]
+}

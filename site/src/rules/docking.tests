@@ -1,5 +1,6 @@
 import ./fleet { ShipNumber }
 import ./samples { stirred_up }
+import ./units { meter }
 
 const frame = 1.0 / 30.0
 
@@ -35,6 +36,63 @@ test "the water falls only while the pump runs, and the pump runs on for a momen
   expect docking.depth().is_near(9.5 - 0.6 * 1.875, 0.005)
   docking.advance(5.0, false)
   expect docking.depth().is_near(9.5 - 0.6 * 2.0, 0.005) and docking.flow == 0.0
+}
+
+test "the pump is opened up once she's aground, and the water stops at the floor" {
+  var docking = Docking(Ship(1))
+  while docking.touch is none { docking.advance(frame, true) }
+  before = docking.depth()
+  docking.advance(2.0, true)
+  expect docking.depth().is_near(before - 0.85 * 2.0, 0.005) and docking.outcome() is none
+  docking.advance(8.0, true)
+  expect docking.level == 0 and docking.flow == 0.0
+}
+
+// Leaves the pump alone, and times her from one crossing of the mark to the next but one.
+fn time_a_swing(edit docking: Docking) -> F64 {
+  var crossings = List<Int>(), steps = 0
+  while crossings.size < 3 {
+    was_ahead = docking.offset() > 0
+    docking.advance(longest_step, false)
+    steps += 1
+    if was_ahead != (docking.offset() > 0) { crossings.push(steps) }
+  }
+
+  F64(crossings[2] - crossings[0]) * longest_step
+}
+
+test "the ship herself swings more slowly once the water has fallen" {
+  // A long wave takes 108 m / √(9.81 × depth) to come back, and the game runs 2.8 times as fast.
+  var docking = Docking(Ship(1))
+  expect time_a_swing(edit docking).is_near(3.995, 0.03)
+  docking.advance(6.0, true)
+  docking.advance(1.0, false)
+  expect docking.depth().is_near(5.9, 0.005) and time_a_swing(edit docking).is_near(5.070, 0.03)
+}
+
+test "the water piles up at the end that she has been carried toward, and tilts her with it" {
+  // She starts 2.2 m ahead, which gives the surface a slope of 0.0088. Her own trim is 0.026.
+  docking = Docking(Ship(1))
+  expect docking.surface() == Surface { level: full_level, slope: 8800 }
+  expect docking.pose() == Pose { offset: 2_200_000, lift: 7_019_360, slope: 34_800 }
+}
+
+test "as she settles, the blocks take just the weight that the water no longer bears" (
+  number: ShipNumber,
+  bursts: List<Burst>,
+) {
+  set_time_limit(120s)
+  _ = play(number, bursts, docking => {
+    touch = docking.touch else return
+    (hull, pose) = (docking.ship.berth.hull, docking.pose())
+
+    // While she's wet from end to end, the water bears her in proportion to her depth amidships.
+    tilt = touch.surface.slope * docking.level / touch.surface.level
+    depth = docking.level + tilt * pose.offset / meter - pose.lift
+    if depth <= (pose.slope - tilt).abs() * hull.length / (2 * meter) { return }
+    borne = hull.weight * depth / hull.draft
+    expect (docking.readings().sum(it => it.load) + borne - hull.weight).abs() < 50
+  })
 }
 
 test "the frame rate doesn't change where she lands" {

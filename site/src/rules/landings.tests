@@ -33,6 +33,13 @@ test "the chart has a place for every offset, with the mark in the middle" {
   expect landings[0].offset <= -5500 * millimeter and landings[0].verdict == :fitting_crushed
 }
 
+test "the forecast looks 2.2 s ahead for the first ship, and half as far for the twelfth" {
+  // The pump takes out 0.6 m a second, and loses an eighth of a second in starting.
+  (number, seconds) = each((ShipNumber(1), 2.2), (ShipNumber(12), 1.1))
+  end = forecast(Docking(Ship(number))).path.last() else panic("there's no path")
+  expect in_meters(end.level).is_near(9.5 - 0.6 * (seconds - 0.125), 0.005)
+}
+
 test "the forecast comes true if the pump is held" (number: ShipNumber, tenths: u8) {
   var run = Docking(Ship(number))
   expect forecast(run).verdict is none
