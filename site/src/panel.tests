@@ -41,6 +41,7 @@ test "she touches as the gauge comes to nothing, pivots there, and then sits dow
   position = gauge(tab, "Position")
   expect last_gap < 0.15 and tab.is_visible("Aground: she can't move now")
   expect tab.texts(role(:status)) == ["Her keel is on block 3, and she pivots there. Keep pumping."]
+  expect number_in(gauge(tab, "On the blocks")) < 10.0
   expect becomes_true(5s, () => tab.is_visible("She's down fore and aft. Pump the dock dry."))
   expect gauge(tab, "Position") == position
   expect becomes_true(5s, () => gauge(tab, "On the blocks") == "365.0 t")

@@ -46,6 +46,7 @@ test "a careful docking is a textbook one, with every block under the keel loade
   expect not tab.is_visible("Block by block")
   drain(tab)
   expect tab.is_visible("A textbook docking") and tab.is_visible(role(:img, "3 of 3 stars"))
+  expect tab.count(css("#verdict .earned")) == 3
   expect tab.is_visible("17 loaded, 7 clear, 0 crushed")
   expect column(tab, 3)
     == List.filled(2, Text("clear"))
@@ -59,6 +60,7 @@ test "a careless docking crushes the rudder, and each block is still reported on
   tab = open_game()
   crush_first_rudder(tab)
   expect tab.is_visible("Crushed rudder") and tab.is_visible(role(:img, "0 of 3 stars"))
+  expect tab.count(css("#verdict .earned")) == 0
   expect gauge(tab, "Landed").ends_with("ahead") and number_in(gauge(tab, "Landed")) > 1.5
   expect tab.is_visible("11 loaded, 9 clear, 4 crushed")
   expect ["loaded", "clear", "crushed"].map(state => column(tab, 3).count(it => it == state))

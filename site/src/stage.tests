@@ -1,5 +1,7 @@
-import test_tabs { BrowserTab, TestColor, css, wait }
+import test_tabs { BrowserTab, TestColor, becomes_true, css, wait }
 import ./player { calm_first_ship, color_of, drain, gauge, number_in, open_game, pump_for }
+import ./rules/fleet { Ship }
+import ./rules/units { in_meters }
 
 with test_tabs
 
@@ -40,6 +42,12 @@ test "calming bursts bring a textbook landing into view, and holding then lands 
   tab = open_game()
   calm_first_ship(tab)
   expect tab.is_visible("Hold now for a textbook landing")
+
+  // The forecast ends near the mark, in a green disc that's much thicker than the ground's line.
+  bottom = tab.bounding_box(css("#sight")).height.to_int_clamped(0, 1000) - 20
+  columns = List.filled_by(15, i => sight_column(tab, F64(i - 7) * 0.03, bottom - 40, bottom))
+  expect columns.any(column => column.count(color => color == "#4be39a") >= 4)
+
   tab.key_down("space")
   wait(2500ms)
   expect tab.is_visible("Aground: she can't move now") and number_in(gauge(tab, "Position")) < 0.2
@@ -81,6 +89,26 @@ test "the bracket under the floor spans the gap that was left for the rudder" {
   // yellow, and the ground is dark.
   is_yellow = [-17.2, -16.9, -12.55, -12.25].map(ahead => scene_color(tab, ahead, -0.45).r > 120)
   expect is_yellow == [false, true, true, false]
+}
+
+test "every block is drawn clear while she's afloat, and the first that she touches is ringed" {
+  set_time_limit(300s)
+  tab = open_game()
+  tab.resize(1400, 900)
+  wait(200ms)
+
+  // The first block is out of her reach, so the rest have to look as it does through the water.
+  places = Ship(1).berth.blocks.map(block => in_meters(block.at))
+  reds = places.map(at => scene_color(tab, at, 1.27).r)
+  expect reds.all(red => (red - reds[0]).abs() <= 3)
+
+  // Block 3 is 2.06 m high, and the ring is 0.9 m from the middle of its top.
+  expect scene_color(tab, places[2] - 0.9, 2.06).r < 150
+  tab.key_down("space")
+  expect becomes_true(20s, () => tab.is_visible("Aground: she can't move now"))
+  wait(200ms)
+  expect tab.is_visible("Her keel is on block 3, and she pivots there. Keep pumping.")
+  expect scene_color(tab, places[2] - 0.9, 2.06).r > 200
 }
 
 test "a ship that's down by the stern is drawn that way" {
