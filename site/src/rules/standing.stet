@@ -34,10 +34,9 @@ pub fn is_standing(berth: Berth, pose: Pose) -> Bool {
 // Whether she has a resting position that spares her fittings.
 pub fn can_rest_unharmed(berth: Berth) -> Bool {
   claim if result {
-    any pose: Pose {
-      is_standing(berth, pose)
-        and every it in berth.hull.fittings { not survey.is_on_a_block(berth, pose, it) }
-    }
+    pose_on_the_mark(berth) is some(resting)
+      and is_standing(berth, resting)
+      and every it in berth.hull.fittings { not survey.is_on_a_block(berth, resting, it) }
   }
 
   pose = pose_on_the_mark(berth) else return false
