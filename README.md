@@ -22,7 +22,7 @@ Pump the dock dry to see what every block carries.
 | 3 | Nothing is crushed, and no block carries more than 80% of its rating |
 | 2 | Nothing is crushed |
 | 1 | A block carries more than its rating, and is crushed |
-| 0 | A fitting, such as the rudder, is on a block, and is crushed |
+| 0 | A fitting, such as the rudder, has met a block, and is crushed |
 
 There are 500 ships, each made from her number, so a link such as `?ship=12` always gives the same
 one. Over the first dozen the gaps narrow, the swing grows and the dotted line shortens. Your best
@@ -31,29 +31,45 @@ in the dock, so use Enter to press another button.
 
 ## The rules that it keeps
 
-These are proved, for any hull and any pose, short of numbers so large that they overflow.
+These are proved. All but the fourth hold for any hull and any pose, short of numbers so large that
+they overflow.
 
 - **Only blocks that touch the hull carry weight.** A block has a load just if the keel or a fitting
   is pressed into it. That's judged at the point of each that's nearest the block's middle.
-- **Each block is reported exactly once,** as clear if it doesn't touch, as crushed if its load is
-  over its rating, and otherwise as loaded.
-- **The verdict comes from those loads and contacts,** as in the table above. There's none until the
-  dock is dry.
+- **Each block is reported exactly once,** with its own load: as clear if it doesn't touch, as crushed
+  if its load is over its rating, and otherwise as loaded. While she settles it's the same, except
+  that a block is crushed only if it will still be overloaded in the dry dock.
+- **The verdict comes from those loads and contacts,** and earns the stars in the table above. It's
+  the survey of the ship as she lies where she touched, and there's none until the dock is dry.
+  Finding how she lies is only tested.
+- **Every ship has a resting position that spares her fittings.** On the mark, her blocks carry her
+  weight to within 50 kg, centered within 2 mm of where it acts, and no fitting touches a block or
+  the floor. Anywhere in her leeway, she has a block under her keel on each side of her weight. The
+  build shows this by trying all 500 ships.
 - **Landing near the mark spares every fitting.** No block is laid within a ship's leeway of one,
-  and the leeway is at least half a meter. That she can stand there is tested, as it says below.
+  and the leeway is at least half a meter.
+- After each step of a docking, which is at most 1/120 s, she's afloat only if no block touches her,
+  and every fitting that's on a block is crushed. A crushed fitting stays crushed.
 - The water never rises, and a ship that has touched a block doesn't move along the dock again.
-- Writing in the logbook never costs a ship a star, or changes another ship's entry.
+- The table of blocks is given one row for each. The picture draws each block and each fitting in its
+  state. In the dry dock it gives each block one bar, and each crushed fitting one named flag. Where
+  there's room, it numbers the blocks from 1 and writes each one's load. These proofs stop at the
+  rows and at the calls that draw, so where and how those appear is only tested.
+- Writing in the logbook keeps the better docking, and never costs a ship a star or changes another
+  ship's entry. A browser can still lose a write if two tabs save within a few milliseconds.
 
 These are only tested.
 
-- **Every ship has a resting position that spares her fittings.** Each of the 500 is stood on the
-  mark and at both ends of her leeway. Her blocks carry her weight to within 50 kg, and her fittings
-  are clear of the floor. Each is also docked for three stars by a simulated pilot, with the pump alone.
-- The sizes of the loads, the pose that balances them, and the pivot.
-- The swing, which follows the law for a long wave in shallow water, at 2.8 times its real speed.
-- Finding the first touch, and the sight's colors and forecast.
-- The controls, and what the page shows. Tests read back the gauges, the tables, and pixels of both
-  pictures. No test listens to the sound.
+- **A link always gives the same ship.** The tests hold a fingerprint of all 500 and their blocks.
+- The game finds the pose that balances her. Each ship is stood at 41 places in her leeway, and every
+  25 cm as far as the mooring lines reach, and some are stood at random places. On the mark it's the
+  pose that's proved. Each is also docked for three stars by a simulated pilot, with the pump alone.
+- The hull's shape, the sizes of the loads, the pivot, and the weight that the water bears meanwhile.
+- The pump's rates, and the swing, which follows the law for a long wave in shallow water at 2.8
+  times its real speed.
+- The sight's colors and forecast.
+- The controls, and that the page shows and records the docking that's being played. Tests read back
+  the gauges, the tables, the logbook, and pixels of both pictures. No test listens to the sound.
 
 The brief left some things open, and they were decided like this.
 
@@ -61,12 +77,13 @@ The brief left some things open, and they were decided like this.
 - A block is judged by the load that it's left with. One that's briefly overloaded while she settles
   isn't crushed.
 - A fitting that swings into the side of a block is crushed, and holds the ship there.
+- A fitting that strikes a block as she pivots is crushed, even if she settles with it lifted clear.
 
 ## The code
 
 site/src/rules has the rules, with no vars or views. Start at survey.stet for the verdict, and at
-docking.stet for the play. site/src/picture draws on the canvases, and the rest of site/src is the
-page's state and views.
+docking.stet for the play. standing.stet says what it means for a ship to stand on her blocks.
+site/src/picture draws on the canvases, and the rest of site/src is the page's state and views.
 
 It uses Stet's look, data tables, dialogs, shortcuts, tooltips and icons. The pump's keys don't go
 through widgets/shortcuts, since that reports a press and not a hold.
