@@ -48,8 +48,8 @@ they overflow.
   build shows this by trying all 500 ships.
 - **Landing near the mark spares every fitting.** No block is laid within a ship's leeway of one,
   and the leeway is at least half a meter.
-- After each step of a docking, which is at most 1/120 s, she's afloat only if no block touches her,
-  and every fitting that's on a block is crushed. A crushed fitting stays crushed.
+- After each of a docking's small steps, she's afloat only if no block touches her, and every fitting
+  that's on a block is crushed. A crushed fitting stays crushed.
 - The water never rises, and a ship that has touched a block doesn't move along the dock again.
 - The table of blocks is given one row for each. The picture draws each block and each fitting in its
   state. In the dry dock it gives each block one bar, and each crushed fitting one named flag. Where
