@@ -1,5 +1,5 @@
 import test_tabs { BrowserTab, css, role, wait }
-import ./player { gauge, is_pumping, open_game, pump_for }
+import ./player { drain, gauge, is_pumping, open_game, pump_for }
 
 with test_tabs
 
@@ -23,6 +23,18 @@ test "the arrows bring in another ship with a full dock, and the address names h
   expect ship_shown(tab) == ["Ship 2", "Silver Star"]
   tab.click("Previous ship")
   expect ship_shown(tab) == ["Ship 1", "Morning Puffin"]
+}
+
+test "going back to an earlier ship's address brings her in again" {
+  set_time_limit(300s)
+  tab = open_game("/?ship=3")
+  drain(tab)
+  tab.click("see each one")
+  tab.click("Next ship")
+  tab.back()
+  expect tab.address() == "/?ship=3" and ship_shown(tab) == ["Ship 3", "Northern Marigold"]
+  tab.forward()
+  expect tab.address() == "/?ship=4" and ship_shown(tab) == ["Ship 4", "Patient Otter"]
 }
 
 test "a link to a later ship gives the same ship in a browser as in the fleet's tests" {
