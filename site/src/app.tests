@@ -1,3 +1,4 @@
+import random
 import test_tabs { BrowserTab, css, role, wait }
 import ./player { drain, gauge, is_pumping, open_game, pump_for }
 
@@ -35,6 +36,36 @@ test "going back to an earlier ship's address brings her in again" {
   expect tab.address() == "/?ship=3" and ship_shown(tab) == ["Ship 3", "Northern Marigold"]
   tab.forward()
   expect tab.address() == "/?ship=4" and ship_shown(tab) == ["Ship 4", "Patient Otter"]
+}
+
+type Move = next | previous | back_or_forward | reload
+
+test "however the player moves about, the address names the ship that's in the dock" {
+  set_time_limit(300s)
+
+  // This leaves two entries in the tab's history, with the page at the later one.
+  tab = open_game("/?ship=3")
+  drain(tab)
+  tab.click("see each one")
+  var is_at_latest = true, rng = random.new(1)
+  drawn = List.filled_by(60, _ => Move.all[rng.below(Move.all.size)])
+  for move in List.filled(2, Move.back_or_forward) + drawn {
+    (before, had_verdict) = (ship_shown(tab), tab.is_visible("Block by block"))
+    match move {
+      :next => tab.press("n")
+      :previous => tab.press("p")
+      :reload => tab.reload()
+      :back_or_forward => {
+        if is_at_latest { tab.back() } else { tab.forward() }
+        is_at_latest = not is_at_latest
+
+        // A move to the same ship's address doesn't cost her docking.
+        if ship_shown(tab) == before { expect tab.is_visible("Block by block") == had_verdict }
+      }
+    }
+
+    expect ship_shown(tab)[0] == tab.address().cut('#').0.replace("/?ship=", "Ship ")
+  }
 }
 
 test "a link to a later ship gives the same ship in a browser as in the fleet's tests" {
