@@ -34,8 +34,15 @@ pub var revealed = 0.0
 pub var clock = 0.0
 
 // A link can name a ship. Otherwise the player goes on from where the logbook leaves off.
-fn first_ship() -> ShipNumber {
-  ShipNumber.of(router.query("ship")?.to_int() else 0) else records.book.next_due()
+fn first_ship() -> ShipNumber { linked_ship() else records.book.next_due() }
+
+fn linked_ship() -> ShipNumber? { ShipNumber.of(try router.query("ship")?.to_int()) }
+
+// Back and Forward can change the address without loading the page again.
+task follow_the_address {
+  restart on router.url
+
+  if linked_ship() is some(number) and number != @current.ship.number { bring_in(number) }
 }
 
 pub fn bring_in(number: ShipNumber) {
