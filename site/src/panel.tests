@@ -1,5 +1,5 @@
 import test_tabs { becomes_true, css, role, wait }
-import ./player { gauge, number_in, open_game }
+import ./player { gauge, number_in, open_game, pump_for }
 
 with test_tabs
 
@@ -45,4 +45,15 @@ test "she touches as the gauge comes to nothing, pivots there, and then sits dow
   expect becomes_true(5s, () => tab.is_visible("She's down fore and aft. Pump the dock dry."))
   expect gauge(tab, "Position") == position
   expect becomes_true(5s, () => gauge(tab, "On the blocks") == "365.0 t")
+}
+
+test "the gauge doesn't say that the dock is dry while there's water to pump" {
+  set_time_limit(300s)
+
+  // This burst leaves 3 mm.
+  tab = open_game("/?ship=49")
+  pump_for(tab, 13400ms)
+  wait(1s)
+  expect tab.is_visible("She's down fore and aft. Pump the dock dry.")
+  expect gauge(tab, "Water") == "0.01 m"
 }

@@ -3,8 +3,8 @@ import ./player {
   calm_first_ship, color_of, crush_first_rudder, drain, gauge, is_pumping, number_in, open_game,
 }
 
-import ./rules/fleet { Ship }
-import ./rules/units { in_meters }
+import ./rules/fleet { Ship, ShipNumber }
+import ./rules/units { in_meters, in_tonnes }
 
 with test_tabs
 
@@ -70,6 +70,23 @@ test "a careless docking crushes the rudder, and each block is still reported on
   tab.click("Load")
   expect column(tab, 4).map(number_in)
     == column(tab, 4).map(number_in).sorted_by(it => it.ordered_bits())
+}
+
+// Holding the pump from the start leaves under 50 kg on one of ship 174's blocks, and under 50 kg
+// too much on one of ship 429's.
+test "a load that's only just over nothing, or over the rating, doesn't read as on it" {
+  set_time_limit(300s)
+  (number, state) = each((ShipNumber(174), "loaded"), (ShipNumber(429), "crushed"))
+  tab = open_game("/?ship={number}")
+  drain(tab)
+  limit = if state == "crushed" { in_tonnes(Ship(number).berth.rating) } else { 0.0 }
+  var least = 999.0
+  states = column(tab, 3)
+  for i, load in column(tab, 4) {
+    if states[i] == state { least = min(least, number_in(load)) }
+  }
+
+  expect least.is_near(limit + 0.1, 0.001)
 }
 
 test "the bar under each block is as long as its load, and is red just if it's crushed" {
