@@ -46,7 +46,7 @@ view ShipHeading() {
 
 view Gauges() {
   <dl class="gauges">
-    <div><dt>"Water"</dt><dd>{words.meters(game.current.level)}</dd></div>
+    <div><dt>"Water"</dt><dd>{words.depth(game.current.level)}</dd></div>
     <div>
       <dt>"One swing takes"</dt><dd>"{slosh.period(game.current.depth()).to_fixed(1)} s"</dd>
     </div>

@@ -27,7 +27,10 @@ pub view Summary(survey: Survey) {
 pub view Totals(survey: Survey) {
   <dl class="gauges">
     <div><dt>"Landed"</dt><dd>{words.position(game.current.offset())}</dd></div>
-    <div><dt>"Heaviest load"</dt><dd>{words.tonnes(survey.peak_load())}</dd></div>
+    <div>
+      <dt>"Heaviest load"</dt>
+      <dd>{words.load(survey.peak_load(), game.current.ship.berth.rating)}</dd>
+    </div>
     <div class="whole-row">
       <dt>"Blocks · " <a href="#blocks">"see each one"</a></dt>
       <dd>
@@ -92,7 +95,7 @@ pub view BlockTable(survey: Survey) {
           >
             {row.state}
           </span>
-          "load" => "{words.tonnes(row.load)}"
+          "load" => "{words.load(row.load, @rating)}"
           "percent" => "{row.percent}%"
           else => "{row.number}"
         }

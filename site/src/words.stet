@@ -8,6 +8,24 @@ pub fn meters(length: Length) -> Text { "{in_meters(length).to_fixed(2)} m" }
 
 pub fn tonnes(weight: Kilograms) -> Text { "{in_tonnes(weight).to_fixed(1)} t" }
 
+pub fn load(weight: Kilograms, rating: Kilograms) -> Text {
+  tonnes(rounded(weight, 100, limit: rating))
+}
+
+pub fn depth(level: Length) -> Text { meters(rounded(level, 10 * millimeter)) }
+
+// The whole number of steps that's written for an amount.
+pub fn rounded(amount: Int, step: Int, limit: Int = 0) -> Int {
+  require amount >= 0 and step > 0
+  claim result % step == 0 and (result - amount).abs() < step
+
+  // Something never reads as nothing, and an amount reads as over the limit just if it is.
+  claim (result > 0) == (amount > 0)
+  claim if limit % step == 0 { (result > limit) == (amount > limit) }
+
+  (amount + step / 2) / step * step
+}
+
 // It's rounded away from the mark, so that a landing outside the leeway never reads as just on it.
 pub fn distance(offset: Length) -> Text {
   meters(offset.abs().ceil_div(10 * millimeter) * 10 * millimeter)

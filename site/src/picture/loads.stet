@@ -4,7 +4,8 @@ import ../rules/berth { Berth, Block }
 import ../rules/contact { Pose }
 import ../rules/hull { Fitting }
 import ../rules/survey { Reading, Survey }
-import ../rules/units { in_meters, in_tonnes }
+import ../rules/units { in_meters, in_tonnes, tonne }
+import ../words
 import ./basin
 import ./camera { Camera }
 import ./colors
@@ -78,7 +79,10 @@ fn draw_rating(pen: Pen, camera: Camera, chart: Chart, berth: Berth) {
 
 fn draw_bar(pen: Pen, camera: Camera, chart: Chart, berth: Berth, reading: Reading, grown: F64) {
   // Its figure is the block's whole load, in tonnes.
-  claim before Pen.write(_, text) { text == in_tonnes(reading.load).to_fixed(0) }
+  claim before Pen.write(_, text) {
+    text == in_tonnes(words.rounded(reading.load, tonne, limit: berth.rating)).to_fixed(0)
+  }
+
   claim if chart.has_figures { Pen.write called }
 
   x = in_meters(reading.block.at)
@@ -90,7 +94,8 @@ fn draw_bar(pen: Pen, camera: Camera, chart: Chart, berth: Berth, reading: Readi
   // The figure has the ground behind it, in case it falls on the line of the rating.
   y = chart.top - length - camera.pixels(9.0)
   pen.box(x - 0.6, y - camera.pixels(6.0), 1.2, camera.pixels(13.0), basin.ground_color)
-  pen.write(in_tonnes(reading.load).to_fixed(0), (x, y), camera.pixels(11.0), color)
+  figure = in_tonnes(words.rounded(reading.load, tonne, limit: berth.rating)).to_fixed(0)
+  pen.write(figure, (x, y), camera.pixels(11.0), color)
 }
 
 // Each flag is higher than the last, so that they don't cover each other on a narrow screen.

@@ -73,6 +73,9 @@ pub fn Ship.new(number: ShipNumber) -> Ship {
   claim result.berth.hull == tried.hull and result.berth.blocks == tried.blocks
   claim result.berth.leeway == tried.leeway and result.number == number
 
+  // The page writes the rating in whole tonnes, and rounds each load to the right side of it.
+  claim result.berth.rating % tonne == 0
+
   Design { rig, difficulty, berth: unrated } = design(number)
   var berth = copy unrated
   berth.rating = rating_for(berth)
