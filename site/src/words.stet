@@ -14,7 +14,7 @@ pub fn load(weight: Kilograms, rating: Kilograms) -> Text {
 
 pub fn depth(level: Length) -> Text { meters(rounded(level, 10 * millimeter)) }
 
-// The whole number of steps that's written for an amount.
+// The nearest multiple of `step`, unless that would hide that the amount is over 0 or the limit.
 pub fn rounded(amount: Int, step: Int, limit: Int = 0) -> Int {
   require amount >= 0 and step > 0
   claim result % step == 0 and (result - amount).abs() < step
@@ -23,7 +23,8 @@ pub fn rounded(amount: Int, step: Int, limit: Int = 0) -> Int {
   claim (result > 0) == (amount > 0)
   claim if limit % step == 0 { (result > limit) == (amount > limit) }
 
-  (amount + step / 2) / step * step
+  nearest = (amount + step / 2) / step * step
+  if nearest < amount and (nearest == 0 or nearest == limit) { nearest + step } else { nearest }
 }
 
 // It's rounded away from the mark, so that a landing outside the leeway never reads as just on it.
@@ -124,3 +125,6 @@ expect series(["rudder"]) == "rudder"
 expect series(["rudder", "dome", "thruster"]) == "rudder, dome and thruster"
 expect (percent(32_000, 40_000), percent(32_001, 40_000), percent(0, 40_000)) == (80, 81, 0)
 expect tonnes(18_449) == "18.4 t"
+
+expect [0, 1, 18_449, 18_450, 36_000, 36_001].map(it => load(it, 36_000))
+  == ["0.0 t", "0.1 t", "18.4 t", "18.5 t", "36.0 t", "36.1 t"]
