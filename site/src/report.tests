@@ -3,6 +3,7 @@ import ./player {
   calm_first_ship, color_of, crush_first_rudder, drain, gauge, is_pumping, number_in, open_game,
 }
 
+import ./picture/camera { Camera }
 import ./rules/fleet { Ship, ShipNumber }
 import ./rules/units { in_meters, in_tonnes }
 
@@ -175,6 +176,30 @@ test "each crushed fitting has a flag, which stands where that fitting is" {
     expect color_of(tab, "#scene", x, y) == "#ffffff"
     expect color_of(tab, "#scene", x + 6.0, y) != "#ffffff"
   }
+}
+
+// Whether a flag, or any writing in the ground, runs off a side of the picture.
+fn is_cut_off(tab: BrowserTab, width: Int, height: Int) -> Bool {
+  tab.resize(width, height)
+  wait(200ms)
+  box = tab.bounding_box(css("#scene"))
+  floor = box.height - Camera(box.width, box.height).origin().1
+  [(0.5, 2.5), (box.width - 0.5, box.width - 2.5)].any(((edge, inside)) => {
+    is_flag = (List.filled_by(14, i => floor - 30.0 - 10.0 * F64(i))).any(
+      y => color_of(tab, "#scene", edge, y) == "#ffffff"
+    )
+    is_flag
+      or List
+        .filled_by(13, i => floor + 10.0 + 4.0 * F64(i))
+        .any(y => [edge, inside].any(x => color_of(tab, "#scene", x, y) != "#141d27"))
+  })
+}
+
+test "the rudder's flag fits on a phone, and the rating's label in a narrow window" {
+  set_time_limit(300s)
+  tab = open_game("/?ship=137")
+  drain(tab)
+  expect [is_cut_off(tab, 360, 640), is_cut_off(tab, 680, 900)] == [false, false]
 }
 
 test "a pump that's still being held or tapped doesn't dismiss the verdict" {
