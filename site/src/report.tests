@@ -202,6 +202,17 @@ test "the rudder's flag fits on a phone, and the rating's label in a narrow wind
   expect [is_cut_off(tab, 360, 640), is_cut_off(tab, 680, 900)] == [false, false]
 }
 
+test "nothing that the dry dock reveals runs off the picture, whatever the window's size" {
+  set_time_limit(300s)
+
+  // No ship is longer than this one, and she lands over 3 m astern with three fittings crushed.
+  tab = open_game("/?ship=65")
+  drain(tab)
+  var sizes: List<(Int, Int)> = [(640, 360), (844, 390), (1280, 600), (1920, 1080)]
+  for width in 320..=920 by 25 { sizes.push((width, 900)) }
+  expect sizes.filter(((width, height)) => is_cut_off(tab, width, height)) == []
+}
+
 test "a pump that's still being held or tapped doesn't dismiss the verdict" {
   set_time_limit(300s)
   tab = open_game()
