@@ -8,9 +8,10 @@ const ground_depth = 5.0
 const least_ground_pixels = 64.0
 const headroom = 22.5
 
-// A narrow screen shows little more than the basin, so that the ship is as large as can be.
+// A narrow screen shows little more than the basin, so that the ship is as large as can be. That
+// ends at 12 pixels to a meter, since beyond it the loads have labels that need room at each side.
 pub fn Camera.new(width: F64, height: F64) -> Camera {
-  span = if width < 700.0 { 55.0 } else { 70.0 }
+  span = if width <= 660.0 { 55.0 } else { 70.0 }
   scale = min(width / span, height / (ground_depth + headroom))
   bottom = -max(ground_depth, least_ground_pixels / scale)
   right = width / scale / 2.0

@@ -109,8 +109,12 @@ fn draw_flag(pen: Pen, camera: Camera, berth: Berth, pose: Pose, fitting: Fittin
   text = "{fitting.kind.label} crushed"
   pen.moved((x, y + 1.7), camera.pixels(1.0), () => {
     (height, half) = (30.0 + 26.0 * F64(index), 3.9 * F64(text.size) + 8.0)
+
+    // Near a side of the picture, the flag slides along the top of its pole to stay in view.
+    (left, right) = ((camera.left - x) * camera.scale + 4.0, (camera.right - x) * camera.scale - 4.0)
+    middle = max(left + half, min(0.0, right - half))
     pen.line([(0.0, 0.0), (0.0, height)], 2.0, "#ffffff")
-    pen.box(-half, height, 2.0 * half, 22.0, "#ffffff")
-    pen.write(text, (0.0, height + 11.0), 12.0, "#b3261a")
+    pen.box(middle - half, height, 2.0 * half, 22.0, "#ffffff")
+    pen.write(text, (middle, height + 11.0), 12.0, "#b3261a")
   })
 }
