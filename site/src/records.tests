@@ -74,3 +74,11 @@ test "a logbook that can't be read doesn't stop the game" {
   tab.reload()
   expect tab.is_visible("Ship 1") and gauge(tab, "Water") == "9.50 m"
 }
+
+test "a logbook with a landing that's nowhere near the dock counts as one that can't be read" {
+  set_time_limit(300s)
+  tab = open_game()
+  tab.store(:local, "logbook", `{"best":[[1,{"verdict":"safe","offset":-9223372036854775808}]]}`)
+  tab.click("Logbook")
+  expect tab.has_text(role(:dialog), "There's nothing here yet.")
+}
