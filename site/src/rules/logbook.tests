@@ -21,3 +21,16 @@ test "the ship that's due is the first without an undamaged docking" {
   for number in 1..=fleet_size { book.record(number, Entry { verdict: :textbook, offset: 0 }) }
   expect book.next_due() == fleet_size
 }
+
+test "a saved landing is read just if it's in the dock, and can then be compared with a new one" (
+  offset: Int,
+  verdict: Verdict,
+) {
+  found = json.try_decode<Entry>("\{\"verdict\":\"safe\",\"offset\":{offset}\}")
+  expect (found is not none) == (-27_000_000 <= offset <= 27_000_000)
+
+  var book = Logbook()
+  book.record(1, found else return)
+  book.record(1, Entry { verdict, offset: 0 })
+  expect book.stars() == max(verdict.stars, 2)
+}
