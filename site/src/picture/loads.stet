@@ -111,7 +111,8 @@ fn draw_flag(pen: Pen, camera: Camera, berth: Berth, pose: Pose, fitting: Fittin
     (height, half) = (30.0 + 26.0 * F64(index), 3.9 * F64(text.size) + 8.0)
 
     // Near a side of the picture, the flag slides along the top of its pole to stay in view.
-    (left, right) = ((camera.left - x) * camera.scale + 4.0, (camera.right - x) * camera.scale - 4.0)
+    (left, right) =
+      ((camera.left - x) * camera.scale + 4.0, (camera.right - x) * camera.scale - 4.0)
     middle = max(left + half, min(0.0, right - half))
     pen.line([(0.0, 0.0), (0.0, height)], 2.0, "#ffffff")
     pen.box(middle - half, height, 2.0 * half, 22.0, "#ffffff")
