@@ -9,7 +9,7 @@ import ./rules/logbook { Entry, Logbook }
 import ./rules/units { Length }
 import ./words
 
-live saved = storage.slot("logbook", Logbook())
+live saved = storage.slot("logbook", Logbook(), from_text: logbook.from_saved)
 
 pub live book = @saved.value
 

@@ -2,7 +2,7 @@
 import json { Json }
 import ./fleet { ShipNumber, fleet_size }
 import ./survey { Verdict }
-import ./units { Length }
+import ./units { Length, meter }
 
 pub data Entry { verdict: Verdict, offset: Length }
 pub Entry is Json
@@ -11,6 +11,16 @@ pub type Logbook { pub readonly best: Map<ShipNumber, Entry> = Map() }
 pub Logbook is Json
 
 pub fn Logbook.new() -> Logbook { Logbook {} }
+
+// Each end of the dock is this far from the mark.
+const farthest_landing = 27 * meter
+
+// It's none if the text has been damaged.
+pub fn from_saved(text: Str) -> Logbook? {
+  book = try json.try_decode<Logbook>(text)
+  is_sound = book.best.all((_, entry) => -farthest_landing <= entry.offset <= farthest_landing)
+  if is_sound { book } else { none }
+}
 
 // More stars are better, and between equals, so is a landing that's nearer the mark.
 fn Entry.beats(self, other: Entry) -> Bool {

@@ -26,11 +26,10 @@ test "a saved landing is read just if it's in the dock, and can then be compared
   offset: Int,
   verdict: Verdict,
 ) {
-  found = json.try_decode<Entry>("\{\"verdict\":\"safe\",\"offset\":{offset}\}")
+  found = from_saved(`{"best":[[1,{"verdict":"safe","offset":N}]]}`.replace("N", "{offset}"))
   expect (found is not none) == (-27_000_000 <= offset <= 27_000_000)
 
-  var book = Logbook()
-  book.record(1, found else return)
+  var book = found else return
   book.record(1, Entry { verdict, offset: 0 })
   expect book.stars() == max(verdict.stars, 2)
 }
