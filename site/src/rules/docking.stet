@@ -1,5 +1,6 @@
 // One attempt to dock a ship, from a full dock to a dry one.
 import ./balance { Surface }
+import ./berth { Berth }
 import ./contact { Pose }
 import ./fleet { Ship }
 import ./hull { Fitting }
@@ -36,6 +37,18 @@ pub type Docking {
   claim @struck.is_empty() or (@touch is some(touch) and touch.offset.abs() > @ship.berth.leeway)
   // A fitting that's the first part of her to meet a block is crushed.
   claim if @touch?.fitting is some(first) { @struck.has(first) }
+  // She's aground only where she really floated into a block.
+  claim if @touch is some(touch) { is_real(@ship.berth, touch) }
+
+spec fn is_real(berth: Berth, touch: Touch) -> Bool {
+  block = berth.blocks.get(touch.block_index) else return false
+  if balance.floating_pose(berth.hull, touch.offset, touch.surface) returns afloat {
+    match touch.fitting {
+      some(part) => contact.is_fitting_on(berth.hull, part, afloat, block)
+      none => contact.is_keel_on(berth.hull, afloat, block)
+    }
+  }
+}
 
 pub fn Docking.new(ship: Ship) -> Docking {
   claim identical(result.ship, ship) and result.level == full_level and result.touch is none
@@ -171,6 +184,7 @@ fn Docking.step(edit self, seconds: F64, is_pumping: Bool) {
   claim identical(@ship, old @ship)
   claim every fitting in old @struck { @struck.has(fitting) }
   claim has_missed_nothing(self)
+  claim has_invented_nothing(old self, self)
 
   spin = seconds / spin_seconds
   @flow = (@flow + if is_pumping and not @is_dry() { spin } else { -spin }).clamp(0.0, 1.0)
@@ -194,7 +208,24 @@ spec fn has_missed_nothing(docking: Docking) -> Bool {
   }
 }
 
+// She grounds just where the water has carried her, and a fitting is crushed only by a block.
+spec fn has_invented_nothing(earlier: Docking, now: Docking) -> Bool {
+  is_in_place = if earlier.touch is none and now.touch is some(touch) {
+    touch.offset == from_meters(now.slosh.shift) and touch.surface == now.surface()
+  }
+
+  is_in_place
+    and if now.pose() returns pose {
+      every it in now.struck {
+        earlier.struck.has(it)
+          or now.touch?.fitting == it
+          or survey.is_on_a_block(now.ship.berth, pose, it)
+      }
+    }
+}
+
 fn Docking.notice_contacts(edit self) {
+  claim has_invented_nothing(old self, self)
   claim @level == old @level and identical(@ship, old @ship)
   claim if old @touch is not none { identical(@touch, old @touch) }
   claim every fitting in old @struck { @struck.has(fitting) }
