@@ -8,6 +8,28 @@ it has been tried only in Chromium.
     stet test           # runs the tests; those of the page need Chromium
     stet prove          # proves the claims
 
+## Open questions
+
+The brief doesn't settle these. Each says what the game does today, and what it could do instead.
+
+- **Should the green lamp be safe to follow?** Green also means only that a burst calms her, and that
+  burst can leave her too low to clear a block. Pumping whenever it's green crushes a fitting on ships
+  12 and 197, and on 205 of the 500 for a player who's a quarter of a second late. The lamp could warn
+  of that, which would make the later ships easier.
+- **Should a dialog pause the game?** She swings on behind the help and the logbook, and can strike a
+  block there if she's low.
+- **Should a block's corner count as touching?** The keel is judged over a block's middle, so a block
+  that's reported clear can have a corner some 5 cm inside it. Judging corners would change the loads,
+  and so the ships' ratings.
+- **Should each ship's result be saved by itself?** The logbook is one value. Two windows that go dry
+  within about 5 ms lose one result, and one damaged entry sets the whole logbook aside without a word.
+  `storage.records` would mend both, but the logbooks that people have would need moving.
+- **Should a click work the pump?** It has to be held, which voice control and some screen readers
+  can't do. A click could turn it on and off.
+- **Should every crushed fitting be heard?** Only one that's the first part of her to touch makes a crunch.
+- **Should a short window show the gauges?** A phone that's held sideways hides them, along with her
+  name and where she landed. They could go under the picture.
+
 ## How to play
 
 Hold the big button, either picture or Space to pump. The pump draws the water astern, so a burst
@@ -49,27 +71,33 @@ they overflow.
 - **Landing near the mark spares every fitting.** No block is laid within a ship's leeway of one,
   and the leeway is at least half a meter.
 - After each of a docking's small steps, she's afloat only if no block touches her, and every fitting
-  that's on a block is crushed. A crushed fitting stays crushed.
+  that's on a block is crushed. She grounds only where the water has carried her into a block, and a
+  fitting is crushed only by meeting one. A crushed fitting stays crushed.
 - The water never rises, and a ship that has touched a block doesn't move along the dock again.
 - The table of blocks is given one row for each. The picture draws each block and each fitting in its
   state. In the dry dock it gives each block one bar, and each crushed fitting one named flag. Where
   there's room, it numbers the blocks from 1 and writes each one's load. These proofs stop at the
   rows and at the calls that draw, so where and how those appear is only tested.
+- The rounding that's used for a block's load and the water's depth never turns something into nothing,
+  and leaves a load over the rating just if it was. That the table and the gauges use it is only tested.
 - Writing in the logbook keeps the better docking, and never costs a ship a star or changes another
-  ship's entry. A browser can still lose a write if two tabs save within a few milliseconds.
+  ship's entry. A browser can still lose a write, as the open questions say.
 
 These are only tested.
 
 - **A link always gives the same ship.** The tests hold a fingerprint of all 500 and their blocks.
+  An address that names a ship names the one in the dock, even after Back or Forward.
 - The game finds the pose that balances her. Each ship is stood at 41 places in her leeway, and every
   25 cm as far as the mooring lines reach, and some are stood at random places. On the mark it's the
-  pose that's proved. Each is also docked for three stars by a simulated pilot, with the pump alone.
+  pose that's proved. Each is also docked for three stars by a simulated pilot, who has only the pump but
+  sees further ahead than the sight does.
 - The hull's shape, the sizes of the loads, the pivot, and the weight that the water bears meanwhile.
 - The pump's rates, and the swing, which follows the law for a long wave in shallow water at 2.8
   times its real speed.
 - The sight's colors and forecast.
 - The controls, and that the page shows and records the docking that's being played. Tests read back
   the gauges, the tables, the logbook, and pixels of both pictures. No test listens to the sound.
+- That the dry dock's flags and labels stay on the picture, in windows from 320 pixels wide.
 
 The brief left some things open, and they were decided like this.
 

@@ -1,4 +1,5 @@
-// A pilot who follows the page's advice, to show that the game can be won with the pump alone.
+// A pilot who can see further ahead than the sight does, to show that the game can be won with the
+// pump alone.
 import ./docking { Docking }
 import ./fleet { Ship, ShipNumber, fleet_size }
 import ./landings
