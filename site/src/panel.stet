@@ -4,6 +4,7 @@ import ./picture/colors
 import ./pump
 import ./records
 import ./report
+import ./rules/lamp { Advice }
 import ./rules/landings
 import ./rules/slosh
 import ./rules/units { tonne }
@@ -98,15 +99,12 @@ view PumpButton() {
 }
 
 view Lamp() {
-  live advice = words.Advice(game.current, game.forecast?.verdict)
+  live advice = Advice(game.current, game.forecast?.verdict)
 
-  <p class="advice" style.color={lamp_color(@advice)}>{@advice.sentence()}</p>
+  <p class="advice" style.color={lamp_color(@advice)}>{words.advice(@advice)}</p>
 }
 
-fn lamp_color(advice: words.Advice) -> Literal {
-  match advice {
-    :lands(verdict) => colors.of_verdict(verdict)
-    :calms => colors.of_verdict(:textbook)
-    :stirs | :aground => "#9fb0c0"
-  }
+fn lamp_color(advice: Advice) -> Literal {
+  if advice.is_green() { return colors.of_verdict(:textbook) }
+  if advice is :lands(verdict) { colors.of_verdict(verdict) } else { "#9fb0c0" }
 }

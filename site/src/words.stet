@@ -1,6 +1,7 @@
 // How the page puts a docking into words.
 import ./rules/berth { Berth }
 import ./rules/docking { Docking }
+import ./rules/lamp { Advice }
 import ./rules/survey { Reading, Survey, Verdict }
 import ./rules/units { Kilograms, Length, in_meters, in_tonnes, millimeter }
 
@@ -96,17 +97,8 @@ pub table legend(verdict: Verdict) -> Str {
   :fitting_crushed => "Crushes a fitting"
 }
 
-// What the pump would do now. Once a landing is in view, that matters more than the swing.
-pub type Advice = calms | stirs | lands(Verdict) | aground
-
-pub fn Advice.new(docking: Docking, foretold: Verdict?) -> Advice {
-  if docking.touch is not none { return :aground }
-  if foretold is some(verdict) { return :lands(verdict) }
-  if docking.slosh.is_calmed_by_pump() { :calms } else { :stirs }
-}
-
-pub fn Advice.sentence(self) -> Str {
-  match self {
+pub fn advice(given: Advice) -> Str {
+  match given {
     :calms => "Going ahead: a burst calms her"
     :stirs => "Going astern: a burst stirs her up"
     :lands(:textbook) => "Hold now for a textbook landing"

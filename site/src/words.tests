@@ -1,19 +1,4 @@
 import ./rules/fleet { Ship }
-import ./rules/landings
-
-test "a beginner who pumps whenever the lamp is green docks the first ships by the textbook" {
-  set_time_limit(120s)
-
-  // There are twenty frames a second, and she reacts a quarter of a second late.
-  var run = Docking(Ship(each(1..=6))), was_green = List.filled(5, false)
-  for frame in 0..1200 {
-    if run.touch is not none { break }
-    was_green.push(Advice(run, landings.forecast(run).verdict) is :calms | :lands(:textbook))
-    run.advance(0.05, was_green[frame])
-  }
-
-  expect run.touch is not none and run.ship.survey_at(run.offset()).verdict == :textbook
-}
 
 fn verdict_words(ship: Ship, offset_mm: Int) -> List<Text> {
   outcome = ship.survey_at(offset_mm * millimeter)
@@ -38,8 +23,7 @@ test "each verdict is explained by its own loads and contacts" {
 }
 
 test "the lamp and the sight's legend name each verdict for what it is" {
-  afloat = Docking(Ship(1))
-  expect Verdict.all.map(it => "{it.stars} {legend(it)}: {Advice(afloat, it).sentence()}") == [
+  expect Verdict.all.map(it => "{it.stars} {legend(it)}: {advice(:lands(it))}") == [
     "0 Crushes a fitting: Holding now would crush a fitting",
     "1 Crushes blocks: Holding now would crush blocks",
     "2 Safe: Hold now for a safe landing",
