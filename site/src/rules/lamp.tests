@@ -1,5 +1,8 @@
-import ./fleet { Ship, ShipNumber }
+import random { Rng }
+import ./fleet { Ship, ShipNumber, fleet_size }
 import ./landings
+import ./samples { stirred_up }
+import ./units { millimeter }
 
 test "a beginner who pumps whenever the lamp is green docks the first ships by the textbook" {
   set_time_limit(120s)
@@ -38,4 +41,90 @@ test "following the lamp spares ships 12 and 197, and ship 11 a quarter of a sec
   set_time_limit(120s)
   (number, frames_late) = each((ShipNumber(12), 0), (ShipNumber(197), 0), (ShipNumber(11), 5))
   expect follow(Docking(Ship(number)), 20, frames_late) != :fitting_crushed
+}
+
+test "no follower crushes a fitting on any ship, and each earns two stars on the first six" {
+  set_time_limit(20m)
+
+  // She's on time, a tenth of a second late, or a quarter of a second late.
+  (frame_rate, frames_late) = each((10, 0), (10, 1), (12, 3))
+  numbers = List.filled_by(fleet_size, i => ShipNumber(i + 1))
+  verdicts = numbers.map(it => follow(Docking(Ship(it)), frame_rate, frames_late))
+  expect numbers.filter(it => verdicts[it - 1] == :fitting_crushed) == []
+  expect verdicts[..6].all(it => it is some(:safe | :textbook))
+}
+
+type FrameRate = Int where 10 <= it <= 144
+
+test "however she was handled at first, a follower who takes over crushes nothing" (
+  number: ShipNumber,
+  frame_rate: FrameRate,
+  seed: u32,
+) {
+  set_time_limit(120s)
+  var rng = random.new(seed)
+  start = stirred_up(number, (6000 + rng.below(3500)) * millimeter, rng.below(60))
+  expect follow(start, frame_rate, rng.below(frame_rate / 4 + 1)) != :fitting_crushed
+}
+
+// A frame takes from 1/144 to 1/10 of a second, and short ones are the more common.
+fn ragged_frame(edit rng: Rng) -> F64 { 1.0 / F64(10 + rng.below(135)) }
+
+// Each moment at which the lamp makes a promise, in the ten seconds after a player has calmed the
+// ship and brought her down to somewhere near the blocks.
+fn promising_moments(ship: Ship, edit rng: Rng) -> List<Docking> {
+  var run = Docking(ship), found = List<Docking>()
+  low_enough = landings.landing_at(ship, 0).level + (500 + rng.below(600)) * millimeter
+  while run.level > low_enough and run.touch is none {
+    run.advance(0.05, run.slosh.is_calmed_by_pump())
+  }
+
+  for _ in 0..600 {
+    if Advice(run, landings.forecast(run).verdict) == :lands(:textbook) { found.push(run) }
+    run.advance(1.0 / 60.0, false)
+  }
+
+  found
+}
+
+test "a promise is safe to take up late, whatever the pump does meanwhile" (
+  number: ShipNumber,
+  seed: u32,
+) {
+  set_time_limit(120s)
+  var rng = random.new(seed)
+  for moment in promising_moments(Ship(number), edit rng) {
+    for lateness in [0.0, 0.25 * rng.float(), 0.25] {
+      var run = copy moment
+      for _ in 0..3 { run.advance(lateness / 3.0, rng.below(4) == 0) }
+      while run.touch is none { run.advance(ragged_frame(edit rng), true) }
+      expect run.ship.survey_at(run.offset()).crushed_fittings == [] and run.struck == []
+    }
+  }
+}
+
+test "a promise that's taken up at once stays green until she touches" (
+  number: ShipNumber,
+  seed: u32,
+) {
+  set_time_limit(120s)
+  var rng = random.new(seed)
+  for moment in promising_moments(Ship(number), edit rng) {
+    var run = copy moment
+    while run.touch is none {
+      expect Advice(run, landings.forecast(run).verdict).is_green()
+      run.advance(ragged_frame(edit rng), true)
+    }
+  }
+}
+
+test "with more than 7 m of water, the lamp is green just while she's going ahead" (
+  number: ShipNumber,
+  tenths: u8,
+) {
+  set_time_limit(120s)
+  run = stirred_up(number, each(9500, 8000, 7150) * millimeter, Int(tenths) % 60)
+  expect run.level > 7000 * millimeter
+  expect Advice(run, landings.forecast(run).verdict)
+    == if run.slosh.speed > 0.0 { Advice.calms } else { Advice.stirs }
 }
