@@ -12,10 +12,6 @@ it has been tried only in Chromium.
 
 The brief doesn't settle these. Each says what the game does today, and what it could do instead.
 
-- **Should the green lamp be safe to follow?** Green also means only that a burst calms her, and that
-  burst can leave her too low to clear a block. Pumping whenever it's green crushes a fitting on ships
-  12 and 197, and on 205 of the 500 for a player who's a quarter of a second late. The lamp could warn
-  of that, which would make the later ships easier.
 - **Should a dialog pause the game?** She swings on behind the help and the logbook, and can strike a
   block there if she's low.
 - **Should a block's corner count as touching?** The keel is judged over a block's middle, so a block
@@ -38,6 +34,12 @@ while the ship is going ahead calms her. Her swing slows as the water falls, and
 The sight under the dock shows her as a dot, over ground that's colored by how each landing would
 end. Its dotted line is where she'll go if you hold the pump. Once one end touches, she pivots there.
 Pump the dock dry to see what every block carries.
+
+The lamp is green for a burst that calms her, and for a hold that the dotted line shows ending in a
+textbook landing. It allows for a player who's a quarter of a second late. So it says that she's low
+before a burst could leave her where she'd swing into a block, and it isn't green for a hold that
+could crush a fitting if it began late. Once you take up its promise, it stays green while you hold.
+A late hold can still cost stars, and on later ships the lamp may leave her afloat for you to land.
 
 | Stars | Verdict |
 |-|-|
@@ -74,6 +76,8 @@ they overflow.
   that's on a block is crushed. She grounds only where the water has carried her into a block, and a
   fitting is crushed only by meeting one. A crushed fitting stays crushed.
 - The water never rises, and a ship that has touched a block doesn't move along the dock again.
+- The lamp names only the landing that it's told the dotted line shows. Once it has promised a textbook
+  one, it stays green while the pump is held, until she touches.
 - The table of blocks is given one row for each. The picture draws each block and each fitting in its
   state. In the dry dock it gives each block one bar, and each crushed fitting one named flag. Where
   there's room, it numbers the blocks from 1 and writes each one's load. These proofs stop at the
@@ -85,6 +89,10 @@ they overflow.
 
 These are only tested.
 
+- **Following the green lamp, up to a quarter of a second late, never crushes a fitting.** A follower
+  pumps just while it's green, and holds to the end once it promises a textbook landing. The tests
+  follow it on all 500 ships, and from random starts, and slow/followers.stet does so for longer and
+  with more delays. On ships 1 to 6 a follower gets two stars or three.
 - **A link always gives the same ship.** The tests hold a fingerprint of all 500 and their blocks.
   An address that names a ship names the one in the dock, even after Back or Forward.
 - The game finds the pose that balances her. Each ship is stood at 41 places in her leeway, and every
@@ -110,7 +118,7 @@ The brief left some things open, and they were decided like this.
 ## The code
 
 site/src/rules has the rules, with no vars or views. Start at survey.stet for the verdict, and at
-docking.stet for the play. standing.stet says what it means for a ship to stand on her blocks.
+docking.stet for the play. lamp.stet has the lamp. standing.stet says what it means for a ship to stand on her blocks.
 site/src/picture draws on the canvases, and the rest of site/src is the page's state and views.
 
 It uses Stet's look, data tables, dialogs, shortcuts, tooltips and icons. The pump's keys don't go

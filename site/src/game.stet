@@ -4,6 +4,7 @@ import ./pump
 import ./records
 import ./rules/docking { Docking }
 import ./rules/fleet { Ship, ShipNumber }
+import ./rules/lamp { Advice }
 import ./rules/landings { Spot }
 import ./rules/logbook { Entry }
 import ./rules/survey { Survey }
@@ -15,6 +16,7 @@ const stroke_seconds = 0.15
 
 pub var current = Docking(Ship(first_ship()))
 pub var chart = landings.chart(@current.ship)
+pub var advice = first_advice()
 
 // Where the ship has lately been, and when.
 var footprints = List<(F64, Spot)>()
@@ -38,6 +40,9 @@ fn first_ship() -> ShipNumber { linked_ship() else records.book.next_due() }
 
 fn linked_ship() -> ShipNumber? { ShipNumber.of(try router.query("ship")?.to_int()) }
 
+// A full dock is too deep for any landing to be in view.
+fn first_advice() -> Advice { Advice(@current, @chart, none) }
+
 // Back and Forward can change the address without loading the page again.
 task follow_the_address {
   restart on router.url
@@ -54,6 +59,7 @@ pub fn bring_in(number: ShipNumber) {
 
 pub fn start_over() {
   @current = Docking(@current.ship)
+  @advice = first_advice()
   @footprints.clear()
   @revealed = 0.0
   pump.release_all()
@@ -80,6 +86,7 @@ fn advance(seconds: F64) {
   (was_afloat, was_dry, crushed_before) =
     (@current.touch is none, @current.is_dry(), crushed_count())
   @current.advance(seconds, pump.is_held)
+  @advice = @advice.next(@current, @chart, @forecast?.verdict, pump.is_held)
   if was_afloat { leave_footprint() }
   if was_afloat and @current.touch is some(touch) {
     sound.thud()

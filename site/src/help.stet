@@ -12,15 +12,15 @@ pub view HelpDialog(on.close) {
     <ol>
       <li>
         <strong>"Calm her. "</strong>
-        "The pump draws the water astern, so a burst while she's going ahead is a brake. The swing slows as the water falls, and you can't put any back."
+        "The pump draws the water astern, so a burst while she's going ahead is a brake, and the lamp is green for it. The swing slows as the water falls, and you can't put any back."
       </li>
       <li>
         <strong>"Get close. "</strong>
-        "In the sight under the dock, she's the white dot. Stop just above the red ledges, where a fitting would meet a block."
+        "In the sight under the dock, she's the white dot. Stop just above the red ledges, where a fitting would meet a block. Before a burst could take her down to them, the lamp says that she's low, and the rest is for you to judge by the sight."
       </li>
       <li>
         <strong>"Drop her in. "</strong>
-        "The dotted line is where she'll go if you hold the pump. Hold it when the line ends on green."
+        "The dotted line is where she'll go if you hold the pump. Hold it when the line ends on green. If you have a moment to spare, the lamp is green too, and stays so while you hold. On later ships the line is short, so you may have to bring her lower than the lamp will."
       </li>
       <li>
         <strong>"Pump dry. "</strong>

@@ -99,9 +99,7 @@ view PumpButton() {
 }
 
 view Lamp() {
-  live advice = Advice(game.current, game.forecast?.verdict)
-
-  <p class="advice" style.color={lamp_color(@advice)}>{words.advice(@advice)}</p>
+  <p class="advice" style.color={lamp_color(game.advice)}>{words.advice(game.advice)}</p>
 }
 
 fn lamp_color(advice: Advice) -> Literal {

@@ -1,5 +1,5 @@
-import test_tabs { becomes_true, css, role, wait }
-import ./player { gauge, number_in, open_game, pump_for }
+import test_tabs { BrowserTab, becomes_true, css, role, wait }
+import ./player { calm_first_ship, gauge, number_in, open_game, pump_for }
 
 with test_tabs
 
@@ -23,6 +23,44 @@ test "the position and the advice follow her swing" {
   wait(1500ms)
   expect gauge(tab, "Position").ends_with("ahead")
     and tab.is_visible("Going ahead: a burst calms her")
+}
+
+fn is_lamp_green(tab: BrowserTab) -> Bool {
+  style = tab.attribute(css(".advice"), "style") else panic("the lamp has no color")
+  style.contains("rgb(75, 227, 154)")
+}
+
+test "the lamp is green for a burst in a full dock, and says that she's low near the blocks" {
+  set_time_limit(300s)
+  tab = open_game("/?ship=12")
+  wait(2500ms)
+  expect gauge(tab, "Water") == "9.50 m"
+  expect is_lamp_green(tab) and tab.is_visible("Going ahead: a burst calms her")
+
+  // Her fittings can meet a block at 5.54 m, and her dotted line doesn't reach her keel's landing.
+  for _ in 0..400 {
+    if is_lamp_green(tab) { pump_for(tab, 100ms) } else { wait(100ms) }
+  }
+
+  expect 5.54 < number_in(gauge(tab, "Water")) < 5.85 and tab.is_visible("Above the blocks")
+  expect becomes_true(6s, () => tab.is_visible("She's low: judge the rest by the sight"))
+  expect not is_lamp_green(tab)
+  tab.click("Start over")
+  expect tab.is_visible("Going astern: a burst stirs her up")
+}
+
+test "the lamp stays green for a player who takes up its promise, until the ship touches" {
+  set_time_limit(300s)
+  tab = open_game()
+  calm_first_ship(tab)
+  expect tab.is_visible("Hold now for a textbook landing")
+  tab.key_down("space")
+  while tab.is_visible("Above the blocks") {
+    expect is_lamp_green(tab)
+    wait(100ms)
+  }
+
+  expect not is_lamp_green(tab)
 }
 
 test "she touches as the gauge comes to nothing, pivots there, and then sits down" {

@@ -101,6 +101,9 @@ pub fn advice(given: Advice) -> Str {
   match given {
     :calms => "Going ahead: a burst calms her"
     :stirs => "Going astern: a burst stirs her up"
+    :low => "She's low: judge the rest by the sight"
+    :too_fine => "A late hold could crush a fitting"
+    :keep_holding => "Keep holding"
     :lands(:textbook) => "Hold now for a textbook landing"
     :lands(:safe) => "Hold now for a safe landing"
     :lands(:blocks_crushed) => "Holding now would crush blocks"

@@ -60,6 +60,15 @@ pub fn Docking.is_dry(self) -> Bool { @level == 0 }
 
 pub fn Docking.depth(self) -> F64 { in_meters(@level) }
 
+// How much further the water falls under a floating ship, if the pump is held for this long and
+// then let go. Running down makes up for all of running up, and is extra if the pump is already
+// going.
+pub fn Docking.fall_from_burst(self, seconds: F64) -> Length {
+  require seconds >= spin_seconds
+
+  from_meters(afloat_rate * (seconds + spin_seconds / 2.0 * @flow * (2.0 - @flow)))
+}
+
 // How far the ship is ahead of the mark.
 pub fn Docking.offset(self) -> Length {
   claim if @touch is some(touch) { result == touch.offset }

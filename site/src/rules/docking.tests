@@ -38,6 +38,15 @@ test "the water falls only while the pump runs, and the pump runs on for a momen
   expect docking.depth().is_near(9.5 - 0.6 * 2.0, 0.005) and docking.flow == 0.0
 }
 
+test "a burst takes out what was reckoned for it, however fast the pump was going" {
+  var docking = Docking(Ship(1))
+  docking.advance(each(0.0, 0.1, 0.2, 1.0), true)
+  reckoned = docking.level - docking.fall_from_burst(0.35)
+  docking.advance(0.35, true)
+  docking.advance(1.0, false)
+  expect (docking.level - reckoned).abs() < 3 * millimeter
+}
+
 test "the pump is opened up once she's aground, and the water stops at the floor" {
   var docking = Docking(Ship(1))
   while docking.touch is none { docking.advance(frame, true) }

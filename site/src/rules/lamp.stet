@@ -1,14 +1,113 @@
-// The lamp beside the pump, which is green when it's a good time to hold it.
+// The lamp beside the pump, which is green only when it's safe to hold it, even for a player who's
+// a little slow to follow.
 import ./docking { Docking }
+import ./landings { Landing }
 import ./survey { Verdict }
+import ./units { Length, from_meters, millimeter }
+
+// A player may be a quarter of a second late in letting go, and a frame may take another tenth.
+const longest_overrun = 0.35
+
+// A burst that runs on after she has turned can widen her swing by this much.
+const overrun_stir = 400 * millimeter
+
+// A promised hold is tried after each of these delays, which go a little past a quarter of a
+// second.
+const delays = [0.0, 0.1, 0.2, 0.3]
+
+// The chart has gaps between its places, and the frame rate changes her path a little. So she's
+// kept this far from the chart's ground, along the dock and above it.
+const side_room = 100 * millimeter
+const headroom = 20 * millimeter
 
 // What the pump would do now. Once a landing is in view, that matters more than the swing.
-pub type Advice = calms | stirs | lands(Verdict) | aground
+pub type Advice =
+  | calms
+  | stirs
+  // A burst could leave her where she'd swing into a block.
+  | low
+  | lands(Verdict)
+  // The dotted line ends in a textbook landing, but one that leaves no room to be late.
+  | too_fine
+  // The player is holding for a promised landing, and the dotted line has wavered off it.
+  | keep_holding
+  | aground
 
-pub fn Advice.new(docking: Docking, foretold: Verdict?) -> Advice {
+// `foretold` is where the dotted line ends. A promise that the player has taken up isn't judged
+// again, since she can no longer be late for it.
+pub fn Advice.new(
+  docking: Docking,
+  chart: [Landing],
+  foretold: Verdict?,
+  is_taken_up: Bool = false,
+) -> Advice {
+  // It names only a landing that the dotted line shows.
+  claim if result is :lands(verdict) { foretold == verdict }
+
+  // It stays green for a promise that's been taken up, until she touches.
+  claim (result == :aground) == (docking.touch is not none)
+  claim if is_taken_up and docking.touch is none { result.is_promise() }
+  claim if result == :keep_holding { is_taken_up }
+
   if docking.touch is not none { return :aground }
+  if is_taken_up {
+    return if foretold == :textbook { :lands(:textbook) } else { :keep_holding }
+  }
+
+  if foretold == :textbook and not has_room_to_be_late(docking, chart) { return :too_fine }
   if foretold is some(verdict) { return :lands(verdict) }
+  if is_low(docking, chart) { return :low }
   if docking.slosh.is_calmed_by_pump() { :calms } else { :stirs }
 }
 
-pub fn Advice.is_green(self) -> Bool { self is :calms | :lands(:textbook) }
+// What the lamp shows a frame later. `was_pumping` is whether the pump was held for that frame.
+pub fn Advice.next(
+  self,
+  docking: Docking,
+  chart: [Landing],
+  foretold: Verdict?,
+  was_pumping: Bool,
+) -> Advice {
+  claim if @is_promise() and was_pumping and docking.touch is none { result.is_promise() }
+  claim if result.is_promise() { foretold == :textbook or (@is_promise() and was_pumping) }
+
+  Advice(docking, chart, foretold, is_taken_up: @is_promise() and was_pumping)
+}
+
+fn Advice.is_promise(self) -> Bool { self is :lands(:textbook) | :keep_holding }
+
+pub fn Advice.is_green(self) -> Bool { self == :calms or @is_promise() }
+
+// She may be left there for good, and the wind then brings her back to her natural swing.
+fn is_low(docking: Docking, chart: [Landing]) -> Bool {
+  swing = from_meters(docking.slosh.swing(docking.depth()))
+  reach = max(swing + overrun_stir, docking.ship.natural_swing)
+  not is_clear(chart, -reach, reach, docking.level - docking.fall_from_burst(longest_overrun))
+}
+
+// Whatever a late player does before she holds, it's somewhere between holding and leaving the
+// pump.
+fn has_room_to_be_late(docking: Docking, chart: [Landing]) -> Bool {
+  delays.all(delay => spares_fittings(docking, chart, delay))
+}
+
+// A fitting can only meet a block outside the leeway, so she has to be well clear while she's
+// there.
+fn spares_fittings(docking: Docking, chart: [Landing], delay: F64) -> Bool {
+  var trial = copy docking
+  trial.advance(delay, false)
+  loop {
+    offset = trial.offset()
+    is_in_leeway = offset.abs() + side_room <= trial.ship.berth.leeway
+    if trial.touch is not none { return is_in_leeway }
+    if not is_in_leeway and not is_clear(chart, offset, offset, trial.level) { return false }
+    trial.advance(1.0 / 60.0, true)
+  }
+}
+
+// Whether she'd float at this level everywhere between two offsets, with room to spare.
+fn is_clear(chart: [Landing], from: Length, to: Length, level: Length) -> Bool {
+  chart.all(
+    it => not (from - side_room <= it.offset <= to + side_room) or it.level + headroom < level
+  )
+}

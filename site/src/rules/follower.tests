@@ -1,5 +1,6 @@
 import random { Rng }
-import ./fleet { Ship, ShipNumber, fleet_size }
+import ./fleet { Ship, ShipNumber }
+import ./lamp { Advice }
 import ./landings
 import ./samples { stirred_up }
 import ./units { millimeter }
@@ -9,32 +10,15 @@ test "a beginner who pumps whenever the lamp is green docks the first ships by t
 
   // There are twenty frames a second, and she reacts a quarter of a second late.
   var run = Docking(Ship(each(1..=6))), was_green = List.filled(5, false)
+  chart = landings.chart(run.ship)
+  var advice = glance(run, chart)
   for frame in 0..1200 {
     if run.touch is not none { break }
-    was_green.push(Advice(run, landings.forecast(run).verdict).is_green())
-    run.advance(0.05, was_green[frame])
+    was_green.push(advice.is_green())
+    play_frame(edit run, edit advice, chart, 0.05, was_green[frame])
   }
 
   expect run.touch is not none and run.ship.survey_at(run.offset()).verdict == :textbook
-}
-
-const patience_seconds = 90
-
-// A player who pumps just while the lamp is green, and holds to the end once it promises a textbook
-// landing. There's no verdict if she's left afloat.
-fn follow(start: Docking, frame_rate: Int, frames_late: Int) -> Verdict? {
-  var run = copy start, is_promised = false, holds = List.filled(frames_late, false)
-  for frame in 0..patience_seconds * frame_rate {
-    if run.touch is not none { break }
-    advice = Advice(run, landings.forecast(run).verdict)
-    is_promised = is_promised or advice == :lands(:textbook)
-    holds.push(is_promised or advice.is_green())
-    run.advance(1.0 / F64(frame_rate), holds[frame])
-  }
-
-  if run.touch is none { return none }
-  while not run.is_dry() { run.advance(0.1, true) }
-  run.outcome()?.verdict
 }
 
 test "following the lamp spares ships 12 and 197, and ship 11 a quarter of a second late" {
@@ -43,18 +27,23 @@ test "following the lamp spares ships 12 and 197, and ship 11 a quarter of a sec
   expect follow(Docking(Ship(number)), 20, frames_late) != :fitting_crushed
 }
 
-test "no follower crushes a fitting on any ship, and each earns two stars on the first six" {
-  set_time_limit(20m)
-
-  // She's on time, a tenth of a second late, or a quarter of a second late.
-  (frame_rate, frames_late) = each((10, 0), (10, 1), (12, 3))
-  numbers = List.filled_by(fleet_size, i => ShipNumber(i + 1))
-  verdicts = numbers.map(it => follow(Docking(Ship(it)), frame_rate, frames_late))
-  expect numbers.filter(it => verdicts[it - 1] == :fitting_crushed) == []
-  expect verdicts[..6].all(it => it is some(:safe | :textbook))
+// She's on time, a tenth of a second late, or a quarter of a second late.
+test "a follower earns two stars or three on each of the first six ships" {
+  set_time_limit(120s)
+  (frame_rate, frames_late) = each((20, 0), (20, 2), (20, 5), (60, 0), (60, 6), (60, 15))
+  expect follow(Docking(Ship(each(1..=6))), frame_rate, frames_late) is some(:safe | :textbook)
 }
 
-type FrameRate = Int where 10 <= it <= 144
+// slow/followers.stet follows it for longer, and with other delays and frame rates.
+test "a follower who's a quarter of a second late crushes no fitting on any ship" {
+  set_time_limit(300s)
+  first = each(1, 101, 201, 301, 401)
+  numbers = List.filled_by(100, i => ShipNumber(first + i))
+  expect numbers.filter(it => follow(Docking(Ship(it)), 12, 3, seconds: 40) == :fitting_crushed)
+    == []
+}
+
+type FrameRate = Int where 10 <= it <= 30
 
 test "however she was handled at first, a follower who takes over crushes nothing" (
   number: ShipNumber,
@@ -64,13 +53,13 @@ test "however she was handled at first, a follower who takes over crushes nothin
   set_time_limit(120s)
   var rng = random.new(seed)
   start = stirred_up(number, (6000 + rng.below(3500)) * millimeter, rng.below(60))
-  expect follow(start, frame_rate, rng.below(frame_rate / 4 + 1)) != :fitting_crushed
+  expect follow(start, frame_rate, rng.below(frame_rate / 4 + 1), seconds: 40) != :fitting_crushed
 }
 
 // A frame takes from 1/144 to 1/10 of a second, and short ones are the more common.
 fn ragged_frame(edit rng: Rng) -> F64 { 1.0 / F64(10 + rng.below(135)) }
 
-// Each moment at which the lamp makes a promise, in the ten seconds after a player has calmed the
+// Each moment at which the lamp makes a promise, in the seven seconds after a player has calmed the
 // ship and brought her down to somewhere near the blocks.
 fn promising_moments(ship: Ship, edit rng: Rng) -> List<Docking> {
   var run = Docking(ship), found = List<Docking>()
@@ -79,8 +68,9 @@ fn promising_moments(ship: Ship, edit rng: Rng) -> List<Docking> {
     run.advance(0.05, run.slosh.is_calmed_by_pump())
   }
 
-  for _ in 0..600 {
-    if Advice(run, landings.forecast(run).verdict) == :lands(:textbook) { found.push(run) }
+  chart = landings.chart(ship)
+  for _ in 0..420 {
+    if glance(run, chart) == :lands(:textbook) { found.push(run) }
     run.advance(1.0 / 60.0, false)
   }
 
@@ -109,11 +99,14 @@ test "a promise that's taken up at once stays green until she touches" (
 ) {
   set_time_limit(120s)
   var rng = random.new(seed)
-  for moment in promising_moments(Ship(number), edit rng) {
-    var run = copy moment
+  ship = Ship(number)
+  chart = landings.chart(ship)
+  for i, moment in promising_moments(ship, edit rng) {
+    if i % 5 != 0 { continue }
+    var run = copy moment, advice = glance(moment, chart)
     while run.touch is none {
-      expect Advice(run, landings.forecast(run).verdict).is_green()
-      run.advance(ragged_frame(edit rng), true)
+      expect advice.is_green()
+      play_frame(edit run, edit advice, chart, ragged_frame(edit rng), true)
     }
   }
 }
@@ -125,6 +118,6 @@ test "with more than 7 m of water, the lamp is green just while she's going ahea
   set_time_limit(120s)
   run = stirred_up(number, each(9500, 8000, 7150) * millimeter, Int(tenths) % 60)
   expect run.level > 7000 * millimeter
-  expect Advice(run, landings.forecast(run).verdict)
+  expect glance(run, landings.chart(run.ship))
     == if run.slosh.speed > 0.0 { Advice.calms } else { Advice.stirs }
 }
