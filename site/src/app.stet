@@ -9,11 +9,14 @@ import ./pump
 import ./records { LogbookDialog }
 import ./report { BlockTable }
 import ./sound
+import ./speaker { Speaker, WebAudio }
 import ./stage { Stage }
 import ./toolbar { Toolbar }
 
 // Nothing is written in the logbook but the end of a docking.
 claim never uses records.record except [game.finish]
+
+with Speaker = WebAudio {}
 
 var listener = shortcuts.Listener()
 

@@ -1,5 +1,13 @@
 // What the page's tests do as a player.
 import test_tabs { BrowserTab, becomes_true, css, open_blank_tab, wait }
+import ./speaker { Speaker, Tone }
+
+// A test that uses this hears the game through `Speaker.play.calls`.
+pub data Ear {}
+
+pub Ear is Speaker {
+  fn play(self, _tone: Tone) {}
+}
 
 // Ten frames a second is the slowest that the game keeps time at, and so is the quickest to test.
 pub fn open_game(address: Str = "/") -> BrowserTab {

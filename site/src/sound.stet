@@ -1,31 +1,17 @@
 // The game's sounds, each of which is a few short tones.
-import browser
 import storage
 import ./rules/survey { Verdict }
+import ./speaker { Speaker, Tone, Wave }
 
 live setting = storage.slot("sound", true)
 
 pub live is_on = @setting.value
 
-var audio: AudioContext? = none
-
 pub fn toggle() { @setting.set(not @is_on) }
 
 // A browser allows sound only from a key press, a click or a lifted finger, so each calls this.
-pub action wake() {
-  overlap if running
-
-  if not @is_on or not window.supports("AudioContext") { return }
-  context = @audio else {
-    @audio = AudioContext()
-    return
-  }
-
-  // A new context starts by itself if it may. If the browser refuses again, the game goes on in
-  // silence.
-  if context.state != :running {
-    await context.resume() catch _ { return }
-  }
+pub fn wake() {
+  if @is_on { speaker.wake() }
 }
 
 // One stroke of the pump.
@@ -51,21 +37,8 @@ pub fn ring(verdict: Verdict) {
   }
 }
 
-// A tone that slides from one pitch to another as it dies away.
-fn tone(shape: OscillatorType, from: F64, to: F64, seconds: F64, volume: F64, delay: F64 = 0.0) {
-  context = @audio else return
-  if not @is_on or context.state != :running { return }
-
-  start = context.current_time + delay
-  source = OscillatorNode(context, type: shape)
-  source.frequency.set_value_at_time(from, start)
-  source.frequency.exponential_ramp_to_value_at_time(to, start + seconds)
-  level = GainNode(context, gain: 0)
-  level.gain.set_value_at_time(0.0001, start)
-  level.gain.linear_ramp_to_value_at_time(max(volume, 0.0001), start + 0.008)
-  level.gain.exponential_ramp_to_value_at_time(0.0001, start + seconds)
-  source.connect(level)
-  level.connect(context.destination)
-  source.start(start)
-  source.stop(start + seconds)
+fn tone(wave: Wave, from: F64, to: F64, seconds: F64, volume: F64, delay: F64 = 0.0) {
+  if @is_on {
+    Speaker.play(Tone { wave, from, to, seconds, volume, delay })
+  }
 }
