@@ -1,0 +1,49 @@
+import test_tabs { BrowserTab, becomes_true, css, role, wait }
+import ./player { Ear, drain, gauge, number_in, open_game, pump_for }
+import ./speaker { Speaker }
+
+with test_tabs, Speaker = Ear {}
+
+// The ship's name, her gauges, and what the status and the lamp say.
+fn readouts(tab: BrowserTab) -> List<Text> {
+  tab.texts(css(".panel hgroup h2, .gauges dd, .controls p"))
+}
+
+test "a low ship comes to no harm while the player reads the help or the logbook" {
+  set_time_limit(300s)
+  tab = open_game()
+  wait(2s)
+  for (burst, pause) in [(2s, 2200ms), (2200ms, 2400ms), (2400ms, 2400ms), (1100ms, 300ms)] {
+    pump_for(tab, burst)
+    wait(pause)
+  }
+
+  before = readouts(tab)
+  expect number_in(gauge(tab, "Water")).is_near(4.9, 0.05) and tab.is_visible("Above the blocks")
+  tab.press(each("?", "l"))
+  wait(40s)
+  expect readouts(tab) == before
+  tab.press("escape")
+  expect readouts(tab) == before
+
+  // She's only a moment further on.
+  position = number_in(gauge(tab, "Position"))
+  wait(200ms)
+  expect readouts(tab) != before and number_in(gauge(tab, "Position")).is_near(position, 0.2)
+  expect tab.is_visible("Above the blocks")
+}
+
+test "the pump doesn't run on behind the logbook, and the dock can be pumped dry afterwards" {
+  set_time_limit(300s)
+  tab = open_game()
+  tab.key_down("space")
+  expect becomes_true(20s, () => tab.is_visible("Aground: she can't move now"))
+  water = gauge(tab, "Water")
+  tab.press("l")
+  wait(10s)
+  expect gauge(tab, "Water") == water and tab.stored(:local, "logbook") is none
+  tab.press("escape")
+  tab.key_up("space")
+  drain(tab)
+  expect tab.stored(:local, "logbook") is not none
+}
