@@ -4,9 +4,9 @@ import ./speaker { Speaker }
 
 with test_tabs, Speaker = Ear {}
 
-// The ship's name, her gauges, and what the status and the lamp say.
+// The ship's name, her gauges, what the status and the lamp say, and any buttons that are waiting.
 fn readouts(tab: BrowserTab) -> List<Text> {
-  tab.texts(css(".panel hgroup h2, .gauges dd, .controls p"))
+  tab.texts(css(".panel hgroup h2, .gauges dd, .controls p, .choices :disabled"))
 }
 
 test "a low ship comes to no harm while the player reads the help or the logbook" {
@@ -46,4 +46,34 @@ test "the pump doesn't run on behind the logbook, and the dock can be pumped dry
   tab.key_up("space")
   drain(tab)
   expect tab.stored(:local, "logbook") is not none
+}
+
+test "whenever a dialog opens, and whatever keys are pressed in it, all is still and silent" {
+  set_time_limit(300s)
+
+  // With the pump held, she's afloat, about to strike, pivoting, nearly dry, and just dry.
+  tab = open_game("/?ship=2")
+  tab.key_down("space")
+  wait(each(2s, 7500ms, 8500ms, 13s, 14s))
+  tab.press(each("?", "l"))
+  before = (readouts(tab), Speaker.play.calls.size)
+  tab.key_up("space")
+  for key in ["r", "n", "p"] {
+    tab.press(key)
+    wait(500ms)
+    expect (readouts(tab), Speaker.play.calls.size) == before
+  }
+
+  expect tab.is_visible(role(:dialog))
+}
+
+test "Back doesn't change the ship behind a dialog, but closes it" {
+  set_time_limit(300s)
+  tab = open_game("/?ship=3")
+  drain(tab)
+  tab.click("see each one")
+  tab.click("Next ship")
+  tab.press(each("?", "l"))
+  tab.back()
+  expect tab.is_visible("Ship 3") and not tab.is_visible(role(:dialog))
 }
