@@ -12,8 +12,6 @@ it has been tried only in Chromium.
 
 The brief doesn't settle these. Each says what the game does today, and what it could do instead.
 
-- **Should a dialog pause the game?** She swings on behind the help and the logbook, and can strike a
-  block there if she's low.
 - **Should a block's corner count as touching?** The keel is judged over a block's middle, so a block
   that's reported clear can have a corner some 5 cm inside it. Judging corners would change the loads,
   and so the ships' ratings.
@@ -52,6 +50,9 @@ There are 500 ships, each made from her number, so a link such as `?ship=12` alw
 one. Over the first dozen the gaps narrow, the swing grows and the dotted line shortens. Your best
 docking of each is kept in the browser. `?` lists the keys. Space is the pump's while there's water
 in the dock, so use Enter to press another button.
+
+While the help or the logbook is open, the docking stands still and is silent. It goes on from that
+moment when the dialog closes, with the pump let go. Going Back to another ship closes the dialog.
 
 ## The rules that it keeps
 
@@ -93,6 +94,7 @@ These are only tested.
   pumps just while it's green, and holds to the end once it promises a textbook landing. The tests
   follow it on all 500 ships, and from random starts, and slow/followers.stet does so for longer and
   with more delays. On ships 1 to 6 a follower gets two stars or three.
+- **Nothing happens to a ship while a dialog is open.** Each is opened at five stages of a docking.
 - **A link always gives the same ship.** The tests hold a fingerprint of all 500 and their blocks.
   An address that names a ship names the one in the dock, even after Back or Forward.
 - The game finds the pose that balances her. Each ship is stood at 41 places in her leeway, and every

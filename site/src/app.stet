@@ -21,6 +21,7 @@ with Speaker = WebAudio {}
 var listener = shortcuts.Listener()
 
 fn press_key(event: KeyEvent) {
+  if commands.popup is not none { return }
   if event.key == " " { return press_space(event) }
   if @listener.press(event, commands.all) is some(chosen) and not event.repeat {
     commands.run(chosen)

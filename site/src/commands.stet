@@ -32,6 +32,7 @@ pub fn run(chosen: Action) {
 // A dialog takes the keys, so the pump might never hear that one was let go.
 fn open(wanted: Popup) {
   pump.release_all()
+  sound.hush()
   @popup = wanted
 }
 

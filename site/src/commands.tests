@@ -56,6 +56,7 @@ test "whenever a dialog opens, and whatever keys are pressed in it, all is still
   tab.key_down("space")
   wait(each(2s, 7500ms, 8500ms, 13s, 14s))
   tab.press(each("?", "l"))
+  expect Speaker.hush.calls.size == 1
   before = (readouts(tab), Speaker.play.calls.size)
   tab.key_up("space")
   for key in ["r", "n", "p"] {

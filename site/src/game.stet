@@ -1,5 +1,6 @@
 // The docking that's under way, and the frame loop that moves it.
 import router
+import ./commands
 import ./pump
 import ./records
 import ./rules/docking { Docking }
@@ -32,7 +33,7 @@ pub live forecast = if @current.touch is none { some(landings.forecast(@current)
 // This goes from 0 to 1 as the loads are revealed.
 pub var revealed = 0.0
 
-// The seconds since the page opened, leaving out any while it was hidden.
+// The seconds since the page opened, leaving out any while it was hidden or behind a dialog.
 pub var clock = 0.0
 
 // A link can name a ship. Otherwise the player goes on from where the logbook leaves off.
@@ -47,7 +48,10 @@ fn first_advice() -> Advice { Advice(@current, @chart, none) }
 task follow_the_address {
   restart on router.url
 
-  if linked_ship() is some(number) and number != @current.ship.number { bring_in(number) }
+  if linked_ship() is some(number) and number != @current.ship.number {
+    commands.close_popup()
+    bring_in(number)
+  }
 }
 
 pub fn bring_in(number: ShipNumber) {
@@ -74,6 +78,7 @@ task run_frames {
     // A hidden tab gets no frames, so a long gap counts as a short one.
     seconds = min(now - last_frame, 100.0) / 1000.0
     last_frame = now
+    if commands.popup is not none { continue }
     @clock += seconds
     advance(seconds)
   }

@@ -7,6 +7,8 @@ pub data Ear {}
 
 pub Ear is Speaker {
   fn play(self, _tone: Tone) {}
+
+  fn hush(self) {}
 }
 
 // Ten frames a second is the slowest that the game keeps time at, and so is the quickest to test.

@@ -14,6 +14,8 @@ pub fn wake() {
   if @is_on { speaker.wake() }
 }
 
+pub fn hush() { Speaker.hush() }
+
 // One stroke of the pump.
 pub fn chug(flow: F64) { tone(:triangle, 70.0 + 50.0 * flow, 45.0, 0.13, 0.22 * flow) }
 

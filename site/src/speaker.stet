@@ -8,15 +8,23 @@ pub data Tone { wave: Wave, from: F64, to: F64, seconds: F64, volume: F64, delay
 
 pub port Speaker {
   play(tone: Tone)
+
+  // Cuts off every tone that's sounding, or waiting to.
+  hush()
 }
 
 pub data WebAudio {}
 
 pub WebAudio is Speaker {
   fn play(self, tone: Tone) { start(tone) }
+
+  fn hush(self) { unplug() }
 }
 
 var audio: AudioContext? = none
+
+// The tones since the last hush all go through this.
+var output: GainNode? = none
 
 pub action wake() {
   overlap if running
@@ -54,7 +62,20 @@ fn start(tone: Tone) {
   level.gain.linear_ramp_to_value_at_time(max(tone.volume, 0.0001), begins + 0.008)
   level.gain.exponential_ramp_to_value_at_time(0.0001, ends)
   source.connect(level)
-  level.connect(context.destination)
+  level.connect(output_of(context))
   source.start(begins)
   source.stop(ends)
+}
+
+fn output_of(context: AudioContext) -> GainNode {
+  if @output is some(output) { return output }
+  fresh = GainNode(context)
+  fresh.connect(context.destination)
+  @output = fresh
+  fresh
+}
+
+fn unplug() {
+  if @output is some(output) { output.disconnect() }
+  @output = none
 }
