@@ -67,6 +67,34 @@ test "two tabs that dock at the same time each add their own ship, and keep the 
   }
 }
 
+const damage_notice = "Part of this logbook couldn't be read, and has been left out."
+
+test "a damaged entry costs no other ship her stars, and is reported until the next result" {
+  set_time_limit(300s)
+  tab = open_game()
+  entries = [
+    `[1,{"verdict":"textbook","offset":90000}]`,
+    `[2,{"verdict":"safe","offset":-431000}]`,
+    `[900,{"verdict":"safe","offset":0}]`,
+    `[3,{"verdict":"safe","offset":100000000}]`,
+  ]
+  tab.store(:local, "logbook", `{"best":[ENTRIES]}`.replace("ENTRIES", entries.join(",")))
+  tab.reload()
+  expect tab.is_visible("Ship 3")
+  tab.click("Logbook")
+  expect tab.texts(css("dialog tbody tr > :first-child")) == ["1", "2"]
+  expect tab.is_visible("5 stars from 2 ships. Choose one to dock her again.")
+  expect tab.is_visible(damage_notice)
+
+  tab.press("escape")
+  drain(tab)
+  if each(true, false) { tab.reload() }
+  tab.click("Logbook")
+  expect tab.texts(css("dialog tbody tr > :first-child")) == ["1", "2", "3"]
+  expect tab.is_visible("5 stars from 3 ships. Choose one to dock her again.")
+  expect not tab.is_visible(damage_notice)
+}
+
 test "a logbook that can't be read doesn't stop the game" {
   set_time_limit(300s)
   tab = open_game()
