@@ -33,3 +33,33 @@ test "a saved landing is read just if it's in the dock, and can then be compared
   book.record(1, Entry { verdict, offset: 0 })
   expect book.stars() == max(verdict.stars, 2)
 }
+
+// A logbook with these results for ships 1, 12 and 123, whose numbers are a slip apart.
+fn sample_book(verdicts: (Verdict, Verdict, Verdict)) -> Logbook {
+  var book = Logbook()
+  book.record(1, Entry { verdict: verdicts.0, offset: 90_000 })
+  book.record(12, Entry { verdict: verdicts.1, offset: -431_000 })
+  book.record(123, Entry { verdict: verdicts.2, offset: 0 })
+  book
+}
+
+test "whatever is done to part of a logbook, each entry that's untouched keeps its stars" (
+  verdicts: (Verdict, Verdict, Verdict),
+  place: u8,
+  length: u8,
+  junk: Text,
+) {
+  book = sample_book(verdicts)
+  text = json.encode(book)
+  from = Int(place) % text.size
+  to = min(from + Int(length), text.size)
+  for put_in in [junk[..], "", "[", "]", `"`, "}", "9"] {
+    found = from_saved(text[..from] + put_in + text[to..]) else Logbook()
+    for number, entry in book.best {
+      written = json.encode((number, entry))
+      if text[..from].contains(written) or text[to..].contains(written) {
+        expect (found.best.get(number)?.verdict.stars else -1) >= entry.verdict.stars
+      }
+    }
+  }
+}
