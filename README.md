@@ -16,8 +16,7 @@ The brief doesn't settle these. Each says what the game does today, and what it 
   that's reported clear can have a corner some 5 cm inside it. Judging corners would change the loads,
   and so the ships' ratings.
 - **Should each ship's result be saved by itself?** The logbook is one value. Two windows that go dry
-  within about 5 ms lose one result, and one damaged entry sets the whole logbook aside without a word.
-  `storage.records` would mend both, but the logbooks that people have would need moving.
+  within about 5 ms lose one result.
 - **Should a click work the pump?** It has to be held, which voice control and some screen readers
   can't do. A click could turn it on and off.
 - **Should every crushed fitting be heard?** Only one that's the first part of her to touch makes a crunch.
@@ -50,6 +49,9 @@ There are 500 ships, each made from her number, so a link such as `?ship=12` alw
 one. Over the first dozen the gaps narrow, the swing grows and the dotted line shortens. Your best
 docking of each is kept in the browser. `?` lists the keys. Space is the pump's while there's water
 in the dock, so use Enter to press another button.
+
+If the saved logbook is damaged, every entry that can be read is kept. The logbook says that some or
+all of it couldn't be read, until the next result is saved.
 
 While the help or the logbook is open, the docking stands still and is silent. It goes on from that
 moment when the dialog closes, with the pump let go. Going Back to another ship closes the dialog.
@@ -95,6 +97,7 @@ These are only tested.
   follow it on all 500 ships, and from random starts, and slow/followers.stet does so for longer and
   with more delays. On ships 1 to 6 a follower gets two stars or three.
 - **Nothing happens to a ship while a dialog is open.** Each is opened at five stages of a docking.
+- **A damaged entry in the logbook costs no other ship her stars,** even if the text is no longer JSON.
 - **A link always gives the same ship.** The tests hold a fingerprint of all 500 and their blocks.
   An address that names a ship names the one in the dock, even after Back or Forward.
 - The game finds the pose that balances her. Each ship is stood at 41 places in her leeway, and every

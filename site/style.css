@@ -129,7 +129,7 @@ canvas, .pump {
 dialog.reading { width: min(36rem, 100% - 2rem); max-width: none; color: var(--ink); background: var(--raised); --background: var(--raised) }
 dialog.reading h2 { outline: none }
 dialog.reading li + li { margin-top: 0.5rem }
-dialog.reading strong { color: #ffd166 }
+dialog.reading :is(strong, .damage) { color: #ffd166 }
 
 @media (hover: none) { .keyboard-only { display: none } }
 

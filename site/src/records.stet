@@ -9,11 +9,18 @@ import ./rules/logbook { Entry, Logbook }
 import ./rules/units { Length }
 import ./words
 
-live saved = storage.slot("logbook", Logbook(), from_text: logbook.from_saved)
+live saved = storage.slot("logbook", Logbook(), from_text: logbook.salvage)
+
+// This reads the same text strictly, to tell whether any of it was left out.
+live intact = storage.slot("logbook", Logbook(), from_text: logbook.from_saved)
 
 pub live book = @saved.value
 
-pub fn record(ship: ShipNumber, entry: Entry) { @saved.change(it => it.record(ship, entry)) }
+pub fn record(ship: ShipNumber, entry: Entry) {
+  // Damaged text is set aside first, since a result that isn't the ship's best writes nothing.
+  if @intact.is_unreadable { @intact.set(@book) }
+  @saved.change(it => it.record(ship, entry))
+}
 
 data Row { number: ShipNumber, name: Text, stars: Int, distance: Length }
 Row is fields.Fields
@@ -42,6 +49,15 @@ pub view LogbookDialog(on.choose: ShipNumber, on.close) {
 
   <dialog.Dialog aria-label="Logbook" class="reading" on.close={on.close()}>
     <h2>"Logbook"</h2>
+    if @intact.is_unreadable {
+      <p class="damage">
+        if @rows.is_empty() {
+          "Your saved logbook couldn't be read, so your next docking starts a new one."
+        } else {
+          "Part of this logbook couldn't be read, and has been left out."
+        }
+      </p>
+    }
     if @rows.is_empty() {
       <p>
         "There's nothing here yet. Pump a dock dry, and your best docking of that ship is written down."

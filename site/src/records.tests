@@ -10,6 +10,7 @@ test "an empty logbook says how to fill it, and an unfinished docking isn't writ
   tab.click("Start over")
   tab.click("Logbook")
   expect tab.has_text(role(:dialog), "There's nothing here yet.")
+    and not tab.is_visible(css(".damage"))
   tab.click("Any ship")
   expect not tab.is_visible(role(:dialog)) and tab.address().starts_with("/?ship=")
 }
@@ -95,12 +96,30 @@ test "a damaged entry costs no other ship her stars, and is reported until the n
   expect not tab.is_visible(damage_notice)
 }
 
+test "a result that isn't the ship's best also ends the notice of damage" {
+  set_time_limit(300s)
+  tab = open_game("/?ship=1")
+  tab.store(:local, "logbook", `{"best":[[1,{"verdict":"textbook","offset":90000}],[2,{"verd`)
+  tab.click("Logbook")
+  expect tab.is_visible(damage_notice)
+  tab.press("escape")
+  crush_first_rudder(tab)
+  tab.click("Logbook")
+  expect tab.is_visible("3 stars from 1 ship. Choose one to dock her again.")
+  expect not tab.is_visible(damage_notice)
+  expect tab.stored(:local, "logbook.unread")?.ends_with(`[2,{"verd`) == true
+}
+
 test "a logbook that can't be read doesn't stop the game" {
   set_time_limit(300s)
   tab = open_game()
   tab.store(:local, "logbook", `{"best":[[900,{"verdict":"safe","offset":0}]]}`)
   tab.reload()
   expect tab.is_visible("Ship 1") and gauge(tab, "Water") == "9.50 m"
+  tab.click("Logbook")
+  expect tab.is_visible(
+    "Your saved logbook couldn't be read, so your next docking starts a new one."
+  )
 }
 
 test "a logbook with a landing that's nowhere near the dock counts as one that can't be read" {

@@ -15,11 +15,32 @@ pub fn Logbook.new() -> Logbook { Logbook {} }
 // Each end of the dock is this far from the mark.
 const farthest_landing = 27 * meter
 
-// It's none if the text has been damaged.
+fn Entry.is_in_dock(self) -> Bool { -farthest_landing <= @offset <= farthest_landing }
+
+// It's none if any of the text has been damaged.
 pub fn from_saved(text: Str) -> Logbook? {
   book = try json.try_decode<Logbook>(text)
-  is_sound = book.best.all((_, entry) => -farthest_landing <= entry.offset <= farthest_landing)
-  if is_sound { book } else { none }
+
+  // If the list's own name is damaged, the text decodes as an empty logbook.
+  document = json.parse(text) catch _ { return none }
+  if document.at("best").as_list() is none { return none }
+  if book.best.all((_, entry) => entry.is_in_dock()) { book } else { none }
+}
+
+// Every entry that can be read, or none if there isn't one. The text may no longer be JSON, so this
+// tries whatever is between each pair of brackets. A ship that's listed twice keeps the better.
+pub fn salvage(text: Str) -> Logbook? {
+  var book = from_saved(text) else Logbook()
+  var opened = List<Int>()
+  for at, byte in text.bytes {
+    if byte == '[' { opened.push(at) }
+    if byte != ']' { continue }
+    from = opened.pop() else continue
+    (ship, entry) = json.try_decode<(ShipNumber, Entry)>(text[from..at + 1]) else continue
+    if entry.is_in_dock() { book.record(ship, entry) }
+  }
+
+  if book.best.is_empty() { none } else { book }
 }
 
 // More stars are better, and between equals, so is a landing that's nearer the mark.

@@ -26,7 +26,9 @@ test "a saved landing is read just if it's in the dock, and can then be compared
   offset: Int,
   verdict: Verdict,
 ) {
-  found = from_saved(`{"best":[[1,{"verdict":"safe","offset":N}]]}`.replace("N", "{offset}"))
+  text = `{"best":[[1,{"verdict":"safe","offset":N}]]}`.replace("N", "{offset}")
+  found = salvage(text)
+  expect from_saved(text) == found
   expect (found is not none) == (-27_000_000 <= offset <= 27_000_000)
 
   var book = found else return
@@ -54,7 +56,11 @@ test "whatever is done to part of a logbook, each entry that's untouched keeps i
   from = Int(place) % text.size
   to = min(from + Int(length), text.size)
   for put_in in [junk[..], "", "[", "]", `"`, "}", "9"] {
-    found = from_saved(text[..from] + put_in + text[to..]) else Logbook()
+    damaged = text[..from] + put_in + text[to..]
+    found = salvage(damaged) else Logbook()
+
+    // A logbook that's taken for whole has lost nothing to the reading.
+    if from_saved(damaged) is some(whole) { expect whole == found }
     for number, entry in book.best {
       written = json.encode((number, entry))
       if text[..from].contains(written) or text[to..].contains(written) {
@@ -62,4 +68,22 @@ test "whatever is done to part of a logbook, each entry that's untouched keeps i
       }
     }
   }
+}
+
+test "a logbook of every ship reads back whole, and one that's cut short keeps what's left" {
+  var book = Logbook()
+  for number in 1..=fleet_size {
+    book.record(number, Entry { verdict: :safe, offset: -number })
+  }
+
+  text = json.encode(book)
+  expect from_saved(text) == book and salvage(text) == book
+
+  cut = text[..text.size - 10]
+  expect from_saved(cut) is none and salvage(cut)?.stars() == 2 * 499
+  expect from_saved(text.replace("best", "bust")) is none
+}
+
+test "an entry with a field that the game doesn't know is read, even if that has a bracket" {
+  expect salvage(`{"best":[[1,{"verdict":"safe","]":0,"offset":0}]]}`)?.stars() == 2
 }
