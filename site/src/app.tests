@@ -1,6 +1,6 @@
 import random
 import test_tabs { BrowserTab, css, role, wait }
-import ./player { drain, gauge, is_pumping, open_game, pump_for }
+import ./player { drain, gauge, is_pumping, number_in, open_game, pump_for }
 
 with test_tabs
 
@@ -141,6 +141,16 @@ test "on a phone, the dock, the sight and the pump are on the screen together" {
     box = tab.bounding_box(css(part))
     expect box.height >= 60.0 and box.y + box.height <= F64(height)
   }
+}
+
+test "a phone that's held sideways gives her name, the depth of water and where she landed" {
+  set_time_limit(300s)
+  tab = open_game("/?ship=153")
+  tab.resize(844, 390)
+  expect tab.is_visible("Humble Selkie") and gauge(tab, "Water") == "9.50 m"
+  drain(tab)
+  expect tab.is_visible("Humble Selkie") and gauge(tab, "Landed").ends_with("m astern")
+  expect number_in(gauge(tab, "Landed")).is_near(2.9, 0.1)
 }
 
 test "starting over with the pump held doesn't waste the new dock's water" {
