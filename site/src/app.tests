@@ -1,5 +1,5 @@
 import random
-import test_tabs { BrowserTab, css, role, wait }
+import test_tabs { BoundingBox, BrowserTab, css, role, wait }
 import ./player { drain, gauge, is_pumping, number_in, open_game, pump_for }
 
 with test_tabs
@@ -151,6 +151,39 @@ test "a phone that's held sideways gives her name, the depth of water and where 
   drain(tab)
   expect tab.is_visible("Humble Selkie") and gauge(tab, "Landed").ends_with("m astern")
   expect number_in(gauge(tab, "Landed")).is_near(2.9, 0.1)
+}
+
+// The sizes of window at which some of these parts are hidden, out of reach, or cover each other. A
+// window that's wider than it's tall has to show them without scrolling.
+fn misfits(tab: BrowserTab, parts: Str, count: Int) -> List<(Int, Int)> {
+  sizes: List<(Int, Int)> = [
+    (320, 568), (390, 760), (768, 1024), (640, 360), (667, 375), (740, 360), (844, 390), (932, 430),
+    (1280, 500), (1024, 640), (1920, 1080),
+  ]
+  sizes.filter(((width, height)) => {
+    tab.resize(width, height)
+    boxes = tab.bounding_boxes(css(parts)).filter(it => it.width > 0.0)
+    is_in_view = boxes.all(
+      it => it.x + it.width <= F64(width) and (width < height or it.y + it.height <= F64(height))
+    )
+    is_apart = boxes.all(a => boxes.count(b => do_overlap(a, b)) == 1)
+    boxes.size != count or not is_in_view or not is_apart or tab.overflows_horizontally(css("html"))
+  })
+}
+
+fn do_overlap(a: BoundingBox, b: BoundingBox) -> Bool {
+  min(a.x + a.width, b.x + b.width) - max(a.x, b.x) > 1.0
+    and min(a.y + a.height, b.y + b.height) - max(a.y, b.y) > 1.0
+}
+
+test "no window hides her name, a gauge or a control, before or after the verdict" {
+  set_time_limit(300s)
+  tab = open_game("/?ship=153")
+  always_there = "#scene, #sight, .panel hgroup h2, .gauges dd"
+  expect misfits(tab, "{always_there}, #pump, .advice", 9) == []
+  tab.resize(844, 390)
+  drain(tab)
+  expect misfits(tab, "{always_there}, #verdict, .choices button", 9) == []
 }
 
 test "starting over with the pump held doesn't waste the new dock's water" {
