@@ -20,8 +20,6 @@ The brief doesn't settle these. Each says what the game does today, and what it 
 - **Should a click work the pump?** It has to be held, which voice control and some screen readers
   can't do. A click could turn it on and off.
 - **Should every crushed fitting be heard?** Only one that's the first part of her to touch makes a crunch.
-- **Should a short window show the gauges?** A phone that's held sideways hides them, along with her
-  name and where she landed. They could go under the picture.
 
 ## How to play
 
@@ -110,6 +108,8 @@ These are only tested.
 - The sight's colors and forecast.
 - The controls, and that the page shows and records the docking that's being played. Tests read back
   the gauges, the tables, the logbook, and pixels of both pictures. No test listens to the sound.
+- That her name, the gauges and the controls all show, in windows of 11 sizes. A phone that's held
+  sideways has her name and the gauges under the picture.
 - That the dry dock's flags and labels stay on the picture, in windows from 320 pixels wide.
 
 The brief left some things open, and they were decided like this.

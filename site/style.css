@@ -161,15 +161,33 @@ dialog.reading :is(strong, .damage) { color: #ffd166 }
   main :is(th, td) { padding-inline: 0.3rem !important; font-size: 0.8rem }
 }
 
-/* On a phone that's held sideways, the panel goes beside the dock. */
+/* On a phone that's held sideways, the sight and the pump go beside the dock, and the gauges under it. */
 @media (height < 32rem) and (width >= 36rem) {
-  .screen { grid-template: minmax(18rem, 1fr) / minmax(0, 1fr) 19rem }
-  .screen > header { right: 19rem; padding: 0.5rem }
+  .screen { grid-template: "stage sight" 1fr "stage controls" auto "particulars controls" auto / minmax(0, 1fr) 19rem }
+  .screen > header { right: 19rem; align-items: start; padding: 0.5rem }
   h1 { font-size: 1.1rem }
+  .stage { grid-area: stage }
 
-  .panel { grid-template: "sight" 1fr "controls" auto / minmax(0, 1fr); gap: 0.5rem; padding: 0.5rem 0.75rem }
-  .particulars { display: none }
-  .sight { grid-template-rows: minmax(6rem, 1fr) auto }
-  .controls { gap: 0.4rem }
+  .panel { display: contents }
+  .particulars { gap: 0.25rem; padding: 0.25rem 0 0.5rem 0.75rem }
+  .panel hgroup { display: flex; flex-wrap: wrap; align-items: baseline; gap: 0 0.6rem }
+  .panel hgroup h2 { font-size: 1.1rem }
+  .panel hgroup p { margin: 0; font-size: 0.75rem }
+  .gauges { gap: 0.2rem 0.6rem }
+  .gauges div { display: flex; flex-wrap: wrap; align-items: baseline; justify-content: space-between; padding-top: 0.15rem }
+  .gauges dt { font-size: 0.7rem }
+  .gauges dd { font-size: 0.85rem }
+
+  .sight { grid-template-rows: minmax(4rem, 1fr) auto; padding: 0.5rem 0.75rem 0 }
+  .controls { gap: 0.4rem; padding: 0.5rem 0.75rem }
+  .verdict h2 { font-size: 1.1rem }
+  .verdict p { font-size: 0.85rem }
   .legend { gap: 0 0.6rem; font-size: 0.7rem }
+}
+
+/* If it's wide enough, the gauges fit in one row. */
+@media (height < 32rem) and (width >= 48rem) {
+  .gauges div { display: block }
+  .gauges { grid-template-columns: repeat(4, 1fr) }
+  .gauges .whole-row { grid-column: span 2 }
 }
