@@ -1,5 +1,5 @@
-import test_tabs
-import ./player { Ear, is_pumping, open_game }
+import test_tabs { wait }
+import ./player { Ear, calm_first_ship, drain, is_pumping, open_game }
 
 with test_tabs, Speaker = Ear {}
 
@@ -22,4 +22,34 @@ test "the pump is heard just while the sound is on" {
   tab.press("m")
   heard = Speaker.play.calls.size
   expect is_pumping(tab) and Speaker.play.calls.size == heard
+}
+
+// Only a crunch has a sawtooth in it, and just one of its tones starts at once.
+fn crunches() -> Int {
+  Speaker.play.calls.count(call => call.args.tone.wave == :sawtooth and call.args.tone.delay == 0.0)
+}
+
+test "the second ship's rudder and echo sounder each crunch, and so do two of her blocks" {
+  set_time_limit(300s)
+  tab = open_game("/?ship=2")
+  tab.key_down("space")
+  var moments = List<Int>()
+  for tenth in 1..=150 {
+    wait(100ms)
+    for _ in moments.size..crunches() { moments.push(tenth) }
+  }
+
+  expect tab.is_visible("Crushed rudder and echo sounder")
+  expect tab.is_visible("10 loaded, 6 clear, 2 crushed")
+
+  // The rudder strikes at 7.8 s, and the echo sounder at 8.1 s. The blocks give way later.
+  expect moments == [78, 81, 94, 113]
+}
+
+test "a textbook docking makes no crunch" {
+  set_time_limit(300s)
+  tab = open_game()
+  calm_first_ship(tab)
+  drain(tab)
+  expect tab.is_visible("A textbook docking") and Speaker.play.calls.size > 0 and crunches() == 0
 }
