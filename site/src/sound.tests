@@ -1,5 +1,7 @@
 import test_tabs { wait }
 import ./player { Ear, calm_first_ship, drain, is_pumping, open_game }
+import ./rules/docking { Docking }
+import ./rules/fleet { Ship, ShipNumber }
 
 with test_tabs, Speaker = Ear {}
 
@@ -44,6 +46,24 @@ test "the second ship's rudder and echo sounder each crunch, and so do two of he
 
   // The rudder strikes at 7.8 s, and the echo sounder at 8.1 s. The blocks give way later.
   expect moments == [78, 81, 94, 113]
+}
+
+// Ship 12 loses three fittings in turn, and ship 15 two in one frame. Ship 137 loses one in the
+// same frame as a block, and ship 33 loses nothing.
+test "in every frame, there's a crunch for each fitting that's crushed, and one if any blocks are" {
+  set_time_limit(300s)
+  number = ShipNumber(each(12, 15, 137, 33))
+  tab = open_game("/?ship={number}")
+  tab.key_down("space")
+  var twin = Docking(Ship(number)), blocks = 0, block_crunches = 0
+  while not twin.is_dry() {
+    wait(100ms)
+    twin.advance(0.1, true)
+    blocks_now = twin.readings().count(it => it.state == :crushed)
+    if blocks_now > blocks { block_crunches += 1 }
+    blocks = blocks_now
+    expect crunches() == twin.struck.size + block_crunches
+  }
 }
 
 test "a textbook docking makes no crunch" {
