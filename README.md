@@ -19,7 +19,6 @@ The brief doesn't settle these. Each says what the game does today, and what it 
   within about 5 ms lose one result.
 - **Should a click work the pump?** It has to be held, which voice control and some screen readers
   can't do. A click could turn it on and off.
-- **Should every crushed fitting be heard?** Only one that's the first part of her to touch makes a crunch.
 
 ## How to play
 
@@ -107,7 +106,9 @@ These are only tested.
   times its real speed.
 - The sight's colors and forecast.
 - The controls, and that the page shows and records the docking that's being played. Tests read back
-  the gauges, the tables, the logbook, and pixels of both pictures. No test listens to the sound.
+  the gauges, the tables, the logbook, and pixels of both pictures.
+- Each fitting makes one crunch as it's crushed, and so do the blocks that give way in a frame. The tests
+  hear which tones are asked for and when, and not how a browser plays them.
 - That her name, the gauges and the controls all show, in windows of 11 sizes. A phone that's held
   sideways has her name and the gauges under the picture.
 - That the dry dock's flags and labels stay on the picture, in windows from 320 pixels wide.

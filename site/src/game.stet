@@ -88,16 +88,13 @@ fn advance(seconds: F64) {
   if @current.is_dry() { @revealed = min(@revealed + seconds / reveal_seconds, 1.0) }
   if @current.is_dry() and @current.flow == 0.0 { return }
 
-  (was_afloat, was_dry, crushed_before) =
-    (@current.touch is none, @current.is_dry(), crushed_count())
+  (was_afloat, was_dry) = (@current.touch is none, @current.is_dry())
+  (struck_before, crushed_before) = (@current.struck.size, crushed_count())
   @current.advance(seconds, pump.is_held)
   @advice = @advice.next(@current, @chart, @forecast?.verdict, pump.is_held)
   if was_afloat { leave_footprint() }
-  if was_afloat and @current.touch is some(touch) {
-    sound.thud()
-    if touch.fitting is not none { sound.crunch() }
-  }
-
+  if was_afloat and @current.touch is not none { sound.thud() }
+  for _ in struck_before..@current.struck.size { sound.crunch() }
   if crushed_count() > crushed_before { sound.crunch() }
   if @current.flow > 0.0 and @clock.floor_mod(stroke_seconds) < seconds {
     sound.chug(@current.flow)
