@@ -51,6 +51,18 @@ test "the logbook lists each ship's own result, in order" {
   expect tab.is_visible("3 stars from 2 ships. Choose one to dock her again.")
 }
 
+test "a landing that's 3 mm off is on the mark in the logbook too" {
+  set_time_limit(300s)
+  tab = open_game()
+  tab.store(
+    :local,
+    "logbook",
+    `{"best":[[1,{"verdict":"textbook","offset":3000}],[2,{"verdict":"textbook","offset":6000}]]}`,
+  )
+  tab.click("Logbook")
+  expect tab.texts(css("dialog tbody tr > :last-child")) == ["on the mark", "0.01 m"]
+}
+
 test "two tabs that dock at the same time each add their own ship, and keep the rest" {
   set_time_limit(300s)
   (first, second) = (open_game("/?ship=12"), open_game("/?ship=3"))

@@ -213,6 +213,37 @@ test "nothing that the dry dock reveals runs off the picture, whatever the windo
   expect sizes.filter(((width, height)) => is_cut_off(tab, width, height)) == []
 }
 
+// The blocks whose figure in the picture comes within two pixels of halfway to the next block's.
+fn crowded_figures(tab: BrowserTab, width: Int, height: Int) -> List<Int> {
+  tab.resize(width, height)
+  wait(200ms)
+  box = tab.bounding_box(css("#scene"))
+  camera = Camera(box.width, box.height)
+  (middle, floor) = (camera.origin().0, box.height - camera.origin().1)
+  (at, loads) = (places(tab), column(tab, 4).map(number_in))
+  heaviest = number_in(gauge(tab, "Heaviest load"))
+  List.filled_by(at.size - 1, i => i + 1).filter(number => {
+    x = middle + camera.scale * (at[number - 1] + at[number]) / 2.0
+    y = floor + 15.0 + max((camera.origin().1 - 26.0) * loads[number - 1] / heaviest, 1.5)
+
+    // The rating's line may cross one of these rows, but writing crosses several.
+    [-3.0, -1.0, 1.0, 3.0].count(
+      down => [-1.0, 0.0, 1.0].any(
+        across => color_of(tab, "#scene", x + across, y + down) != "#141d27"
+      )
+    ) > 1
+  })
+}
+
+test "loads of 117 and 133 t read as two figures in a small picture" {
+  set_time_limit(300s)
+  tab = open_game("/?ship=153")
+  drain(tab)
+  loads = column(tab, 4).map(number_in)
+  expect loads[12].is_near(117.0, 0.5) and loads[13].is_near(133.0, 0.5)
+  expect crowded_figures(tab, 1024, 640) == []
+}
+
 test "a pump that's still being held or tapped doesn't dismiss the verdict" {
   set_time_limit(300s)
   tab = open_game()

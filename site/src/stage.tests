@@ -53,6 +53,44 @@ test "calming bursts bring a textbook landing into view, and holding then lands 
   expect tab.is_visible("Aground: she can't move now") and number_in(gauge(tab, "Position")) < 0.2
 }
 
+// How wide each label along the bottom of the sight is. Writing that's less than 7 pixels apart
+// reads as one label.
+fn label_widths(tab: BrowserTab) -> List<Int> {
+  box = tab.bounding_box(css("#sight"))
+  var labels = List<(Int, Int)>()
+  for x in 0..box.width.to_int_clamped(0, 2000) {
+    is_inked = [-11.0, -8.0].any(up => {
+      color = tab.color_at(css("#sight"), F64(x), box.height + up)
+      color.r > 150 and color.g > 150 and color.b > 140
+    })
+
+    if not is_inked { continue }
+    if labels.last() is some((_, end)) and x - end <= 7 {
+      labels[labels.size - 1].1 = x
+    } else {
+      labels.push((x, x))
+    }
+  }
+
+  labels.map(((start, end)) => end - start + 1)
+}
+
+// The widest label is "mark", which takes about 30 pixels.
+fn are_labels_apart(tab: BrowserTab) -> Bool {
+  widths = label_widths(tab)
+  widths.size >= 3 and widths.all(width => width <= 34)
+}
+
+test "the sight's labels are clear of each other when she lands wide, on a phone held sideways" {
+  set_time_limit(300s)
+  tab = open_game("/?ship=33")
+  tab.resize(844, 390)
+  pump_for(tab, 6200ms)
+  wait(3900ms)
+  drain(tab)
+  expect number_in(gauge(tab, "Landed")).is_near(4.9, 0.05) and are_labels_apart(tab)
+}
+
 // At this size there are 20 pixels to a meter, and the floor is 100 pixels from the bottom.
 fn scene_color(tab: BrowserTab, meters_ahead: F64, meters_up: F64) -> TestColor {
   floor = tab.bounding_box(css("#scene")).height - 100.0
