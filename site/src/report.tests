@@ -244,6 +244,17 @@ test "loads of 117 and 133 t read as two figures in a small picture" {
   expect crowded_figures(tab, 1024, 640) == []
 }
 
+test "no two loads run together, in any window that has room for them" {
+  set_time_limit(300s)
+  tab = open_game("/?ship={each(153, 12)}")
+  drain(tab)
+
+  // The first has barely the 12 pixels to a meter at which loads are written.
+  for (width, height) in [(850, 900), (1280, 600), (960, 900), (1100, 900), (1400, 900)] {
+    expect crowded_figures(tab, width, height) == []
+  }
+}
+
 test "a pump that's still being held or tapped doesn't dismiss the verdict" {
   set_time_limit(300s)
   tab = open_game()

@@ -91,6 +91,21 @@ test "the sight's labels are clear of each other when she lands wide, on a phone
   expect number_in(gauge(tab, "Landed")).is_near(4.9, 0.05) and are_labels_apart(tab)
 }
 
+test "the sight's labels are clear of each other however narrow it is, and however wide she lands" {
+  set_time_limit(300s)
+
+  // She lands 1.7 m, 4.3 m or 5.4 m astern.
+  tab = open_game("/?ship=33")
+  pump_for(tab, 6200ms)
+  wait(each(2400ms, 3s, 3500ms))
+  drain(tab)
+  for (width, height) in [(320, 568), (390, 760), (640, 360), (960, 640)] {
+    tab.resize(width, height)
+    wait(200ms)
+    expect are_labels_apart(tab)
+  }
+}
+
 // At this size there are 20 pixels to a meter, and the floor is 100 pixels from the bottom.
 fn scene_color(tab: BrowserTab, meters_ahead: F64, meters_up: F64) -> TestColor {
   floor = tab.bounding_box(css("#scene")).height - 100.0

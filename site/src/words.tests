@@ -48,3 +48,9 @@ test "the status names the fitting that she's held by, until there's weight on b
     "She's down fore and aft. Pump the dock dry.",
   ]
 }
+
+test "the logbook gives every landing as the gauge did, but for its direction" (offset: i32) {
+  for it in [Int(offset), Int(offset) % (20 * millimeter)] {
+    expect distance(it) == position(it).replace(" ahead", "").replace(" astern", "")
+  }
+}
