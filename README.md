@@ -112,6 +112,8 @@ These are only tested.
 - That her name, the gauges and the controls all show, in windows of 11 sizes. A phone that's held
   sideways has her name and the gauges under the picture.
 - That the dry dock's flags and labels stay on the picture, in windows from 320 pixels wide.
+- That neighboring loads, and the sight's labels, stay apart. In a small picture the loads are squeezed,
+  and the sight labels every other meter. The logbook gives a landing just as the gauge did.
 
 The brief left some things open, and they were decided like this.
 

@@ -37,7 +37,7 @@ pub view LogbookDialog(on.choose: ShipNumber, on.close) {
     data_table.column("number", "No.", width: 64),
     data_table.column("name", "Ship"),
     data_table.column("stars", "Best", width: 84),
-    data_table.column("distance", "Off by", width: 84, numeric: true),
+    data_table.column("distance", "Off by", width: 116, numeric: true),
   ]
   live table = data_table.table(
     @rows,

@@ -28,13 +28,16 @@ pub fn rounded(amount: Int, step: Int, limit: Int = 0) -> Int {
   if nearest < amount and (nearest == 0 or nearest == limit) { nearest + step } else { nearest }
 }
 
+fn is_on_the_mark(offset: Length) -> Bool { offset.abs() < 5 * millimeter }
+
 // It's rounded away from the mark, so that a landing outside the leeway never reads as just on it.
 pub fn distance(offset: Length) -> Text {
+  if is_on_the_mark(offset) { return "on the mark" }
   meters(offset.abs().ceil_div(10 * millimeter) * 10 * millimeter)
 }
 
 pub fn position(offset: Length) -> Text {
-  if offset.abs() < 5 * millimeter { return "on the mark" }
+  if is_on_the_mark(offset) { return distance(offset) }
   "{distance(offset)} {if offset > 0 { "ahead" } else { "astern" }}"
 }
 

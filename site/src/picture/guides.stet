@@ -33,8 +33,10 @@ pub fn draw_captions(pen: Pen, camera: Camera, berth: Berth) {
       gap_color,
     )
 
-    // A name takes a line for each word, and stands aside from the mark's line.
-    x = max(in_meters(fitting.at).abs(), 2.7 * size).copysign(F64(fitting.at))
+    // A name takes a line for each word, and stands aside from the mark's line. The rudder's also
+    // leaves room for the name that may be between them.
+    aside = size * if fitting.kind == :rudder { 8.1 } else { 2.7 }
+    x = max(in_meters(fitting.at).abs(), aside).copysign(F64(fitting.at))
     for line, word in fitting.kind.label.words().list() {
       pen.write(word, (x, bottom - size * (0.9 + 1.1 * F64(line))), size, gap_color)
     }

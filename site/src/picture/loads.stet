@@ -1,6 +1,6 @@
 // What the dry dock reveals: a bar in the ground for each block's load, and a flag on each fitting
 // that was crushed.
-import ../rules/berth { Berth, Block }
+import ../rules/berth { Berth, Block, least_spacing }
 import ../rules/contact { Pose }
 import ../rules/hull { Fitting }
 import ../rules/survey { Reading, Survey }
@@ -10,6 +10,9 @@ import ./basin
 import ./camera { Camera }
 import ./colors
 import ./pen { Pen }
+
+// Neighboring figures are squeezed if they'd come closer than this.
+const figure_gap_pixels = 5.0
 
 // The bars hang from `top`, and are `meters_per_kilogram` long for each kilogram.
 data Chart { top: F64, meters_per_kilogram: F64, has_figures: Bool }
@@ -95,7 +98,8 @@ fn draw_bar(pen: Pen, camera: Camera, chart: Chart, berth: Berth, reading: Readi
   y = chart.top - length - camera.pixels(9.0)
   pen.box(x - 0.6, y - camera.pixels(6.0), 1.2, camera.pixels(13.0), basin.ground_color)
   figure = in_tonnes(words.rounded(reading.load, tonne, limit: berth.rating)).to_fixed(0)
-  pen.write(figure, (x, y), camera.pixels(11.0), color)
+  room = in_meters(least_spacing) - camera.pixels(figure_gap_pixels)
+  pen.write(figure, (x, y), camera.pixels(11.0), color, room: room)
 }
 
 // Each flag is higher than the last, so that they don't cover each other on a narrow screen.

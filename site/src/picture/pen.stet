@@ -117,7 +117,8 @@ pub fn Pen.ring(self, center: Point, radius: F64, width: F64, color: Str) {
   @context.stroke()
 }
 
-// `size` is in the picture's units, and `at` is halfway up the letters.
+// `size` is in the picture's units, and `at` is halfway up the letters. A text that's wider than
+// `room` is squeezed to fit.
 pub fn Pen.write(
   self,
   text: Str,
@@ -125,6 +126,7 @@ pub fn Pen.write(
   size: F64,
   color: Str,
   align: CanvasTextAlign = :center,
+  room: F64? = none,
 ) {
   // Browsers round very small fonts, so this scales one of an ordinary size.
   @context.save()
@@ -134,7 +136,11 @@ pub fn Pen.write(
   @context.text_align = align
   @context.text_baseline = :middle
   @context.fill_style = color
-  @context.fill_text(text, 0, 0)
+  match room {
+    some(width) => @context.fill_text(text, 0, 0, width * 16.0 / size)
+    none => @context.fill_text(text, 0, 0)
+  }
+
   @context.restore()
 }
 

@@ -11,6 +11,9 @@ data Frame { width: F64, height: F64, reach: F64, low: F64, high: F64 }
 const usual_reach = 3.8
 const scale_pixels = 26.0
 
+// Labels that were closer than this, from middle to middle, would run together.
+const label_pixels = 35.0
+
 // It closes in as she comes down, and opens out if she swings wide.
 fn Frame.new(pen: Pen, chart: [Landing], ship: Spot) -> Frame {
   floor = in_meters(chart[chart.size / 2].level)
@@ -62,10 +65,12 @@ fn draw_ground(pen: Pen, frame: Frame, chart: [Landing]) {
 }
 
 fn draw_scale(pen: Pen, frame: Frame) {
+  stride = (label_pixels / (frame.x(meter) - frame.x(0))).ceil().to_int_clamped(1, 6)
   for meters in -5..=5 {
     x = frame.x(meters * meter)
     if x < 14.0 or x > pen.width - 14.0 { continue }
     pen.box(x - 0.5, 20.0, 1.0, pen.height, if meters == 0 { "#ffffff55" } else { "#ffffff10" })
+    if meters % stride != 0 { continue }
     pen.write(if meters == 0 { "mark" } else { "{meters.abs()} m" }, (x, 10.0), 11.0, "#f3ead6")
   }
 

@@ -10,7 +10,7 @@ pub const block_width = 900 * millimeter
 // The height of the blocks under the flat of the keel. The others are packed up to fit the hull.
 pub const block_height = 1700 * millimeter
 
-const least_spacing = 1500 * millimeter
+pub const least_spacing = 1500 * millimeter
 
 // The row goes on past both ends of the ship, so that she has blocks under her wherever she lands.
 const row_overrun = 4 * meter
