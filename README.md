@@ -8,17 +8,7 @@ it has been tried only in Chromium.
     stet test           # runs the tests; those of the page need Chromium
     stet prove          # proves the claims
 
-## Open questions
-
-The brief doesn't settle these. Each says what the game does today, and what it could do instead.
-
-- **Should a block's corner count as touching?** The keel is judged over a block's middle, so a block
-  that's reported clear can have a corner some 5 cm inside it. Judging corners would change the loads,
-  and so the ships' ratings.
-- **Should each ship's result be saved by itself?** The logbook is one value. Two windows that go dry
-  within about 5 ms lose one result.
-- **Should a click work the pump?** It has to be held, which voice control and some screen readers
-  can't do. A click could turn it on and off.
+After changing the lamp, the pump or the swing, also run slow/followers.stet, as its first lines say.
 
 ## How to play
 
@@ -85,7 +75,7 @@ they overflow.
 - The rounding that's used for a block's load and the water's depth never turns something into nothing,
   and leaves a load over the rating just if it was. That the table and the gauges use it is only tested.
 - Writing in the logbook keeps the better docking, and never costs a ship a star or changes another
-  ship's entry. A browser can still lose a write, as the open questions say.
+  ship's entry. A browser can still lose a write, as the limits below say.
 
 These are only tested.
 
@@ -115,6 +105,8 @@ These are only tested.
 - That neighboring loads, and the sight's labels, stay apart. In a small picture the loads are squeezed,
   and the sight labels every other meter. The logbook gives a landing just as the gauge did.
 
+## Decisions and limits
+
 The brief left some things open, and they were decided like this.
 
 - The hull is rigid, and blocks are springs. A crushed block goes on carrying its load.
@@ -122,6 +114,11 @@ The brief left some things open, and they were decided like this.
   isn't crushed.
 - A fitting that swings into the side of a block is crushed, and holds the ship there.
 - A fitting that strikes a block as she pivots is crushed, even if she settles with it lifted clear.
+- The keel is judged over a block's middle. So a block that's reported clear can have a corner some
+  5 cm inside it.
+- The pump has to be held, and a click doesn't turn it on. Voice control and some screen readers can't
+  hold it.
+- The logbook is saved as one value, so two windows that go dry within about 5 ms may lose one result.
 
 ## The code
 
