@@ -67,7 +67,8 @@ they overflow.
   fitting is crushed only by meeting one. A crushed fitting stays crushed.
 - The water never rises, and a ship that has touched a block doesn't move along the dock again.
 - The lamp names only the landing that it's told the dotted line shows. Once it has promised a textbook
-  one, it stays green while the pump is held, until she touches.
+  one, it stays green while the pump is held, until she touches. That the page tells it the truth, and
+  shows its color, is only tested.
 - The table of blocks is given one row for each. The picture draws each block and each fitting in its
   state. In the dry dock it gives each block one bar, and each crushed fitting one named flag. Where
   there's room, it numbers the blocks from 1 and writes each one's load. These proofs stop at the
@@ -82,7 +83,8 @@ These are only tested.
 - **Following the green lamp, up to a quarter of a second late, never crushes a fitting.** A follower
   pumps just while it's green, and holds to the end once it promises a textbook landing. The tests
   follow it on all 500 ships, and from random starts, and slow/followers.stet does so for longer and
-  with more delays. On ships 1 to 6 a follower gets two stars or three.
+  with more delays. On ships 1 to 6 a follower gets two stars or three. With more than 7 m of water,
+  the lamp is green just while she's going ahead.
 - **Nothing happens to a ship while a dialog is open.** Each is opened at five stages of a docking.
 - **A damaged entry in the logbook costs no other ship her stars,** even if the text is no longer JSON.
 - **A link always gives the same ship.** The tests hold a fingerprint of all 500 and their blocks.
@@ -123,7 +125,8 @@ The brief left some things open, and they were decided like this.
 ## The code
 
 site/src/rules has the rules, with no vars or views. Start at survey.stet for the verdict, and at
-docking.stet for the play. lamp.stet has the lamp. standing.stet says what it means for a ship to stand on her blocks.
+docking.stet for the play. lamp.stet has the lamp, and follower.tests its tests. standing.stet says
+what it means for a ship to stand on her blocks.
 site/src/picture draws on the canvases, and the rest of site/src is the page's state and views.
 
 It uses Stet's look, data tables, dialogs, shortcuts, tooltips and icons. The pump's keys don't go

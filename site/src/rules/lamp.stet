@@ -68,8 +68,13 @@ pub fn Advice.next(
   foretold: Verdict?,
   was_pumping: Bool,
 ) -> Advice {
-  claim if @is_promise() and was_pumping and docking.touch is none { result.is_promise() }
-  claim if result.is_promise() { foretold == :textbook or (@is_promise() and was_pumping) }
+  // A promise begins only with the dotted line, and lasts in green for as long as the pump is held.
+  spec is_held_to = was_pumping and self is :lands(:textbook) | :keep_holding
+  claim if result is :lands(verdict) { foretold == verdict }
+  claim if result == :keep_holding { is_held_to }
+  claim if is_held_to and docking.touch is none {
+    result.is_green() and result is :lands(:textbook) | :keep_holding
+  }
 
   Advice(docking, chart, foretold, is_taken_up: @is_promise() and was_pumping)
 }
