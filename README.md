@@ -1,6 +1,6 @@
 # Down on the Blocks
 
-A game for one button. Drain a dry dock in bursts, so that a drifting ship settles on her blocks with
+A game for a pump and a valve. Drain a dry dock in bursts, so that a drifting ship settles on her blocks with
 her rudder in the gap that was left for it. It's written in Stet, whose pages are experimental, and
 it has been tried only in Chromium.
 
@@ -13,7 +13,7 @@ After changing the lamp, the pump or the swing, also run slow/followers.stet, as
 ## How to play
 
 Hold the big button, either picture or Space to pump. The pump draws the water astern, so a burst
-while the ship is going ahead calms her. Her swing slows as the water falls, and no water goes back.
+while the ship is going ahead calms her. Her swing slows as the water falls.
 
 The sight under the dock shows her as a dot, over ground that's colored by how each landing would
 end. Its dotted line is where she'll go if you hold the pump. Once one end touches, she pivots there.
@@ -32,6 +32,28 @@ A late hold can still cost stars, and on later ships the lamp may leave her aflo
 | 1 | A block carries more than its rating, and is crushed |
 | 0 | A fitting, such as the rudder, has met a block, and is crushed |
 
+### The flood valve
+
+Hold the smaller button, or F, to let water back in at 0.50 m a second. The pump counts as let go
+meanwhile. Each docking has a reserve of 3.00 m, which only pays for water that comes in, and which
+pumping doesn't refill. Nothing comes in at 9.50 m, or once the dock is dry.
+
+A grounded ship pivots back as the water rises, and lifts as soon as she'd float clear of every block
+where she lies. She swings on from that spot, from rest, and may touch any number of times.
+
+Flooding costs no stars, but it mends nothing. A crushed fitting stays crushed, and so does a block that
+has been shown crushed, and both count in the verdict. The verdict says what was crushed at an earlier
+touch. A block that she's lifted off before it's shown crushed is unharmed.
+
+Aground, the lamp says how the docking would end if it were pumped dry, and whether the reserve can
+still lift her. It isn't green while the valve is held, and that ends a promise. Once anything is
+crushed it says so, and offers no textbook or safe landing. The sight keeps its colors.
+
+A docking in which any water came in is marked "flooded". In the logbook more stars win, then an
+unflooded docking, and then the nearer. An entry that was saved before there was a valve is unflooded.
+
+### Ships and the logbook
+
 There are 500 ships, each made from her number, so a link such as `?ship=12` always gives the same
 one. Over the first dozen the gaps narrow, the swing grows and the dotted line shortens. Your best
 docking of each is kept in the browser. `?` lists the keys. Space is the pump's while there's water
@@ -41,7 +63,8 @@ If the saved logbook is damaged, every entry that can be read is kept. The logbo
 all of it couldn't be read, until the next result is saved.
 
 While the help or the logbook is open, the docking stands still and is silent. It goes on from that
-moment when the dialog closes, with the pump let go. Going Back to another ship closes the dialog.
+moment when the dialog closes, with the pump and the valve let go. Going Back to another ship closes
+the dialog.
 
 ## The rules that it keeps
 
@@ -65,7 +88,9 @@ they overflow.
 - After each of a docking's small steps, she's afloat only if no block touches her, and every fitting
   that's on a block is crushed. She grounds only where the water has carried her into a block, and a
   fitting is crushed only by meeting one. A crushed fitting stays crushed.
-- The water never rises, and a ship that has touched a block doesn't move along the dock again.
+- **Flooding mends nothing.** Whatever was crushed stays crushed, and counts in the verdict.
+- **The water rises only by the valve,** by at most 3.00 m in all in a docking, and never above 9.50 m.
+- **She never moves along the dock while a block touches her,** and never jumps as she lifts.
 - The lamp names only the landing that it's told the dotted line shows. Once it has promised a textbook
   one, it stays green while the pump is held, until she touches. That the page tells it the truth, and
   shows its color, is only tested.
