@@ -6,7 +6,7 @@ import ./fleet { Ship }
 import ./hull { Fitting }
 import ./slosh { Slosh }
 import ./survey { Reading, Survey }
-import ./units { Length, from_meters, in_meters, millimeter }
+import ./units { Length, from_meters, in_meters, meter, millimeter }
 
 pub const full_level = 9500 * millimeter
 
@@ -17,6 +17,10 @@ const aground_rate = 0.85
 // The pump takes this long to reach full speed, and as long again to stop.
 const spin_seconds = 0.25
 
+// The flood valve raises the water this fast, in meters a second, until its reserve is spent.
+const flood_rate = 0.5
+pub const full_reserve = 3000 * millimeter
+
 const longest_step = 1.0 / 120.0
 
 // Where and how the ship first met a block. `fitting` is none if it was her keel that met it.
@@ -24,7 +28,9 @@ pub data Touch { offset: Length, surface: Surface, block_index: Int, fitting: Fi
 
 pub type Docking {
   pub readonly ship: Ship,
-  pub readonly level: Length where it >= 0,
+  pub readonly level: Length where 0 <= it <= full_level,
+  // How much further the valve can raise the water.
+  pub readonly reserve: Length where 0 <= it <= full_reserve = full_reserve,
   pub readonly slosh: Slosh,
   // This is 0 when the pump is still, and 1 at full speed.
   pub readonly flow: F64 = 0.0,
@@ -52,11 +58,15 @@ spec fn is_real(berth: Berth, touch: Touch) -> Bool {
 
 pub fn Docking.new(ship: Ship) -> Docking {
   claim identical(result.ship, ship) and result.level == full_level and result.touch is none
+  claim result.level == 9500 * millimeter and result.reserve == 3000 * millimeter
 
   Docking { ship, level: full_level, slosh: Slosh { shift: in_meters(ship.natural_swing) } }
 }
 
 pub fn Docking.is_dry(self) -> Bool { @level == 0 }
+
+// Whether any water has come in.
+pub fn Docking.is_flooded(self) -> Bool { @reserve < full_reserve }
 
 pub fn Docking.depth(self) -> F64 { in_meters(@level) }
 
@@ -173,9 +183,11 @@ pub fn Docking.outcome(self) -> Survey? {
   if @is_dry() { Survey(@ship.berth, @pose(), struck: @struck) } else { none }
 }
 
-pub fn Docking.advance(edit self, seconds: F64, is_pumping: Bool) {
-  // The water never rises, and a ship that has touched stays where she touched.
-  claim @level <= old @level
+// While the valve is held, the pump counts as let go.
+pub fn Docking.advance(edit self, seconds: F64, is_pumping: Bool, is_flooding: Bool = false) {
+  claim rises_only_by_valve(old self, self, is_flooding)
+
+  // A ship that has touched stays where she touched.
   claim if old @touch is not none { identical(@touch, old @touch) }
 
   // It's the same ship on the same blocks, and a crushed fitting is never whole again.
@@ -184,23 +196,47 @@ pub fn Docking.advance(edit self, seconds: F64, is_pumping: Bool) {
   claim if has_missed_nothing(old self) { has_missed_nothing(self) }
 
   steps = (seconds / longest_step).ceil().to_int_clamped(0, 1000)
-  for _ in 0..steps { @step(seconds / F64(steps), is_pumping) }
+  for _ in 0..steps {
+    @step(seconds / F64(steps), is_pumping and not is_flooding, is_flooding)
+  }
 }
 
-fn Docking.step(edit self, seconds: F64, is_pumping: Bool) {
-  claim @level <= old @level
+// Each rise comes out of the reserve, which nothing refills. A dry dock is final.
+spec fn rises_only_by_valve(earlier: Docking, now: Docking, is_flooding: Bool) -> Bool {
+  spent = earlier.reserve - now.reserve
+  spent >= 0
+    and now.level - earlier.level <= spent
+    and if not is_flooding or earlier.level == 0 { spent == 0 }
+}
+
+fn Docking.step(edit self, seconds: F64, is_pumping: Bool, is_flooding: Bool) {
+  claim rises_only_by_valve(old self, self, is_flooding)
   claim if old @touch is not none { identical(@touch, old @touch) }
   claim identical(@ship, old @ship)
   claim every fitting in old @struck { @struck.has(fitting) }
   claim has_missed_nothing(self)
   claim has_invented_nothing(old self, self)
 
+  if is_flooding { @let_in(seconds) }
   spin = seconds / spin_seconds
   @flow = (@flow + if is_pumping and not @is_dry() { spin } else { -spin }).clamp(0.0, 1.0)
   rate = if @touch is none { afloat_rate } else { aground_rate }
   @level -= from_meters(rate * @flow * seconds).clamp(0, @level)
   @slosh.advance(seconds, @depth(), @flow, in_meters(@ship.natural_swing))
   @notice_contacts()
+}
+
+fn Docking.let_in(edit self, seconds: F64) {
+  // The reserve pays for just the water that comes in.
+  claim @level + @reserve == old @level + old @reserve
+
+  if @is_dry() { return }
+
+  // It's rounded up, so that six seconds leave none of the reserve at any frame rate.
+  wanted = (flood_rate * seconds * F64(meter)).ceil().to_int_clamped(0, full_reserve)
+  inflow = min(wanted, min(@reserve, full_level - @level))
+  @level += inflow
+  @reserve -= inflow
 }
 
 // She's afloat only if nothing touches a block, and every fitting that's on a block is crushed.

@@ -1,6 +1,5 @@
 import ./fleet { ShipNumber }
 import ./samples { stirred_up }
-import ./units { meter }
 
 const frame = 1.0 / 30.0
 

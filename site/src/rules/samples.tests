@@ -31,3 +31,30 @@ pub fn stirred_up(number: ShipNumber, level: Length, tenths_waited: Int) -> Dock
   for _ in 0..tenths_waited { docking.advance(0.1, false) }
   docking
 }
+
+// What a player does, and for how many tenths of a second.
+pub type Move = wait(Int) | pump(Int) | flood(Int) | both(Int)
+
+// Makes these moves at thirty frames a second. `watch` sees the docking before and after each frame.
+pub fn make_moves(edit run: Docking, moves: [Move], watch: fn(Docking, Docking, Bool)) {
+  for move in moves {
+    (tenths, is_pumping, is_flooding) = match move {
+      :wait(tenths) => (tenths, false, false)
+      :pump(tenths) => (tenths, true, false)
+      :flood(tenths) => (tenths, false, true)
+      :both(tenths) => (tenths, true, true)
+    }
+
+    for _ in 0..3 * tenths {
+      before = copy run
+      run.advance(1.0 / 30.0, is_pumping, is_flooding: is_flooding)
+      watch(before, run, is_flooding)
+    }
+  }
+}
+
+pub fn after(start: Docking, moves: [Move]) -> Docking {
+  var run = copy start
+  make_moves(edit run, moves, (_, _, _) => {})
+  run
+}
