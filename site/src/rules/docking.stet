@@ -23,8 +23,10 @@ pub const full_reserve = 3000 * millimeter
 
 const longest_step = 1.0 / 120.0
 
-// Where and how the ship first met a block. `fitting` is none if it was her keel that met it.
+// Where and how the floating ship met a block. `fitting` is none if it was her keel that met it.
 pub data Touch { offset: Length, surface: Surface, block_index: Int, fitting: Fitting? }
+
+pub data Damage { fittings: List<Fitting> = [] }
 
 pub type Docking {
   pub readonly ship: Ship,
@@ -34,13 +36,19 @@ pub type Docking {
   pub readonly slosh: Slosh,
   // This is 0 when the pump is still, and 1 at full speed.
   pub readonly flow: F64 = 0.0,
+  // This is none while she's afloat.
   pub readonly touch: Touch? = none,
+  pub readonly touch_count: Int = 0,
   // The fittings that have met a block. One can be lifted clear again as she pivots, but it's still
   // crushed.
   pub readonly struck: List<Fitting> = [],
+  // What had been crushed when she last lifted.
+  pub readonly earlier: Damage = Damage {},
 }
-  // No fitting is harmed while she's afloat, or if she has landed within her leeway.
-  claim @struck.is_empty() or (@touch is some(touch) and touch.offset.abs() > @ship.berth.leeway)
+  // No fitting is harmed while she's afloat, or by a landing within her leeway.
+  claim @struck == @earlier.fittings
+    or (@touch is some(touch) and touch.offset.abs() > @ship.berth.leeway)
+  claim @reserve < full_reserve or @earlier == Damage {}
   // A fitting that's the first part of her to meet a block is crushed.
   claim if @touch?.fitting is some(first) { @struck.has(first) }
   // She's aground only where she really floated into a block.
@@ -108,8 +116,9 @@ pub fn Docking.pose(self) -> Pose {
   touch = @touch else return balance.floating_pose(@ship.berth.hull, @offset(), @surface())
 
   // A ship that's aground feels the slope of the water die away as it drains. If she felt each
-  // swing, one could lift her off again.
-  slope = touch.surface.slope * @level / max(touch.surface.level, 1)
+  // swing, one could lift her off again. It comes back with the water, and no further, so that she
+  // lifts at the slope that she'll float on.
+  slope = touch.surface.slope * min(@level, touch.surface.level) / max(touch.surface.level, 1)
   balance.resting_pose(@ship.berth, touch.offset, Surface { level: @level, slope })
 }
 
@@ -170,7 +179,7 @@ pub fn Docking.outcome(self) -> Survey? {
   claim if result is some(found)
       and @touch is some(touch)
       and touch.offset.abs() <= @ship.berth.leeway {
-    found.crushed_fittings.is_empty()
+    every it in found.crushed_fittings { @earlier.fittings.has(it) }
   }
 
   // It's the survey of this ship, as she lies where she came down.
@@ -187,8 +196,8 @@ pub fn Docking.outcome(self) -> Survey? {
 pub fn Docking.advance(edit self, seconds: F64, is_pumping: Bool, is_flooding: Bool = false) {
   claim rises_only_by_valve(old self, self, is_flooding)
 
-  // A ship that has touched stays where she touched.
-  claim if old @touch is not none { identical(@touch, old @touch) }
+  // A ship that has touched stays where she touched, unless water comes in.
+  claim if old @touch is not none and @reserve == old @reserve { identical(@touch, old @touch) }
 
   // It's the same ship on the same blocks, and a crushed fitting is never whole again.
   claim identical(@ship, old @ship)
@@ -211,19 +220,39 @@ spec fn rises_only_by_valve(earlier: Docking, now: Docking, is_flooding: Bool) -
 
 fn Docking.step(edit self, seconds: F64, is_pumping: Bool, is_flooding: Bool) {
   claim rises_only_by_valve(old self, self, is_flooding)
-  claim if old @touch is not none { identical(@touch, old @touch) }
+  claim if old @touch is not none and @reserve == old @reserve { identical(@touch, old @touch) }
   claim identical(@ship, old @ship)
   claim every fitting in old @struck { @struck.has(fitting) }
   claim has_missed_nothing(self)
   claim has_invented_nothing(old self, self)
 
+  reserve_before = @reserve
   if is_flooding { @let_in(seconds) }
   spin = seconds / spin_seconds
   @flow = (@flow + if is_pumping and not @is_dry() { spin } else { -spin }).clamp(0.0, 1.0)
   rate = if @touch is none { afloat_rate } else { aground_rate }
   @level -= from_meters(rate * @flow * seconds).clamp(0, @level)
   @slosh.advance(seconds, @depth(), @flow, in_meters(@ship.natural_swing))
+  if @reserve < reserve_before { @lift_if_clear() }
   @notice_contacts()
+}
+
+// Whether she'd float clear of every block, if she lay at rest there in this much water.
+fn Docking.would_float(self, offset: Length, level: Length) -> Bool {
+  berth = @ship.berth
+  surface = surface_of(Slosh { shift: in_meters(offset) }, level)
+  pose = balance.floating_pose(berth.hull, offset, surface)
+  not berth.blocks.any(block => contact.is_touching(berth.hull, pose, block))
+}
+
+fn Docking.lift_if_clear(edit self) {
+  require @is_flooded()
+
+  offset = @touch?.offset else return
+  if not @would_float(offset, @level) { return }
+  @slosh = Slosh { shift: in_meters(offset) }
+  @touch = none
+  @earlier = Damage { fittings: @struck }
 }
 
 fn Docking.let_in(edit self, seconds: F64) {
@@ -278,8 +307,9 @@ fn Docking.notice_contacts(edit self) {
 
   if @touch is none {
     touch = @find_touch() else return
-    if touch.fitting is some(first) { @struck.push(first) }
+    if touch.fitting is some(first) and not @struck.has(first) { @struck.push(first) }
     @touch = touch
+    @touch_count += 1
   }
 
   @struck.append(@new_strikes())

@@ -1,8 +1,11 @@
 // The flood valve's rules, which are in docking.stet.
+import random
 import ./docking { Docking }
-import ./fleet { Ship }
-import ./samples { after }
-import ./units { in_meters }
+import ./contact
+import ./fleet { Ship, ShipNumber }
+import ./landings
+import ./samples { Move, after, make_moves }
+import ./units { Length, in_meters, millimeter }
 
 fn water(run: Docking) -> Text {
   "{run.depth().to_fixed(2)} m, with {in_meters(run.reserve).to_fixed(2)} m in reserve"
@@ -50,4 +53,127 @@ test "a dry dock is final" {
   dry = after(Docking(Ship(1)), [:pump(160)])
   flooded = after(dry, [:flood(20)])
   expect flooded.is_dry() and not flooded.is_flooded() and flooded.outcome() == dry.outcome()
+}
+
+fn is_at(run: Docking, meters_ahead: F64, depth: F64) -> Bool {
+  in_meters(run.offset()).is_near(meters_ahead, 0.05) and run.depth().is_near(depth, 0.02)
+}
+
+// Floods for this many tenths of a second, and returns the docking as it was just after she lifted.
+fn flood_and_lift(edit run: Docking, tenths: Int) -> Docking {
+  var lifted = List<Docking>()
+  make_moves(edit run, [:flood(tenths)], (before, now, _) => {
+    if before.touch is not none and now.touch is none { lifted.push(now) }
+  })
+
+  [only] = lifted else panic("she lifted {lifted.size} times")
+  only
+}
+
+test "a late drop is lifted off, swings on from rest, and makes a textbook docking" {
+  var run = after(Docking(Ship(1)), [:wait(18), :pump(90), :wait(10)])
+  expect run.touch is not none and is_at(run, -0.83, 3.92)
+  expect is_at(flood_and_lift(edit run, 20), -0.83, 4.53)
+  expect is_at(run, -0.52, 4.92) and water(run).ends_with("2.00 m in reserve")
+
+  run = after(run, [:pump(80)])
+  outcome = run.outcome() else panic("the dock isn't dry")
+  expect is_at(run, 0.02, 0.0) and outcome.verdict == :textbook and run.touch_count == 2
+  expect (outcome.count(:loaded), outcome.count(:clear)) == (17, 7)
+}
+
+test "a reserve that's too small leaves her aground where she was" {
+  var run = after(Docking(Ship(1)), [:wait(18), :pump(130), :wait(10)])
+  expect is_at(run, -0.83, 0.52)
+  run = after(run, [:flood(80)])
+  expect is_at(run, -0.83, 3.52) and run.touch is not none and run.touch_count == 1
+
+  outcome = after(run, [:pump(50)]).outcome() else panic("the dock isn't dry")
+  expect outcome.verdict == :blocks_crushed and outcome.readings[4].state == :crushed
+  expect (outcome.readings[4].load - 37_600).abs() < 100
+}
+
+test "a crushed rudder stays crushed afloat, and costs a good landing all its stars" {
+  var run = after(Docking(Ship(1)), [:pump(80), :wait(10)])
+  expect run.touch?.block_index == 1 and run.struck.map(it => it.kind.name) == ["rudder"]
+  expect is_at(flood_and_lift(edit run, 20), -1.93, 4.95) and run.struck.size == 1
+
+  run = after(run, [:wait(38), :pump(80)])
+  outcome = run.outcome() else panic("the dock isn't dry")
+  expect is_at(run, -0.05, 0.0) and outcome.verdict == :fitting_crushed
+  expect (outcome.count(:loaded), outcome.count(:clear)) == (17, 7)
+  expect run.earlier.fittings == outcome.crushed_fittings
+}
+
+test "a rudder that hit the side of a block has to clear its top, and is only struck once" {
+  var run = after(Docking(Ship(1)), [:wait(7), :pump(85), :wait(5)])
+  touch = run.touch else panic("she's afloat")
+  top = landings.landing_at(run.ship, touch.offset).level
+  expect touch.fitting is not none and top > touch.surface.level + 100 * millimeter
+  while run.touch is not none { run.advance(0.008, false, is_flooding: true) }
+  expect top <= run.level <= top + 4 * millimeter and run.slosh.speed == 0.0
+
+  run = after(run, [:pump(10)])
+  expect run.touch?.fitting == touch.fitting and run.touch_count == 2 and run.struck.size == 1
+}
+
+// Plays a docking to its end, as a player does who floods and pumps by turns once she has touched.
+fn bounce(number: ShipNumber, seed: u32, watch: fn(Docking, Docking, Bool)) -> Docking {
+  var run = Docking(Ship(number)), rng = random.new(seed)
+  run.advance(F64(rng.below(40)) / 10.0, false)
+  while run.touch is none { run.advance(0.1, true) }
+  for _ in 0..4 {
+    flood: Move = if rng.below(2) == 0 { :flood(rng.below(30)) } else { :both(rng.below(30)) }
+    moves: List<Move> = [:pump(rng.below(20)), :wait(rng.below(4)), flood, :wait(rng.below(20))]
+    make_moves(edit run, moves, watch)
+  }
+
+  while not run.is_dry() { make_moves(edit run, [:pump(1)], watch) }
+  run
+}
+
+test "however it's played, the water rises only by the valve, by 3 m at most, and to 9.5 m" (
+  number: ShipNumber,
+  seed: u32,
+) {
+  set_time_limit(120s)
+  var risen = 0
+  _ = bounce(number, seed, (before, now, is_flooding) => {
+    rise = max(now.level - before.level, 0)
+    risen += rise
+    expect rise <= if is_flooding { 16_700 } else { 0 }
+    expect risen <= 3_000_000 and now.level <= 9_500_000
+  })
+}
+
+// How far either end of the ship has gone up or down.
+fn heave(before: Docking, now: Docking) -> Length {
+  (from, to, hull) = (before.pose(), now.pose(), now.ship.berth.hull)
+  rises = [hull.heel(), hull.forefoot()].map(at => to.baseline(at) - from.baseline(at))
+  max(rises[0].abs(), rises[1].abs())
+}
+
+test "she lifts just when the chart says that she floats, from rest, and without a jump" (
+  number: ShipNumber,
+  seed: u32,
+) {
+  set_time_limit(120s)
+  _ = bounce(number, seed, (before, _, is_flooding) => {
+    touch = before.touch else return
+    if not is_flooding { return }
+
+    // This is one small step, in which 4 mm of water comes in.
+    var now = copy before
+    now.advance(0.008, false, is_flooding: true)
+    expect now.offset() == touch.offset and heave(before, now) < 12 * millimeter
+    expect (landings.spot_of(now).level - landings.spot_of(before).level).abs() <= 4 * millimeter
+
+    berth = now.ship.berth
+    spare = now.level - landings.landing_at(now.ship, touch.offset).level
+    if now.touch is not none { expect spare < 10 or now.reserve == before.reserve }
+    if now.touch is none {
+      expect spare > -10 and now.slosh.speed == 0.0
+      expect not berth.blocks.any(block => contact.is_touching(berth.hull, now.pose(), block))
+    }
+  })
 }

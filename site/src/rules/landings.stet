@@ -35,8 +35,9 @@ pub fn clearance(berth: Berth, pose: Pose) -> Length {
 // A point on the ship's way down.
 pub data Spot { offset: Length, level: Length }
 
+// It stays where she touched, until the water rises past that.
 pub fn spot_of(now: Docking) -> Spot {
-  Spot { offset: now.offset(), level: now.touch?.surface.level else now.level }
+  Spot { offset: now.offset(), level: max(now.level, now.touch?.surface.level else now.level) }
 }
 
 // Where she'd go if the pump were held from now on. There's a verdict if she'd touch within it.
