@@ -1,6 +1,6 @@
 // One attempt to dock a ship, from a full dock to a dry one.
 import ./balance { Surface }
-import ./berth { Berth }
+import ./berth { Berth, Block }
 import ./contact { Pose }
 import ./fleet { Ship }
 import ./hull { Fitting }
@@ -26,7 +26,7 @@ const longest_step = 1.0 / 120.0
 // Where and how the floating ship met a block. `fitting` is none if it was her keel that met it.
 pub data Touch { offset: Length, surface: Surface, block_index: Int, fitting: Fitting? }
 
-pub data Damage { fittings: List<Fitting> = [] }
+pub data Damage { fittings: List<Fitting> = [], blocks: List<Block> = [] }
 
 pub type Docking {
   pub readonly ship: Ship,
@@ -42,12 +42,19 @@ pub type Docking {
   // The fittings that have met a block. One can be lifted clear again as she pivots, but it's still
   // crushed.
   pub readonly struck: List<Fitting> = [],
+  // The blocks that were shown crushed before the latest advance. `readings` has any since.
+  pub readonly broken: List<Block> = [],
   // What had been crushed when she last lifted.
   pub readonly earlier: Damage = Damage {},
 }
   // No fitting is harmed while she's afloat, or by a landing within her leeway.
   claim @struck == @earlier.fittings
     or (@touch is some(touch) and touch.offset.abs() > @ship.berth.leeway)
+  // A block is harmed only by a landing that would leave it overloaded.
+  claim every block in @broken {
+    @earlier.blocks.has(block) or (@touch is some(touch) and is_doomed(@ship.berth, touch, block))
+  }
+  // Without the valve, there's no earlier touch.
   claim @reserve < full_reserve or @earlier == Damage {}
   // A fitting that's the first part of her to meet a block is crushed.
   claim if @touch?.fitting is some(first) { @struck.has(first) }
@@ -62,6 +69,11 @@ spec fn is_real(berth: Berth, touch: Touch) -> Bool {
       none => contact.is_keel_on(berth.hull, afloat, block)
     }
   }
+}
+
+spec fn is_doomed(berth: Berth, touch: Touch, block: Block) -> Bool {
+  lies = balance.resting_pose(berth, touch.offset, balance.dry)
+  contact.load(berth.hull, lies, block) > berth.rating
 }
 
 pub fn Docking.new(ship: Ship) -> Docking {
@@ -133,29 +145,46 @@ pub fn Docking.readings(self) -> List<Reading> {
     it.block == berth.blocks[i] and it.load == contact.load(berth.hull, @pose(), it.block)
   }
 
-  // It's shown clear just if it doesn't touch her, so one that carries weight never is.
-  claim every it in result { (it.state == :clear) == (it.load == 0) }
+  // It carries weight just if it touches her, and is shown clear just if it's whole and doesn't.
+  claim every it in result {
+    (it.state == :clear) == (it.load == 0 and not @broken.has(it.block))
+  }
+
   claim if @pose() returns pose {
     every it in result {
-      (it.state != :clear) == contact.is_touching(berth.hull, pose, it.block)
+      (it.load > 0) == contact.is_touching(berth.hull, pose, it.block)
     }
   }
 
-  // It's shown crushed just if it's overloaded, and still will be once the dock is dry.
+  // It's shown crushed just if it has been, or if it's overloaded and still will be once the dock
+  // is dry.
+  claim every it in result {
+    if @broken.has(it.block) { it.state == :crushed }
+  }
+
   claim if @touch is some(touch) {
-    lies = balance.resting_pose(berth, touch.offset, balance.dry)
     every it in result {
-      last_load = contact.load(berth.hull, lies, it.block)
-      (it.state == :crushed) == (it.load > berth.rating and last_load > berth.rating)
+      (it.state == :crushed)
+        == (@broken.has(it.block) or (it.load > berth.rating and is_doomed(berth, touch, it.block)))
     }
   }
 
   // The picture of a dry dock agrees with the report.
   claim if @outcome() is some(found) { result == found.readings }
 
-  now = Survey(@ship.berth, @pose()).readings
-  touch = @touch else return now
-  without_passing_overloads(now, @ship.survey_at(touch.offset).readings)
+  now = Survey(@ship.berth, @pose(), broken: @broken).readings
+
+  // Her pose at rest is slow to find, so it's skipped unless another block is overloaded.
+  if now.all(it => it.state != :crushed or @broken.has(it.block)) { return now }
+  at_rest = @prospect() else return now
+  without_passing_overloads(now, at_rest.readings)
+}
+
+// What the survey would find if the dock were dry now. It's none while she's afloat.
+pub fn Docking.prospect(self) -> Survey? {
+  touch = try @touch
+  lies = balance.resting_pose(@ship.berth, touch.offset, balance.dry)
+  Survey(@ship.berth, lies, struck: @struck, broken: @broken)
 }
 
 fn without_passing_overloads(now: [Reading], at_rest: [Reading]) -> List<Reading> {
@@ -183,13 +212,20 @@ pub fn Docking.outcome(self) -> Survey? {
   }
 
   // It's the survey of this ship, as she lies where she came down.
-  claim if result is some(found) { found == Survey(@ship.berth, @pose(), struck: @struck) }
-  claim if result is some(found) and @touch is some(touch) {
-    lies = balance.resting_pose(@ship.berth, touch.offset, balance.dry)
-    found.verdict.stars == survey.stars_earned(@ship.berth, lies, @struck)
+  claim if result is some(found) {
+    found == Survey(@ship.berth, @pose(), struck: @struck, broken: @broken)
   }
 
-  if @is_dry() { Survey(@ship.berth, @pose(), struck: @struck) } else { none }
+  claim if result is some(found) and @touch is some(touch) {
+    lies = balance.resting_pose(@ship.berth, touch.offset, balance.dry)
+    found.verdict.stars == survey.stars_earned(@ship.berth, lies, @struck, @broken)
+  }
+
+  if @is_dry() {
+    Survey(@ship.berth, @pose(), struck: @struck, broken: @broken)
+  } else {
+    none
+  }
 }
 
 // While the valve is held, the pump counts as let go.
@@ -203,6 +239,16 @@ pub fn Docking.advance(edit self, seconds: F64, is_pumping: Bool, is_flooding: B
   claim identical(@ship, old @ship)
   claim every fitting in old @struck { @struck.has(fitting) }
   claim if has_missed_nothing(old self) { has_missed_nothing(self) }
+
+  // The blocks that stay crushed are just those that were shown so.
+  claim every block in old @broken { @broken.has(block) }
+  claim if old @touch is not none {
+    every it in old @readings() { @broken.has(it.block) == (it.state == :crushed) }
+  }
+
+  if @touch is not none {
+    @broken = @readings().filter(it => it.state == :crushed).map(it => it.block)
+  }
 
   steps = (seconds / longest_step).ceil().to_int_clamped(0, 1000)
   for _ in 0..steps {
@@ -252,7 +298,7 @@ fn Docking.lift_if_clear(edit self) {
   if not @would_float(offset, @level) { return }
   @slosh = Slosh { shift: in_meters(offset) }
   @touch = none
-  @earlier = Damage { fittings: @struck }
+  @earlier = Damage { fittings: @struck, blocks: @broken }
 }
 
 fn Docking.let_in(edit self, seconds: F64) {

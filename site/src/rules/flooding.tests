@@ -5,6 +5,7 @@ import ./contact
 import ./fleet { Ship, ShipNumber }
 import ./landings
 import ./samples { Move, after, make_moves }
+import ./survey { Reading }
 import ./units { Length, in_meters, millimeter }
 
 fn water(run: Docking) -> Text {
@@ -117,6 +118,40 @@ test "a rudder that hit the side of a block has to clear its top, and is only st
   expect run.touch?.fitting == touch.fitting and run.touch_count == 2 and run.struck.size == 1
 }
 
+fn crushed_blocks(readings: [Reading]) -> List<Int> {
+  List.filled_by(readings.size, i => i + 1).filter(it => readings[it - 1].state == :crushed)
+}
+
+test "a crushed block stays crushed afloat, and leaves a good landing with one star" {
+  var run = after(Docking(Ship(1)), [:wait(18), :pump(116), :wait(10)])
+  expect is_at(run, -0.83, 1.71) and crushed_blocks(run.readings()) == [5]
+  run = after(run, [:flood(60)])
+  expect run.touch is none and run.depth().is_near(4.71, 0.02) and run.reserve == 0
+  expect crushed_blocks(run.readings()) == [5] and run.readings().all(it => it.load == 0)
+
+  run = after(run, [:wait(6), :pump(80)])
+  outcome = run.outcome() else panic("the dock isn't dry")
+  expect is_at(run, 0.0, 0.0) and outcome.peak_load() <= 28_800
+  expect outcome.verdict == :blocks_crushed and crushed_blocks(outcome.readings) == [5]
+  expect (outcome.count(:loaded), outcome.count(:clear)) == (16, 7)
+
+  // It bears just as a whole one would.
+  whole = run.ship.survey_at(run.offset())
+  expect outcome.readings.map(it => it.load) == whole.readings.map(it => it.load)
+  expect (outcome.readings[4].load - 25_000).abs() < 500
+}
+
+test "a crushed block that no longer touches her is reported as crushed, with no load" {
+  var run = after(Docking(Ship(4)), [:pump(100), :wait(10)])
+  expect in_meters(run.offset()).is_near(-2.65, 0.05) and crushed_blocks(run.readings()) == [4, 12]
+  expect run.struck.map(it => it.kind.name) == ["rudder", "echo_sounder"]
+
+  run = after(run, [:flood(60), :wait(47), :pump(100)])
+  outcome = run.outcome() else panic("the dock isn't dry")
+  expect is_at(run, 1.97, 0.0) and crushed_blocks(outcome.readings) == [3, 4, 7, 12, 15, 16]
+  expect (outcome.count(:loaded), outcome.count(:clear), outcome.readings[3].load) == (8, 7, 0)
+}
+
 // Plays a docking to its end, as a player does who floods and pumps by turns once she has touched.
 fn bounce(number: ShipNumber, seed: u32, watch: fn(Docking, Docking, Bool)) -> Docking {
   var run = Docking(Ship(number)), rng = random.new(seed)
@@ -176,4 +211,27 @@ test "she lifts just when the chart says that she floats, from rest, and without
       expect not berth.blocks.any(block => contact.is_touching(berth.hull, now.pose(), block))
     }
   })
+}
+
+test "however it's played, the verdict has all that was ever shown crushed, and nothing else" (
+  number: ShipNumber,
+  seed: u32,
+) {
+  set_time_limit(120s)
+  var blocks = List<Int>(), fittings = Set<Length>()
+  run = bounce(number, seed, (before, now, _) => {
+    shown = crushed_blocks(now.readings())
+    expect blocks.all(it => shown.has(it)) and before.struck.all(it => now.struck.has(it))
+    blocks = shown
+    for fitting in now.struck { fittings.add(fitting.at) }
+    expect now.struck.size == fittings.size
+  })
+
+  outcome = run.outcome() else panic("the dock isn't dry")
+  expect crushed_blocks(outcome.readings) == blocks
+  expect outcome.crushed_fittings.map(it => it.at) == fittings.keys().sorted()
+
+  // Damage caps the stars of the place where she lies, and flooding costs none.
+  cap = if fittings.size > 0 { 0 } else if blocks.size > 0 { 1 } else { 3 }
+  expect outcome.verdict.stars == min(cap, run.ship.survey_at(run.offset()).verdict.stars)
 }

@@ -27,16 +27,26 @@ pub type Survey {
 }
 
 // The table of stars in README.md, worked out from the loads and contacts themselves.
-pub spec fn stars_earned(berth: Berth, pose: Pose, struck: [Fitting]) -> Int {
+pub spec fn stars_earned(berth: Berth, pose: Pose, struck: [Fitting], broken: [Block]) -> Int {
   (hull, blocks, rating) = (berth.hull, berth.blocks, berth.rating)
   if any it in hull.fittings { struck.has(it) or is_on_a_block(berth, pose, it) } { return 0 }
-  if any block in blocks { contact.load(hull, pose, block) > rating } { return 1 }
+  if any block in blocks {
+    broken.has(block) or contact.load(hull, pose, block) > rating
+  } {
+    return 1
+  }
+
   if any block in blocks { 100 * contact.load(hull, pose, block) > 80 * rating } { return 2 }
   3
 }
 
-// `struck` has the fittings that met a block on her way down to this pose.
-pub fn Survey.new(berth: Berth, pose: Pose, struck: [Fitting] = []) -> Survey {
+// `struck` and `broken` have the fittings and the blocks that were crushed on her way to this pose.
+pub fn Survey.new(
+  berth: Berth,
+  pose: Pose,
+  struck: [Fitting] = [],
+  broken: [Block] = [],
+) -> Survey {
   // Each block is reported exactly once.
   claim result.readings.size == berth.blocks.size
   claim every i, reading in result.readings { reading.block == berth.blocks[i] }
@@ -46,20 +56,20 @@ pub fn Survey.new(berth: Berth, pose: Pose, struck: [Fitting] = []) -> Survey {
     reading.load == contact.load(berth.hull, pose, reading.block)
   }
 
-  // A block that doesn't touch the hull is clear and carries nothing. Any other carries weight, and
-  // is crushed just if that's more than its rating.
+  // A block that doesn't touch the hull carries nothing, and any other carries weight.
   claim every reading in result.readings {
     if contact.is_touching(berth.hull, pose, reading.block) {
       reading.load > 0
-        and reading.state == if reading.load > berth.rating { State.crushed } else { State.loaded }
     } else {
-      reading.load == 0 and reading.state == :clear
+      reading.load == 0
     }
   }
 
+  // It's crushed just if it already was, or if its load is over its rating. Otherwise it's clear
+  // just if it carries nothing.
   claim every reading in result.readings {
-    (reading.state == :clear) == (reading.load == 0)
-      and (reading.state == :crushed) == (reading.load > berth.rating)
+    (reading.state == :crushed) == (broken.has(reading.block) or reading.load > berth.rating)
+      and (reading.state == :clear) == (reading.load == 0 and not broken.has(reading.block))
   }
 
   // A fitting is crushed just if it's on a block, or has been.
@@ -76,17 +86,18 @@ pub fn Survey.new(berth: Berth, pose: Pose, struck: [Fitting] = []) -> Survey {
     (result.verdict == :textbook) == result.readings.all(it => is_easy(it.load, berth.rating))
   }
 
-  claim result.verdict.stars == stars_earned(berth, pose, struck)
+  claim result.verdict.stars == stars_earned(berth, pose, struck, broken)
 
-  readings = berth.blocks.map(block => read_block(berth, pose, block))
+  readings = berth.blocks.map(block => read_block(berth, pose, block, broken.has(block)))
   crushed_fittings =
     berth.hull.fittings.filter(it => struck.has(it) or is_on_a_block(berth, pose, it))
   Survey { readings, crushed_fittings, verdict: judge(readings, crushed_fittings, berth.rating) }
 }
 
-fn read_block(berth: Berth, pose: Pose, block: Block) -> Reading {
+fn read_block(berth: Berth, pose: Pose, block: Block, is_broken: Bool) -> Reading {
   load = contact.load(berth.hull, pose, block)
-  state: State = if load == 0 { :clear } else if load > berth.rating { :crushed } else { :loaded }
+  is_crushed = is_broken or load > berth.rating
+  state: State = if is_crushed { :crushed } else if load == 0 { :clear } else { :loaded }
   Reading { block, load, state }
 }
 
@@ -137,14 +148,15 @@ pub proof fn the_mark_spares_every_fitting(berth: Berth, pose: Pose) {
 }
 
 // Nobody is praised for a docking that broke something.
-pub proof fn praise_means_no_damage(berth: Berth, pose: Pose, struck: [Fitting]) {
-  claim if Survey(berth, pose, struck: struck).verdict.stars >= 2 {
+pub proof fn praise_means_no_damage(berth: Berth, pose: Pose, struck: [Fitting], broken: [Block]) {
+  claim if Survey(berth, pose, struck: struck, broken: broken).verdict.stars >= 2 {
     every fitting in berth.hull.fittings { not struck.has(fitting) }
   }
 
-  claim if Survey(berth, pose, struck: struck).verdict.stars >= 2 {
+  claim if Survey(berth, pose, struck: struck, broken: broken).verdict.stars >= 2 {
     every block in berth.blocks {
-      contact.load(berth.hull, pose, block) <= berth.rating
+      not broken.has(block)
+        and contact.load(berth.hull, pose, block) <= berth.rating
         and every fitting in berth.hull.fittings {
           not contact.is_fitting_on(berth.hull, fitting, pose, block)
         }
