@@ -1,5 +1,5 @@
 import test_tabs { BrowserTab, becomes_true, css, role, wait }
-import ./player { Ear, drain, gauge, number_in, open_game, pump_for }
+import ./player { Ear, drain, gauge, is_aground, number_in, open_game, pump_for }
 import ./speaker { Speaker }
 
 with test_tabs, Speaker = Ear {}
@@ -37,7 +37,7 @@ test "the pump doesn't run on behind the logbook, and the dock can be pumped dry
   set_time_limit(300s)
   tab = open_game()
   tab.key_down("space")
-  expect becomes_true(20s, () => tab.is_visible("Aground: she can't move now"))
+  expect becomes_true(20s, () => is_aground(tab))
   water = gauge(tab, "Water")
   tab.press("l")
   wait(10s)

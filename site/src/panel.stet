@@ -99,7 +99,7 @@ view PumpButton() {
 }
 
 view Lamp() {
-  <p class="advice" style.color={lamp_color(game.advice)}>{words.advice(game.advice)}</p>
+  <p class="advice" style.color={lamp_color(game.advice)}>{words.lamp(game.advice, game.current, game.readings)}</p>
 }
 
 fn lamp_color(advice: Advice) -> Literal {

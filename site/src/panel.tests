@@ -1,5 +1,5 @@
 import test_tabs { BrowserTab, becomes_true, css, role, wait }
-import ./player { calm_first_ship, gauge, number_in, open_game, pump_for }
+import ./player { calm_first_ship, gauge, is_aground, number_in, open_game, pump_for }
 
 with test_tabs
 
@@ -77,7 +77,7 @@ test "she touches as the gauge comes to nothing, pivots there, and then sits dow
   }
 
   position = gauge(tab, "Position")
-  expect last_gap < 0.15 and tab.is_visible("Aground: she can't move now")
+  expect last_gap < 0.15 and is_aground(tab)
   expect tab.texts(role(:status)) == ["Her keel is on block 3, and she pivots there. Keep pumping."]
   expect number_in(gauge(tab, "On the blocks")) < 10.0
   expect becomes_true(5s, () => tab.is_visible("She's down fore and aft. Pump the dock dry."))

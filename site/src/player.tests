@@ -42,6 +42,9 @@ pub fn is_pumping(tab: BrowserTab) -> Bool {
   gauge(tab, "Water") != before
 }
 
+// The lamp speaks of pumping dry just while she's aground.
+pub fn is_aground(tab: BrowserTab) -> Bool { tab.has_text(css(".advice"), "Pumping dry would") }
+
 // The color of a canvas at a point in pixels from its top left corner, as in "#4be39a".
 pub fn color_of(tab: BrowserTab, canvas: Str, x: F64, y: F64) -> Text {
   color = tab.color_at(css(canvas), x, y)

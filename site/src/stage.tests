@@ -1,5 +1,5 @@
 import test_tabs { BrowserTab, TestColor, becomes_true, css, wait }
-import ./player { calm_first_ship, color_of, drain, gauge, number_in, open_game, pump_for }
+import ./player { calm_first_ship, color_of, drain, gauge, is_aground, number_in, open_game, pump_for }
 import ./rules/fleet { Ship }
 import ./rules/units { in_meters }
 
@@ -50,7 +50,7 @@ test "calming bursts bring a textbook landing into view, and holding then lands 
 
   tab.key_down("space")
   wait(2500ms)
-  expect tab.is_visible("Aground: she can't move now") and number_in(gauge(tab, "Position")) < 0.2
+  expect is_aground(tab) and number_in(gauge(tab, "Position")) < 0.2
 }
 
 // How wide each label along the bottom of the sight is. Writing that's less than 7 pixels apart
@@ -158,7 +158,7 @@ test "every block is drawn clear while she's afloat, and the first that she touc
   // Block 3 is 2.06 m high, and the ring is 0.9 m from the middle of its top.
   expect scene_color(tab, places[2] - 0.9, 2.06).r < 150
   tab.key_down("space")
-  expect becomes_true(20s, () => tab.is_visible("Aground: she can't move now"))
+  expect becomes_true(20s, () => is_aground(tab))
   wait(200ms)
   expect tab.is_visible("Her keel is on block 3, and she pivots there. Keep pumping.")
   expect scene_color(tab, places[2] - 0.9, 2.06).r > 200

@@ -100,7 +100,32 @@ pub table legend(verdict: Verdict) -> Str {
   :fitting_crushed => "Crushes a fitting"
 }
 
-pub fn advice(given: Advice) -> Str {
+// All that the lamp says, which begins with any damage that's been done.
+pub fn lamp(given: Advice, docking: Docking, readings: [Reading]) -> Text {
+  is_struck = not docking.struck.is_empty()
+  if not is_struck and readings.all(it => it.state != :crushed) { return advice(given) }
+
+  damage = if is_struck { "She's already damaged" } else { "Her blocks are already damaged" }
+  match given {
+    // What's been crushed isn't foretold as if it were still to come.
+    :aground(verdict, can_lift) if is_struck or verdict == :blocks_crushed =>
+      "{damage}. {aground(if is_struck { "earn no stars" } else { "earn one star" }, can_lift)}"
+    else => "{damage}. {advice(given)}"
+  }
+}
+
+fn aground(ending: Str, can_lift: Bool) -> Text {
+  "Pumping dry would {ending}. The reserve {if can_lift { "can" } else { "can't" }} lift her"
+}
+
+table ending_of(verdict: Verdict) -> Str {
+  :textbook        => "make a textbook docking"
+  :safe            => "make a safe docking"
+  :blocks_crushed  => "crush blocks"
+  :fitting_crushed => "crush a fitting"
+}
+
+fn advice(given: Advice) -> Text {
   match given {
     :calms => "Going ahead: a burst calms her"
     :stirs => "Going astern: a burst stirs her up"
@@ -111,7 +136,9 @@ pub fn advice(given: Advice) -> Str {
     :lands(:safe) => "Hold now for a safe landing"
     :lands(:blocks_crushed) => "Holding now would crush blocks"
     :lands(:fitting_crushed) => "Holding now would crush a fitting"
-    :aground => "Aground: she can't move now"
+    :no_worse => "Holding now would do no more harm"
+    :flooding => "The pump is off while the valve is held"
+    :aground(verdict, can_lift) => aground(ending_of(verdict), can_lift)
   }
 }
 

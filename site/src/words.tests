@@ -1,4 +1,7 @@
 import ./rules/fleet { Ship }
+import ./rules/follower
+import ./rules/landings
+import ./rules/samples { Move, after }
 
 fn verdict_words(ship: Ship, offset_mm: Int) -> List<Text> {
   outcome = ship.survey_at(offset_mm * millimeter)
@@ -29,6 +32,34 @@ test "the lamp and the sight's legend name each verdict for what it is" {
     "2 Safe: Hold now for a safe landing",
     "3 Textbook: Hold now for a textbook landing",
   ]
+}
+
+fn lamp_after(moves: [Move]) -> Text {
+  run = after(Docking(Ship(1)), moves)
+  lamp(follower.glance(run, landings.chart(run.ship)), run, run.readings())
+}
+
+test "aground, the lamp says how it would end, whether she can be lifted, and what's damaged" {
+  expect lamp_after([:wait(16), :pump(90)])
+    == "Pumping dry would make a textbook docking. The reserve can lift her"
+  expect lamp_after([:wait(18), :pump(90), :wait(10)])
+    == "Pumping dry would crush blocks. The reserve can lift her"
+  expect lamp_after([:wait(18), :pump(130), :wait(10)])
+    == "Her blocks are already damaged. Pumping dry would earn one star. The reserve can't lift her"
+  expect lamp_after([:pump(80), :wait(10)])
+    == "She's already damaged. Pumping dry would earn no stars. The reserve can lift her"
+  expect Verdict.all.map(
+    it => advice(:aground(it, false)).cut('.').0.replace("Pumping dry would ", "")
+  ) == ["crush a fitting", "crush blocks", "make a safe docking", "make a textbook docking"]
+}
+
+test "afloat again, the lamp offers a textbook landing only if nothing was crushed" {
+  expect lamp_after([:wait(18), :pump(90), :wait(10), :flood(20)])
+    == "Hold now for a textbook landing"
+  expect lamp_after([:wait(18), :pump(116), :wait(10), :flood(60), :wait(6)])
+    == "Her blocks are already damaged. Holding now would do no more harm"
+  expect lamp_after([:pump(80), :wait(10), :flood(60), :wait(10)])
+    == "She's already damaged. Going ahead: a burst calms her"
 }
 
 test "the status names the fitting that she's held by, until there's weight on both her ends" {

@@ -283,6 +283,14 @@ fn Docking.step(edit self, seconds: F64, is_pumping: Bool, is_flooding: Bool) {
   @notice_contacts()
 }
 
+// Whether holding the valve from now on would lift her. A pump that's going takes a little more
+// water as it runs down.
+pub fn Docking.can_lift(self) -> Bool {
+  touch = @touch else return false
+  run_down = from_meters(aground_rate * spin_seconds / 2.0 * @flow * @flow)
+  @reserve > 0 and @would_float(touch.offset, @level + @reserve - run_down)
+}
+
 // Whether she'd float clear of every block, if she lay at rest there in this much water.
 fn Docking.would_float(self, offset: Length, level: Length) -> Bool {
   berth = @ship.berth

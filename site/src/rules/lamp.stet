@@ -31,7 +31,11 @@ pub type Advice =
   | too_fine
   // The player is holding for a promised landing, and the dotted line has wavered off it.
   | keep_holding
-  | aground
+  // The dotted line ends in a textbook or a safe landing, but something is already crushed.
+  | no_worse
+  | flooding
+  // How the docking would end if it were pumped dry, and whether the reserve can lift her.
+  | aground(verdict: Verdict, can_lift: Bool)
 
 // `foretold` is where the dotted line ends. A promise that the player has taken up isn't judged
 // again, since she can no longer be late for it.
@@ -40,43 +44,55 @@ pub fn Advice.new(
   chart: [Landing],
   foretold: Verdict?,
   is_taken_up: Bool = false,
+  is_flooding: Bool = false,
 ) -> Advice {
   // It names only a landing that the dotted line shows.
   claim if result is :lands(verdict) { foretold == verdict }
 
-  // It stays green for a promise that's been taken up, until she touches.
-  claim (result == :aground) == (docking.touch is not none)
-  claim if is_taken_up and docking.touch is none { result.is_promise() }
+  // It stays green for a promise that's been taken up, until she touches or the valve is held.
+  claim (result is :aground(_, _)) == (docking.touch is not none)
+  claim if is_taken_up and is_open_to_promise(docking, is_flooding) { result.is_promise() }
   claim if result == :keep_holding { is_taken_up }
 
-  if docking.touch is not none { return :aground }
-  if is_taken_up {
+  if docking.prospect() is some(found) { return :aground(found.verdict, docking.can_lift()) }
+  if is_flooding { return :flooding }
+
+  is_damaged = not (docking.struck.is_empty() and docking.broken.is_empty())
+  if is_taken_up and not is_damaged {
     return if foretold == :textbook { :lands(:textbook) } else { :keep_holding }
   }
 
   if foretold == :textbook and not has_room_to_be_late(docking, chart) { return :too_fine }
+  if is_damaged and foretold is some(:textbook | :safe) { return :no_worse }
   if foretold is some(verdict) { return :lands(verdict) }
   if is_low(docking, chart) { return :low }
   if docking.slosh.is_calmed_by_pump() { :calms } else { :stirs }
 }
 
-// What the lamp shows a frame later. `was_pumping` is whether the pump was held for that frame.
+// A promise is only made to a ship that's afloat and unharmed, so it can't outlast a touch.
+spec fn is_open_to_promise(docking: Docking, is_flooding: Bool) -> Bool {
+  docking.touch is none and not is_flooding and docking.struck.is_empty() and docking.broken.is_empty()
+}
+
+// What the lamp shows a frame later, after the pump or the valve was held for that frame.
 pub fn Advice.next(
   self,
   docking: Docking,
   chart: [Landing],
   foretold: Verdict?,
   was_pumping: Bool,
+  was_flooding: Bool = false,
 ) -> Advice {
   // A promise begins only with the dotted line, and lasts in green for as long as the pump is held.
   spec is_held_to = was_pumping and self is :lands(:textbook) | :keep_holding
   claim if result is :lands(verdict) { foretold == verdict }
   claim if result == :keep_holding { is_held_to }
-  claim if is_held_to and docking.touch is none {
+  claim if is_held_to and is_open_to_promise(docking, was_flooding) {
     result.is_green() and result is :lands(:textbook) | :keep_holding
   }
 
-  Advice(docking, chart, foretold, is_taken_up: @is_promise() and was_pumping)
+  is_taken_up = @is_promise() and was_pumping
+  Advice(docking, chart, foretold, is_taken_up: is_taken_up, is_flooding: was_flooding)
 }
 
 fn Advice.is_promise(self) -> Bool { self is :lands(:textbook) | :keep_holding }
