@@ -44,7 +44,7 @@ h1 { margin: 0; font-size: 1.6rem; color: #fff; text-shadow: 0 1px 10px #0005 }
 .ship-number { min-width: 3.6rem; text-align: center; font-weight: 600; white-space: nowrap }
 
 /* A finger that's held on these mustn't select anything, or start to scroll. */
-canvas, .pump {
+canvas, .lever {
   touch-action: none;
   user-select: none;
   -webkit-user-select: none;
@@ -76,24 +76,30 @@ canvas, .pump {
 .gauges dt { font-size: 0.8rem; color: var(--faint) }
 .gauges dd { margin: 0; font-size: 1.1rem; font-weight: 600; font-variant-numeric: tabular-nums; white-space: nowrap }
 
-.pump {
+.levers { display: flex; flex: 1; gap: 0.5rem }
+
+.lever {
   display: flex;
-  flex: 1;
   flex-direction: column;
   gap: 0.1rem;
   height: auto;
   min-height: 4.5rem;
+  padding: 0;
   border: 0;
   border-radius: 1rem;
-  color: #2a1c04;
-  background: linear-gradient(#ffd166, #f0a929);
-  box-shadow: 0 6px 0 #9a6512;
+  box-shadow: 0 6px 0 var(--edge);
   transition: translate 60ms, box-shadow 60ms;
 }
 
-.pump strong { font-size: 1.5rem }
-.pump small { color: inherit }
-.pump[aria-pressed="true"] { translate: 0 5px; background: #e59a1c; box-shadow: 0 1px 0 #9a6512 }
+.lever small { color: inherit }
+.lever[aria-pressed="true"] { translate: 0 5px; background: var(--pressed); box-shadow: 0 1px 0 var(--edge) }
+
+.pump { --edge: #9a6512; --pressed: #e59a1c; flex: 1; color: #2a1c04; background: linear-gradient(#ffd166, #f0a929) }
+.pump strong { font-size: 1.3rem }
+
+.valve { --edge: #0c2f45; --pressed: #1c6f96; flex: 0 0 7.25rem; color: #e4fbfb; background: #17506f }
+.valve strong { font-size: 0.9rem }
+.valve small { font-size: 0.72rem; font-variant-numeric: tabular-nums }
 
 .advice { display: flex; align-items: center; gap: 0.5rem; padding-top: 0.3rem; font-size: 0.9rem; color: var(--faint) }
 .advice::before { content: ""; width: 0.7rem; height: 0.7rem; border-radius: 50%; background: currentColor; box-shadow: 0 0 8px currentColor }

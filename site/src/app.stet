@@ -2,10 +2,10 @@
 import widgets/shortcuts
 import widgets/tooltips
 import ./commands
+import ./controls
 import ./game
 import ./help { HelpDialog }
 import ./panel { Panel }
-import ./pump
 import ./records { LogbookDialog }
 import ./report { BlockTable }
 import ./sound
@@ -23,6 +23,10 @@ var listener = shortcuts.Listener()
 fn press_key(event: KeyEvent) {
   if commands.popup is not none { return }
   if event.key == " " { return press_space(event) }
+  if event.key is "f" | "F" and not (event.ctrl or event.alt or event.meta) {
+    return controls.hold_by_key(:valve, event)
+  }
+
   if @listener.press(event, commands.all) is some(chosen) and not event.repeat {
     commands.run(chosen)
   }
@@ -33,13 +37,13 @@ fn press_key(event: KeyEvent) {
 fn press_space(event: KeyEvent) {
   if game.revealed == 1.0 and not event.repeat { return }
   event.prevent_default()
-  if not event.repeat { pump.hold(:key(" ")) }
+  controls.hold_by_key(:pump, event)
 }
 
 // Some browsers press the focused button as Space comes up.
 fn release_key(event: KeyEvent) {
-  if pump.is_held_by(:key(event.key)) { event.prevent_default() }
-  pump.release(:key(event.key))
+  if controls.is_held_by(:key(event.code)) { event.prevent_default() }
+  controls.release(:key(event.code))
 }
 
 view Page() {
@@ -53,9 +57,9 @@ view Page() {
     on.pointerdown={if not event.touch { sound.wake() }}
     on.pointerup={
       sound.wake()
-      pump.release(:pointer(event.id))
+      controls.release(:pointer(event.id))
     }
-    on.pointercancel={pump.release(:pointer(event.id))}
+    on.pointercancel={controls.release(:pointer(event.id))}
   >
     <div class="screen">
       <Toolbar/>

@@ -1,7 +1,7 @@
 // What the toolbar and the shortcut keys do.
 import widgets/shortcuts { Command }
+import ./controls
 import ./game
-import ./pump
 import ./sound
 
 pub type Action = start_over | previous_ship | next_ship | logbook | sound | help
@@ -29,9 +29,9 @@ pub fn run(chosen: Action) {
   }
 }
 
-// A dialog takes the keys, so the pump might never hear that one was let go.
+// A dialog takes the keys, so the controls might never hear that one was let go.
 fn open(wanted: Popup) {
-  pump.release_all()
+  controls.release_all()
   sound.hush()
   @popup = wanted
 }

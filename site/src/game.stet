@@ -1,7 +1,7 @@
 // The docking that's under way, and the frame loop that moves it.
 import router
 import ./commands
-import ./pump
+import ./controls
 import ./records
 import ./rules/docking { Docking }
 import ./rules/fleet { Ship, ShipNumber }
@@ -66,7 +66,7 @@ pub fn start_over() {
   @advice = first_advice()
   @footprints.clear()
   @revealed = 0.0
-  pump.release_all()
+  controls.release_all()
   Window.focus("pump")
 }
 
@@ -90,8 +90,9 @@ fn advance(seconds: F64) {
 
   (was_afloat, was_dry) = (@current.touch is none, @current.is_dry())
   (struck_before, crushed_before) = (@current.struck.size, crushed_count())
-  @current.advance(seconds, pump.is_held)
-  @advice = @advice.next(@current, @chart, @forecast?.verdict, pump.is_held)
+  (is_pumping, is_flooding) = (controls.is_pump_held, controls.is_valve_held)
+  @current.advance(seconds, is_pumping, is_flooding: is_flooding)
+  @advice = @advice.next(@current, @chart, @forecast?.verdict, is_pumping, was_flooding: is_flooding)
   if was_afloat { leave_footprint() }
   if was_afloat and @current.touch is not none { sound.thud() }
   for _ in struck_before..@current.struck.size { sound.crunch() }

@@ -1,7 +1,7 @@
-// The panel under the picture, with the ship's particulars, the gauges and the pump.
+// The panel under the picture, with the ship's particulars, the gauges and the controls.
+import ./controls { Control }
 import ./game
 import ./picture/colors
-import ./pump
 import ./records
 import ./report
 import ./rules/lamp { Advice }
@@ -24,7 +24,7 @@ pub view Panel() {
         <Choices is_undamaged={outcome.verdict.stars >= 2}/>
       } else {
         <p role="status">{words.progress(game.current, game.readings)}</p>
-        <PumpButton/>
+        <Levers/>
         <Lamp/>
       }
     </section>
@@ -81,20 +81,37 @@ view Choices(is_undamaged: Bool) {
   </div>
 }
 
-view PumpButton() {
+view Levers() {
+  <div class="levers">
+    <Lever id="pump" works={:pump} label="Hold to pump" aria-pressed={controls.is_pump_held}>
+      <small class="keyboard-only">"or hold Space"</small>
+    </Lever>
+    <Lever
+      id="valve"
+      works={:valve}
+      label="Hold to flood"
+      aria-pressed={controls.is_valve_held}
+      aria-describedby="reserve"
+    >
+      <small class="keyboard-only">"or hold F"</small>
+      <small id="reserve">"{words.depth(game.current.reserve)} in reserve"</small>
+    </Lever>
+  </div>
+}
+
+view Lever(works: Control, label: Str, children: view(), ...button) {
   // The empty on.pointermove keeps the pointer's events coming here if it slides off the button.
   <button
-    id="pump"
-    class="pump"
-    aria-label="Hold to pump"
-    aria-pressed={pump.is_held}
-    on.pointerdown={pump.hold_by_pointer(event)}
+    ...
+    class="lever {works.name}"
+    aria-label={label}
+    on.pointerdown={controls.hold_by_pointer(works, event)}
     on.pointermove={}
-    on.keydown.enter={if not event.repeat { pump.hold(:key("Enter")) }}
+    on.keydown.enter={controls.hold_by_key(works, event)}
     on.contextmenu.prevent={}
   >
-    <strong>"Hold to pump"</strong>
-    <small class="keyboard-only">"or hold Space"</small>
+    <strong>{label}</strong>
+    children()
   </button>
 }
 

@@ -63,6 +63,19 @@ test "the lamp stays green for a player who takes up its promise, until the ship
   expect not is_lamp_green(tab)
 }
 
+test "the lamp isn't green while the valve is held, even if nothing comes in" {
+  set_time_limit(300s)
+  tab = open_game()
+  wait(2500ms)
+  expect is_lamp_green(tab)
+  tab.key_down("f")
+  wait(100ms)
+  expect not is_lamp_green(tab) and tab.is_visible("The pump is off while the valve is held")
+  tab.key_up("f")
+  wait(100ms)
+  expect is_lamp_green(tab)
+}
+
 test "she touches as the gauge comes to nothing, pivots there, and then sits down" {
   set_time_limit(300s)
 

@@ -25,6 +25,17 @@ pub fn pump_for(tab: BrowserTab, time: Duration) {
   tab.key_up("space")
 }
 
+pub fn flood_for(tab: BrowserTab, time: Duration) {
+  tab.key_down("f")
+  wait(time)
+  tab.key_up("f")
+}
+
+// The depth of water, and then the reserve.
+pub fn water(tab: BrowserTab) -> Text {
+  "{gauge(tab, "Water")}, {tab.texts(css("#reserve")).join("")}"
+}
+
 pub fn gauge(tab: BrowserTab, label: Str) -> Text {
   index = tab.texts(css(".gauges dt")).find(label) else panic("there's no gauge for {label}")
   tab.texts(css(".gauges dd"))[index]

@@ -1,11 +1,11 @@
 // The two canvases, which show the dock and the docking sight. Holding either works the pump.
 import browser
+import ./controls
 import ./game
 import ./picture/colors
 import ./picture/pen { Pen }
 import ./picture/scene
 import ./picture/sight
-import ./pump
 import ./rules/landings
 import ./rules/survey { Verdict }
 import ./words
@@ -46,7 +46,7 @@ view Picture(subject: Subject, ...canvas) {
   <canvas
     ...
     role="img"
-    on.pointerdown={pump.hold_by_pointer(event)}
+    on.pointerdown={controls.hold_by_pointer(:pump, event)}
     on.pointermove={}
     on.contextmenu.prevent={}
     on.mount={await keep_drawing(element, subject)}

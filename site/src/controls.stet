@@ -1,0 +1,36 @@
+// The pump and the flood valve each work for as long as any key, finger or mouse button holds them.
+
+pub type Control = pump | valve
+
+// A key goes by its place on the keyboard, since Shift or Alt can change its name while it's down.
+pub type Grip = key(Text) | pointer(Int)
+
+var grips = Map<Grip, Control>()
+
+pub live is_valve_held = @grips.any((_, held) => held == :valve)
+
+// While the valve is held, the pump counts as let go.
+pub live is_pump_held = @grips.size > 0 and not @is_valve_held
+
+pub fn release(grip: Grip) { _ = @grips.swap_remove(grip) }
+
+pub fn is_held_by(grip: Grip) -> Bool { @grips.has(grip) }
+
+pub fn release_all() { @grips = Map<Grip, Control>() }
+
+// A key that repeats doesn't take hold again of what was let go for it.
+pub fn hold_by_key(control: Control, event: KeyEvent) {
+  if not event.repeat { @grips[:key(event.code)] = control }
+}
+
+pub fn hold_by_pointer(control: Control, event: PointerEvent) {
+  if event.button == 0 { @grips[:pointer(event.id)] = control }
+}
+
+// A key that's let go in another window is never reported.
+task release_when_away {
+  loop {
+    await Window.wait_for(["blur"])
+    release_all()
+  }
+}
