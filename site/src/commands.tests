@@ -1,5 +1,5 @@
 import test_tabs { BrowserTab, becomes_true, css, role, wait }
-import ./player { Ear, drain, gauge, is_aground, number_in, open_game, pump_for }
+import ./player { Ear, drain, gauge, is_aground, number_in, open_game, pump_for, water }
 import ./speaker { Speaker }
 
 with test_tabs, Speaker = Ear {}
@@ -38,14 +38,37 @@ test "the pump doesn't run on behind the logbook, and the dock can be pumped dry
   tab = open_game()
   tab.key_down("space")
   expect becomes_true(20s, () => is_aground(tab))
-  water = gauge(tab, "Water")
+  depth = gauge(tab, "Water")
   tab.press("l")
   wait(10s)
-  expect gauge(tab, "Water") == water and tab.stored(:local, "logbook") is none
+  expect gauge(tab, "Water") == depth and tab.stored(:local, "logbook") is none
   tab.press("escape")
   tab.key_up("space")
   drain(tab)
   expect tab.stored(:local, "logbook") is not none
+}
+
+test "the logbook shuts the valve, which stays shut until it's pressed again" {
+  set_time_limit(300s)
+  tab = open_game()
+  pump_for(tab, 4s)
+  wait(1s)
+  expect water(tab) == "7.10 m, 3.00 m in reserve"
+  tab.key_down("f")
+  wait(1s)
+  tab.press("l")
+  heard = Speaker.play.calls.size
+  wait(10s)
+  expect water(tab) == "7.60 m, 2.50 m in reserve" and Speaker.hush.calls.size == 1
+
+  tab.press("escape")
+  tab.key_repeat("f")
+  wait(1s)
+  expect water(tab) == "7.60 m, 2.50 m in reserve" and Speaker.play.calls.size == heard
+  tab.key_up("f")
+  tab.key_down("f")
+  wait(1s)
+  expect water(tab) == "8.10 m, 2.00 m in reserve"
 }
 
 test "whenever a dialog opens, and whatever keys are pressed in it, all is still and silent" {

@@ -90,16 +90,18 @@ fn advance(seconds: F64) {
 
   (was_afloat, was_dry) = (@current.touch is none, @current.is_dry())
   (struck_before, crushed_before) = (@current.struck.size, crushed_count())
+  (touches_before, was_filling) = (@current.touch_count, @current.is_filling)
   (is_pumping, is_flooding) = (controls.is_pump_held, controls.is_valve_held)
   @current.advance(seconds, is_pumping, is_flooding: is_flooding)
   @advice = @advice.next(@current, @chart, @forecast?.verdict, is_pumping, was_flooding: is_flooding)
   if was_afloat { leave_footprint() }
-  if was_afloat and @current.touch is not none { sound.thud() }
+  for _ in touches_before..@current.touch_count { sound.thud() }
   for _ in struck_before..@current.struck.size { sound.crunch() }
   if crushed_count() > crushed_before { sound.crunch() }
-  if @current.flow > 0.0 and @clock.floor_mod(stroke_seconds) < seconds {
-    sound.chug(@current.flow)
-  }
+
+  is_stroke = @clock.floor_mod(stroke_seconds) < seconds
+  if @current.flow > 0.0 and is_stroke { sound.chug(@current.flow) }
+  if @current.is_filling and (is_stroke or not was_filling) { sound.gurgle(@clock) }
 
   if not was_dry and @outcome is some(outcome) { finish(outcome) }
 }

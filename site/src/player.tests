@@ -84,3 +84,17 @@ pub fn crush_first_rudder(tab: BrowserTab) {
   wait(700ms)
   drain(tab)
 }
+
+// She touches 0.83 m astern, and is pumped on for a while. Block 5 is crushed within 11.6 s.
+pub fn drop_first_ship_late(tab: BrowserTab, pumping: Duration) {
+  wait(1800ms)
+  pump_for(tab, pumping)
+  wait(1s)
+}
+
+// She's dropped late, lifted off, and landed 0.02 m ahead.
+pub fn land_first_ship_twice(tab: BrowserTab) {
+  drop_first_ship_late(tab, 9s)
+  flood_for(tab, 2s)
+  drain(tab)
+}

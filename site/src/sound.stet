@@ -19,6 +19,14 @@ pub fn hush() { Speaker.hush() }
 // One stroke of the pump.
 pub fn chug(flow: F64) { tone(:triangle, 70.0 + 50.0 * flow, 45.0, 0.13, 0.22 * flow) }
 
+// A moment of water pouring in, as a few bubbles. `time` is in seconds, and varies their pitch.
+pub fn gurgle(time: F64) {
+  for i in 0..3 {
+    pitch = 420.0 + 160.0 * (37.0 * time + 2.0 * F64(i)).sin()
+    tone(:sine, pitch, 1.9 * pitch, 0.09, 0.1, delay: 0.05 * F64(i))
+  }
+}
+
 pub fn thud() {
   tone(:sine, 110.0, 35.0, 0.6, 0.6)
   tone(:triangle, 220.0, 70.0, 0.15, 0.2)

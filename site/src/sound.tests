@@ -1,5 +1,9 @@
-import test_tabs { wait }
-import ./player { Ear, calm_first_ship, drain, is_pumping, open_game }
+import test_tabs { role, wait }
+import ./player {
+  Ear, calm_first_ship, drain, drop_first_ship_late, flood_for, is_pumping, land_first_ship_twice,
+  open_game, pump_for,
+}
+
 import ./rules/docking { Docking }
 import ./rules/fleet { Ship, ShipNumber }
 
@@ -72,4 +76,56 @@ test "a textbook docking makes no crunch" {
   calm_first_ship(tab)
   drain(tab)
   expect tab.is_visible("A textbook docking") and Speaker.play.calls.size > 0 and crunches() == 0
+}
+
+fn thuds() -> Int {
+  Speaker.play.calls.count(call => call.args.tone.wave == :sine and call.args.tone.to == 35.0)
+}
+
+test "a ship that's lifted off and landed again thuds twice, and makes no crunch" {
+  set_time_limit(300s)
+  tab = open_game()
+  land_first_ship_twice(tab)
+  expect tab.is_visible("A textbook docking") and (thuds(), crunches()) == (2, 0)
+}
+
+test "a block doesn't crunch again when it's overloaded again, or a rudder when it strikes again" {
+  set_time_limit(300s)
+  tab = open_game()
+  drop_first_ship_late(tab, 11600ms)
+  flood_for(tab, 2s)
+  drain(tab)
+  expect tab.is_visible("1 block crushed") and (thuds(), crunches()) == (1, 1)
+
+  tab.click("Try again")
+  pump_for(tab, 8s)
+  wait(1s)
+  flood_for(tab, 800ms)
+  pump_for(tab, 700ms)
+  expect tab.has_text(role(:status), "Her rudder is on block") and (thuds(), crunches()) == (3, 2)
+}
+
+// Only a bubble rises in pitch.
+fn bubbles() -> Int {
+  Speaker.play.calls.count(call => call.args.tone.to > call.args.tone.from)
+}
+
+test "water is heard just while it's coming in" {
+  set_time_limit(300s)
+  tab = open_game()
+  flood_for(tab, 1s)
+  pump_for(tab, 6s)
+  wait(500ms)
+  expect bubbles() == 0
+  tab.key_down("f")
+  for _ in 0..30 {
+    heard = bubbles()
+    wait(200ms)
+    expect bubbles() > heard
+  }
+
+  // The reserve is spent.
+  all_heard = bubbles()
+  wait(1s)
+  expect bubbles() == all_heard
 }

@@ -1,5 +1,5 @@
 import test_tabs { BrowserTab, TestColor, becomes_true, css, wait }
-import ./player { calm_first_ship, color_of, drain, gauge, is_aground, number_in, open_game, pump_for }
+import ./player { calm_first_ship, color_of, drain, drop_first_ship_late, flood_for, gauge, is_aground, number_in, open_game, pump_for }
 import ./rules/fleet { Ship }
 import ./rules/units { in_meters }
 
@@ -199,4 +199,55 @@ test "the rudder is drawn crushed just if it was" {
   // It's 14.72 m aft of amidships. It's yellow while it's whole, and orange once it isn't.
   color = scene_color(tab, if is_careful { -14.72 } else { -13.2 }, 3.35)
   expect (color.r, color.g) == if is_careful { (255, 210) } else { (255, 106) }
+}
+
+// The fall from the gate passes this point, which is otherwise gray wall or blue water.
+fn is_pouring(tab: BrowserTab) -> Bool { scene_color(tab, -26.2, 9.65).g > 190 }
+
+test "water is drawn pouring in just while it's coming in" {
+  set_time_limit(300s)
+  tab = open_game()
+  tab.resize(1400, 900)
+  pump_for(tab, 6s)
+  wait(500ms)
+  expect not is_pouring(tab)
+  tab.key_down("f")
+  wait(200ms)
+  expect is_pouring(tab)
+  tab.key_up("f")
+  wait(200ms)
+  expect not is_pouring(tab)
+
+  // The reserve runs out.
+  tab.key_down("f")
+  wait(6s)
+  expect not is_pouring(tab)
+}
+
+test "a crushed block is still drawn crushed once she's afloat" {
+  set_time_limit(300s)
+  tab = open_game()
+  tab.resize(1400, 900)
+  drop_first_ship_late(tab, 11600ms)
+  flood_for(tab, 6s)
+  expect tab.is_visible("Above the blocks")
+
+  // Through the water, only a crushed cap is much redder than it's green.
+  caps = Ship(1).berth.blocks.map(block => scene_color(tab, in_meters(block.at) - 0.3, 1.27))
+  expect List.filled_by(caps.size, i => i + 1).filter(it => caps[it - 1].r > caps[it - 1].g + 40)
+    == [5]
+}
+
+test "a crushed rudder is still drawn crushed once she's afloat" {
+  set_time_limit(300s)
+  tab = open_game()
+  tab.resize(1400, 900)
+  pump_for(tab, 8s)
+  wait(1s)
+  flood_for(tab, 800ms)
+  expect tab.is_visible("Above the blocks") and number_in(gauge(tab, "Position")).is_near(1.9, 0.1)
+
+  // Through the water, a whole one is as green as it's red.
+  color = scene_color(tab, -16.6, 3.9)
+  expect color.r > color.g + 50
 }

@@ -1,8 +1,8 @@
 // The water in the dock. Most of it is behind the ship, and a thin veil of it is in front.
-import ../rules/docking { Docking }
+import ../rules/docking { Docking, surface_of }
 import ../rules/units { from_meters, in_meters }
-import ./basin { half_length }
-import ./pen { Pen, Point, scatter }
+import ./basin { half_length, sea_level }
+import ./pen { Pen, Point, curve, scatter }
 
 pub fn draw_behind(pen: Pen, docking: Docking, time: F64) {
   if docking.is_dry() { return draw_puddles(pen) }
@@ -19,6 +19,24 @@ pub fn draw_in_front(pen: Pen, docking: Docking, time: F64) {
   pen.shade(down_to_floor(surface), docking.depth(), -0.01, ["#1f8fb845", "#0a477055"])
   pen.line(surface.map(((x, y)) => (x, y - 0.22)), 0.4, "#bdf3f524")
   pen.line(surface, 0.1, "#e4fbfbd9")
+  if docking.is_filling { draw_inflow(pen, surface[6].1, time) }
+}
+
+// The sea pours in through the top of the gate, and foams where it meets the surface.
+fn draw_inflow(pen: Pen, surface: F64, time: F64) {
+  mouth = (-half_length, sea_level + 0.2)
+  splash = (-half_length + 3.0, surface)
+  fall = curve(mouth, (splash.0 - 0.3, mouth.1), splash)
+  pen.line(fall, 0.9, "#d3f4f7")
+  for i in 0..12 {
+    age = (time * 1.4 + scatter(i)).floor_mod(1.0)
+    pen.oval(fall[(10.0 * age).to_int_clamped(0, 10)], 0.12, 0.3, "#7cc9d6")
+    pen.disc(
+      (splash.0 + age * (5.0 * scatter(i + 12) - 2.0), surface + 3.6 * age * (1.0 - age)),
+      0.6 * (1.0 - age),
+      "#ffffff",
+    )
+  }
 }
 
 fn down_to_floor(surface: List<Point>) -> List<Point> {
@@ -26,7 +44,7 @@ fn down_to_floor(surface: List<Point>) -> List<Point> {
 }
 
 fn surface_points(docking: Docking, time: F64) -> List<Point> {
-  plane = docking.surface()
+  plane = surface_of(docking.drawn_slosh(), docking.level)
   ripple = 0.05 * min(docking.depth(), 1.0)
   List.filled_by(115, i => {
     x = -half_length + 0.5 * F64(i)
@@ -42,7 +60,7 @@ fn draw_specks(pen: Pen, docking: Docking, time: F64) {
     share = 1.0 - (home / half_length).powi(2)
     y = docking.depth() * scatter(i + 140) + 0.1 * (time + F64(i)).sin()
     streak = 0.07 + 0.1 * docking.slosh.speed.abs() * share
-    pen.oval((home + docking.slosh.shift * share, y), streak, 0.05, "#d8fbff55")
+    pen.oval((home + docking.drawn_slosh().shift * share, y), streak, 0.05, "#d8fbff55")
   }
 }
 

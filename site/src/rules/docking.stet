@@ -21,6 +21,8 @@ const spin_seconds = 0.25
 const flood_rate = 0.5
 pub const full_reserve = 3000 * millimeter
 
+const stray_seconds = 0.3
+
 const longest_step = 1.0 / 120.0
 
 // Where and how the floating ship met a block. `fitting` is none if it was her keel that met it.
@@ -33,7 +35,11 @@ pub type Docking {
   pub readonly level: Length where 0 <= it <= full_level,
   // How much further the valve can raise the water.
   pub readonly reserve: Length where 0 <= it <= full_reserve = full_reserve,
+  // Whether water came in during the latest step.
+  pub readonly is_filling: Bool = false,
   pub readonly slosh: Slosh,
+  // How far ahead of her the water was as she lifted, in meters. It dies away, and is only drawn.
+  stray: F64 = 0.0,
   // This is 0 when the pump is still, and 1 at full speed.
   pub readonly flow: F64 = 0.0,
   // This is none while she's afloat.
@@ -107,6 +113,10 @@ pub fn Docking.offset(self) -> Length {
 }
 
 pub fn Docking.surface(self) -> Surface { surface_of(@slosh, @level) }
+
+// The water sloshes on around a grounded ship. It's drawn catching her up once she has lifted, so
+// that its surface doesn't jump.
+pub fn Docking.drawn_slosh(self) -> Slosh { Slosh { ..@slosh, shift: @slosh.shift + @stray } }
 
 pub fn surface_of(slosh: Slosh, level: Length) -> Surface {
   Surface { level, slope: from_meters(slosh.tilt(in_meters(level))) }
@@ -274,12 +284,14 @@ fn Docking.step(edit self, seconds: F64, is_pumping: Bool, is_flooding: Bool) {
 
   reserve_before = @reserve
   if is_flooding { @let_in(seconds) }
+  @is_filling = @reserve < reserve_before
   spin = seconds / spin_seconds
   @flow = (@flow + if is_pumping and not @is_dry() { spin } else { -spin }).clamp(0.0, 1.0)
   rate = if @touch is none { afloat_rate } else { aground_rate }
   @level -= from_meters(rate * @flow * seconds).clamp(0, @level)
   @slosh.advance(seconds, @depth(), @flow, in_meters(@ship.natural_swing))
-  if @reserve < reserve_before { @lift_if_clear() }
+  @stray -= @stray * seconds / stray_seconds
+  if @is_filling { @lift_if_clear() }
   @notice_contacts()
 }
 
@@ -304,6 +316,7 @@ fn Docking.lift_if_clear(edit self) {
 
   offset = @touch?.offset else return
   if not @would_float(offset, @level) { return }
+  @stray += @slosh.shift - in_meters(offset)
   @slosh = Slosh { shift: in_meters(offset) }
   @touch = none
   @earlier = Damage { fittings: @struck, blocks: @broken }

@@ -203,6 +203,7 @@ test "she lifts just when the chart says that she floats, from rest, and without
     var now = copy before
     now.advance(0.008, false, is_flooding: true)
     expect now.offset() == touch.offset and heave(before, now) < 12 * millimeter
+    expect (now.drawn_slosh().shift - before.drawn_slosh().shift).abs() < 0.25
     expect (landings.spot_of(now).level - landings.spot_of(before).level).abs() <= 4 * millimeter
 
     berth = now.ship.berth
