@@ -117,6 +117,8 @@ canvas, .lever {
 .stars { display: inline-flex; gap: 0.15em; color: #4a5c6f }
 .stars .earned { color: #ffd166 }
 .stars .earned svg { fill: currentColor }
+.award { display: flex; flex-wrap: wrap; align-items: center; gap: 0.15rem 0.5rem }
+.flooded { color: #e4fbfb; background: #17506f }
 .verdict .stars svg { width: 1.8rem; height: 1.8rem }
 
 .choices { display: flex; gap: 0.6rem }

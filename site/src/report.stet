@@ -16,11 +16,18 @@ pub view Stars(count: Int) {
   </span>
 }
 
+pub view Award(stars: Int, is_flooded: Bool) {
+  <span class="award">
+    <Stars count={stars}/>
+    if is_flooded { <span class="badge flooded">"flooded"</span> }
+  </span>
+}
+
 pub view Summary(survey: Survey) {
   <div class="verdict" id="verdict" tabindex="-1" autofocus>
-    <Stars count={survey.verdict.stars}/>
+    <Award stars={survey.verdict.stars} is_flooded={game.current.is_flooded()}/>
     <h2 style.color={colors.of_verdict(survey.verdict)}>{words.headline(survey)}</h2>
-    <p>{words.explanation(survey, game.current.ship.berth)}</p>
+    <p>{words.account(game.current, survey)}</p>
   </div>
 }
 

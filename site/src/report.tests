@@ -1,6 +1,7 @@
 import test_tabs { BrowserTab, becomes_true, css, role, wait }
 import ./player {
-  calm_first_ship, color_of, crush_first_rudder, drain, gauge, is_pumping, number_in, open_game,
+  calm_first_ship, color_of, crush_first_rudder, drain, drop_first_ship_late, flood_for, gauge,
+  is_pumping, number_in, open_game, pump_for,
 }
 
 import ./picture/camera { Camera }
@@ -47,7 +48,7 @@ test "a careful docking is a textbook one, with every block under the keel loade
   expect not tab.is_visible("Block by block")
   drain(tab)
   expect tab.is_visible("A textbook docking") and tab.is_visible(role(:img, "3 of 3 stars"))
-  expect tab.count(css("#verdict .earned")) == 3
+  expect tab.count(css("#verdict .earned")) == 3 and not tab.is_visible("flooded")
   expect tab.is_visible("17 loaded, 7 clear, 0 crushed")
   expect column(tab, 3)
     == List.filled(2, Text("clear"))
@@ -71,6 +72,54 @@ test "a careless docking crushes the rudder, and each block is still reported on
   tab.click("Load")
   expect column(tab, 4).map(number_in)
     == column(tab, 4).map(number_in).sorted_by(it => it.ordered_bits())
+}
+
+test "a good landing on a block that was crushed earlier gets one star, and isn't blamed" {
+  set_time_limit(300s)
+  tab = open_game()
+  drop_first_ship_late(tab, 11600ms)
+  flood_for(tab, 6s)
+  wait(600ms)
+  expect tab.texts(css("#reserve, .advice"))
+    == ["0.00 m in reserve", "Her blocks are already damaged. Holding now would do no more harm"]
+  drain(tab)
+  expect tab.is_visible("1 block crushed") and tab.is_visible(role(:img, "1 of 3 stars"))
+  expect tab.is_visible("flooded") and gauge(tab, "Landed") == "on the mark"
+  expect tab.has_text(
+    css("#verdict"),
+    "Block 5 was crushed at an earlier touch. This landing did no harm.",
+  )
+  expect tab.is_visible("16 loaded, 7 clear, 1 crushed")
+  expect column(tab, 3)[4] == "crushed" and number_in(column(tab, 4)[4]).is_near(25.0, 0.5)
+}
+
+test "a rudder that was crushed earlier costs every star, and F does nothing to a dry dock" {
+  set_time_limit(300s)
+  tab = open_game()
+  pump_for(tab, 8s)
+  wait(1s)
+  flood_for(tab, 2s)
+  wait(3800ms)
+  drain(tab)
+  expect tab.is_visible("Crushed rudder") and tab.is_visible(role(:img, "0 of 3 stars"))
+  expect tab.has_text(css("#verdict"), "Her rudder was crushed at an earlier touch.")
+  expect tab.is_visible("17 loaded, 7 clear, 0 crushed")
+
+  before = tab.screen()
+  flood_for(tab, 1s)
+  expect tab.screen() == before
+}
+
+test "a crushed block that doesn't touch her is listed as crushed, with no load" {
+  set_time_limit(300s)
+  tab = open_game("/?ship=4")
+  pump_for(tab, 10s)
+  wait(1s)
+  flood_for(tab, 6s)
+  wait(4700ms)
+  drain(tab)
+  expect tab.is_visible("8 loaded, 7 clear, 6 crushed")
+  expect (column(tab, 3)[3], column(tab, 4)[3]) == ("crushed", "0.0 t")
 }
 
 // Holding the pump from the start leaves under 50 kg on one of ship 174's blocks, and under 50 kg

@@ -1,6 +1,6 @@
 // How the page puts a docking into words.
 import ./rules/berth { Berth }
-import ./rules/docking { Docking }
+import ./rules/docking { Damage, Docking }
 import ./rules/lamp { Advice }
 import ./rules/survey { Reading, Survey, Verdict }
 import ./rules/units { Kilograms, Length, in_meters, in_tonnes, millimeter }
@@ -76,9 +76,40 @@ pub fn headline(outcome: Survey) -> Text {
   }
 }
 
-pub fn explanation(outcome: Survey, berth: Berth) -> Text {
-  heaviest =
-    "The heaviest load is {percent(outcome.peak_load(), berth.rating)}% of a block's rating"
+// Damage from an earlier touch is named as such, and the last landing is then judged by itself.
+pub fn account(docking: Docking, outcome: Survey) -> Text {
+  berth = docking.ship.berth
+  if docking.earlier == Damage {} { return explanation(outcome, berth) }
+
+  landing = docking.last_landing()
+  judgment = match landing.verdict {
+    :textbook | :safe => "This landing did no harm. {heaviest_load(landing, berth)}."
+    :blocks_crushed => "She doesn't fit her blocks here. {heaviest_load(landing, berth)}."
+    :fitting_crushed => explanation(landing, berth)
+  }
+
+  "{earlier_damage(docking.earlier, berth)} {judgment}"
+}
+
+fn earlier_damage(damage: Damage, berth: Berth) -> Text {
+  var parts =
+    berth.hull.fittings.filter(it => damage.fittings.has(it)).map(it => "her {it.kind.label}")
+  numbers = damage.blocks.filter_map(it => berth.blocks.find(it)).map(index => "{index + 1}")
+  if numbers.size > 0 {
+    parts.push("{if numbers.size == 1 { "block" } else { "blocks" }} {series(numbers)}")
+  }
+
+  named = series(parts)
+  verb = if damage.fittings.size + numbers.size == 1 { "was" } else { "were" }
+  "{named[..1].upper_ascii()}{named[1..]} {verb} crushed at an earlier touch."
+}
+
+fn heaviest_load(outcome: Survey, berth: Berth) -> Text {
+  "The heaviest load is {percent(outcome.peak_load(), berth.rating)}% of a block's rating"
+}
+
+fn explanation(outcome: Survey, berth: Berth) -> Text {
+  heaviest = heaviest_load(outcome, berth)
   match outcome.verdict {
     :textbook => "She sits easy. {heaviest}."
     :safe => "Nothing broke. {heaviest}, and a textbook docking keeps to {survey.easy_percent}%."

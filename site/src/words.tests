@@ -1,4 +1,4 @@
-import ./rules/fleet { Ship }
+import ./rules/fleet { Ship, ShipNumber }
 import ./rules/follower
 import ./rules/landings
 import ./rules/samples { Move, after }
@@ -23,6 +23,29 @@ test "each verdict is explained by its own loads and contacts" {
     "Crushed rudder, echo sounder and thruster",
     "Her fittings clear the blocks only within 0.73 m of the mark.",
   ]
+}
+
+fn account_after(number: ShipNumber, moves: [Move]) -> Text {
+  run = after(after(Docking(Ship(number)), moves), [:pump(120)])
+  account(run, run.outcome() else panic("the dock isn't dry"))
+}
+
+test "damage from an earlier touch is named, and the last landing is blamed only for its own" {
+  expect account_after(1, [:pump(80), :wait(10), :flood(20), :wait(38)])
+    .starts_with("Her rudder was crushed at an earlier touch. This landing did no harm.")
+  expect account_after(1, [:wait(18), :pump(116), :wait(10), :flood(60)])
+    .starts_with("Block 5 was crushed at an earlier touch. ")
+  expect account_after(1, [:pump(80), :wait(10), :flood(20), :wait(46)])
+    .starts_with("Her rudder was crushed at an earlier touch. She doesn't fit her blocks here.")
+  expect account_after(4, [:pump(100), :wait(10), :flood(60), :wait(47)])
+    == "Her rudder, her echo sounder and blocks 4 and 12 were crushed at an earlier touch. Her fittings clear the blocks only within 1.29 m of the mark."
+}
+
+test "flooding that didn't lift her, or that came before any damage, leaves the words alone" {
+  expect account_after(1, [:wait(18), :pump(130), :wait(10), :flood(80)])
+    .starts_with("Her fittings are whole, but she doesn't fit her blocks here.")
+  expect account_after(1, [:wait(18), :pump(90), :wait(10), :flood(20)])
+    .starts_with("She sits easy.")
 }
 
 test "the lamp and the sight's legend name each verdict for what it is" {

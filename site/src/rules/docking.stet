@@ -238,6 +238,11 @@ pub fn Docking.outcome(self) -> Survey? {
   }
 }
 
+// The survey that she'd get as she lies now, if no earlier touch had crushed anything.
+pub fn Docking.last_landing(self) -> Survey {
+  Survey(@ship.berth, @pose(), struck: @struck.filter(it => not @earlier.fittings.has(it)))
+}
+
 // While the valve is held, the pump counts as let go.
 pub fn Docking.advance(edit self, seconds: F64, is_pumping: Bool, is_flooding: Bool = false) {
   claim rises_only_by_valve(old self, self, is_flooding)
