@@ -112,6 +112,7 @@ fn finish(outcome: Survey) {
   records.record(@current.ship.number, Entry {
     verdict: outcome.verdict,
     offset: @current.offset(),
+    is_flooded: @current.is_flooded(),
   })
 
   sound.ring(outcome.verdict)

@@ -3,7 +3,7 @@ import fields
 import storage
 import extra/data_table
 import widgets/dialog
-import ./report { Stars }
+import ./report { Award }
 import ./rules/fleet { ShipNumber }
 import ./rules/logbook { Entry, Logbook }
 import ./rules/units { Length }
@@ -22,7 +22,7 @@ pub fn record(ship: ShipNumber, entry: Entry) {
   @saved.change(it => it.record(ship, entry))
 }
 
-data Row { number: ShipNumber, name: Text, stars: Int, distance: Length }
+data Row { number: ShipNumber, name: Text, stars: Int, is_flooded: Bool, distance: Length }
 Row is fields.Fields
 
 pub view LogbookDialog(on.choose: ShipNumber, on.close) {
@@ -30,13 +30,14 @@ pub view LogbookDialog(on.choose: ShipNumber, on.close) {
     number,
     name: fleet.name_of(number),
     stars: entry.verdict.stars,
+    is_flooded: entry.is_flooded,
     distance: entry.offset.abs(),
   })
 
   live columns = [
     data_table.column("number", "No.", width: 64),
     data_table.column("name", "Ship"),
-    data_table.column("stars", "Best", width: 84),
+    data_table.column("stars", "Best", width: 148),
     data_table.column("distance", "Off by", width: 116, numeric: true),
   ]
   live table = data_table.table(
@@ -70,7 +71,7 @@ pub view LogbookDialog(on.choose: ShipNumber, on.close) {
         view cell(row, field) {
           match field {
             "name" => <button class="link" on.click={on.choose(row.number)}>{row.name}</button>
-            "stars" => <Stars count={row.stars}/>
+            "stars" => <Award stars={row.stars} is_flooded={row.is_flooded}/>
             "distance" => "{words.distance(row.distance)}"
             else => "{row.number}"
           }

@@ -1,5 +1,7 @@
-import test_tabs { becomes_true, css, in_row, role }
-import ./player { calm_first_ship, crush_first_rudder, drain, gauge, open_game, pump_for }
+import test_tabs { BrowserTab, becomes_true, css, in_row, role, wait }
+import ./player {
+  calm_first_ship, crush_first_rudder, drain, gauge, land_first_ship_twice, open_game, pump_for,
+}
 
 with test_tabs
 
@@ -61,6 +63,35 @@ test "a landing that's 3 mm off is on the mark in the logbook too" {
   )
   tab.click("Logbook")
   expect tab.texts(css("dialog tbody tr > :last-child")) == ["on the mark", "0.01 m"]
+}
+
+// The stars, the mark and the distance in the logbook's only row, after a reload.
+fn first_entry(tab: BrowserTab) -> List<Text> {
+  tab.reload()
+  tab.click("Logbook")
+  stars = tab.attribute(css("dialog .stars"), "aria-label") else panic("there are no stars")
+  cells = tab.texts(css("dialog .flooded, dialog tbody tr > :last-child"))
+  tab.click("Morning Puffin")
+  [stars] + cells
+}
+
+test "a flooded docking beats fewer stars, and loses to an unflooded one that's further off" {
+  set_time_limit(300s)
+  tab = open_game("/?ship=1")
+  tab.store(:local, "logbook", `{"best":[[1,{"verdict":"safe","offset":430000}]]}`)
+  expect first_entry(tab) == ["2 of 3 stars", "0.43 m"]
+  land_first_ship_twice(tab)
+  expect tab.is_visible("A textbook docking") and tab.is_visible(css("#verdict .flooded"))
+
+  // She's 21 mm ahead, and a distance is rounded away from the mark.
+  expect first_entry(tab) == ["3 of 3 stars", "flooded", "0.03 m"]
+
+  wait(1600ms)
+  drain(tab)
+  expect first_entry(tab) == ["3 of 3 stars", "0.05 m"]
+  land_first_ship_twice(tab)
+  expect gauge(tab, "Landed") == "0.03 m ahead"
+  expect first_entry(tab) == ["3 of 3 stars", "0.05 m"]
 }
 
 test "two tabs that dock at the same time each add their own ship, and keep the rest" {

@@ -4,7 +4,8 @@ import ./fleet { ShipNumber, fleet_size }
 import ./survey { Verdict }
 import ./units { Length, meter }
 
-pub data Entry { verdict: Verdict, offset: Length }
+// An entry that was saved before there was a valve is unflooded.
+pub data Entry { verdict: Verdict, offset: Length, is_flooded: Bool = false }
 pub Entry is Json
 
 pub type Logbook { pub readonly best: Map<ShipNumber, Entry> = Map() }
@@ -43,9 +44,10 @@ pub fn salvage(text: Str) -> Logbook? {
   if book.best.is_empty() { none } else { book }
 }
 
-// More stars are better, and between equals, so is a landing that's nearer the mark.
+// More stars are better. Between equals, so is an unflooded docking, and only then a nearer one.
 fn Entry.beats(self, other: Entry) -> Bool {
   if @verdict != other.verdict { return @verdict.stars > other.verdict.stars }
+  if @is_flooded != other.is_flooded { return other.is_flooded }
   @offset.abs() < other.offset.abs()
 }
 
@@ -62,9 +64,11 @@ pub fn Logbook.record(edit self, ship: ShipNumber, entry: Entry) {
 
   // What's kept is the better of the two, and the earlier if neither is better.
   claim if (old @best).get(ship) is some(before) {
-    (gain, is_nearer) =
-      (entry.verdict.stars - before.verdict.stars, entry.offset.abs() < before.offset.abs())
-    @best.get(ship) == if gain > 0 or (gain == 0 and is_nearer) { entry } else { before }
+    gain = entry.verdict.stars - before.verdict.stars
+    is_drier = before.is_flooded and not entry.is_flooded
+    is_nearer = before.is_flooded == entry.is_flooded and entry.offset.abs() < before.offset.abs()
+    @best.get(ship)
+      == if gain > 0 or (gain == 0 and (is_drier or is_nearer)) { entry } else { before }
   }
 
   if @best.get(ship) is some(before) and not entry.beats(before) { return }

@@ -11,6 +11,36 @@ test "a better verdict is kept, and so is a nearer landing with the same verdict
   expect book.stars() == 4
 }
 
+test "between equal stars an unflooded docking wins, and only then does the nearer" {
+  // These go from worst to best.
+  ranked = [
+    Entry { verdict: :safe, offset: 0 },
+    Entry { verdict: :textbook, offset: -300, is_flooded: true },
+    Entry { verdict: :textbook, offset: 100, is_flooded: true },
+    Entry { verdict: :textbook, offset: 400 },
+    Entry { verdict: :textbook, offset: -200 },
+  ]
+  (first, second) = (each(0..5), each(0..5))
+  var book = Logbook()
+  book.record(1, ranked[first])
+  book.record(1, ranked[second])
+  expect book.best.get(1) == ranked[max(first, second)]
+}
+
+test "entries from before the valve are unflooded, and damage to a mark costs only its own entry" {
+  old_entry = `[1,{"verdict":"safe","offset":5}]`
+  new_entry = `[2,{"verdict":"safe","offset":6,"is_flooded":true}]`
+  text = `{"best":[` + [old_entry, new_entry].join(",")
+  expected: List<Entry> = [
+    Entry { verdict: :safe, offset: 5 },
+    Entry { verdict: :safe, offset: 6, is_flooded: true },
+  ]
+  expect from_saved(text + "]}")?.best.values() == expected
+
+  damaged = text + `,[3,{"verdict":"safe","offset":7,"is_flooded":tr` + each("", "}]]}")
+  expect from_saved(damaged) is none and salvage(damaged)?.best.values() == expected
+}
+
 test "the ship that's due is the first without an undamaged docking" {
   var book = Logbook()
   expect book.next_due() == 1
@@ -40,7 +70,7 @@ test "a saved landing is read just if it's in the dock, and can then be compared
 fn sample_book(verdicts: (Verdict, Verdict, Verdict)) -> Logbook {
   var book = Logbook()
   book.record(1, Entry { verdict: verdicts.0, offset: 90_000 })
-  book.record(12, Entry { verdict: verdicts.1, offset: -431_000 })
+  book.record(12, Entry { verdict: verdicts.1, offset: -431_000, is_flooded: true })
   book.record(123, Entry { verdict: verdicts.2, offset: 0 })
   book
 }
