@@ -33,11 +33,12 @@ pub view Panel() {
 
 view ShipHeading() {
   live ship = game.current.ship
+  live weight = words.with_unit("{@ship.berth.hull.weight / tonne}", "t")
 
   <hgroup>
     <h2>{@ship.name}</h2>
     <p>
-      "{@ship.berth.hull.weight / tonne} t {@ship.rig.label} · {words.meters(@ship.berth.leeway)} of leeway"
+      "{@weight} {@ship.rig.label} · {words.meters(@ship.berth.leeway)} of leeway"
     </p>
     if records.book.best.get(@ship.number) is some(best) {
       <p class="best">"Your best " <report.Stars count={best.verdict.stars}/></p>
@@ -49,7 +50,8 @@ view Gauges() {
   <dl class="gauges">
     <div><dt>"Water"</dt><dd>{words.depth(game.current.level)}</dd></div>
     <div>
-      <dt>"One swing takes"</dt><dd>"{slosh.period(game.current.depth()).to_fixed(1)} s"</dd>
+      <dt>"One swing takes"</dt>
+      <dd>{words.with_unit(slosh.period(game.current.depth()).to_fixed(1), "s")}</dd>
     </div>
     <div><dt>"Position"</dt><dd>{words.position(game.current.offset())}</dd></div>
     if game.current.touch is none {

@@ -5,9 +5,12 @@ import ./rules/lamp { Advice }
 import ./rules/survey { Reading, Survey, Verdict }
 import ./rules/units { Kilograms, Length, in_meters, in_tonnes, millimeter }
 
-pub fn meters(length: Length) -> Text { "{in_meters(length).to_fixed(2)} m" }
+// The space between them is one that a line can't break at.
+pub fn with_unit(figure: Str, unit: Str) -> Text { "{figure}\u{a0}{unit}" }
 
-pub fn tonnes(weight: Kilograms) -> Text { "{in_tonnes(weight).to_fixed(1)} t" }
+pub fn meters(length: Length) -> Text { with_unit(in_meters(length).to_fixed(2), "m") }
+
+pub fn tonnes(weight: Kilograms) -> Text { with_unit(in_tonnes(weight).to_fixed(1), "t") }
 
 pub fn load(weight: Kilograms, rating: Kilograms) -> Text {
   tonnes(rounded(weight, 100, limit: rating))
@@ -173,14 +176,14 @@ fn advice(given: Advice) -> Text {
   }
 }
 
-expect position(1500 * millimeter) == "1.50 m ahead"
-expect position(1501 * millimeter) == "1.51 m ahead"
-expect position(-6 * millimeter) == "0.01 m astern"
+expect position(1500 * millimeter) == "1.50\u{a0}m ahead"
+expect position(1501 * millimeter) == "1.51\u{a0}m ahead"
+expect position(-6 * millimeter) == "0.01\u{a0}m astern"
 expect position(-4 * millimeter) == "on the mark"
 expect series(["rudder"]) == "rudder"
 expect series(["rudder", "dome", "thruster"]) == "rudder, dome and thruster"
 expect (percent(32_000, 40_000), percent(32_001, 40_000), percent(0, 40_000)) == (80, 81, 0)
-expect tonnes(18_449) == "18.4 t"
+expect tonnes(18_449) == "18.4\u{a0}t"
 
 expect [0, 1, 18_449, 18_450, 36_000, 36_001].map(it => load(it, 36_000))
-  == ["0.0 t", "0.1 t", "18.4 t", "18.5 t", "36.0 t", "36.1 t"]
+  == ["0.0\u{a0}t", "0.1\u{a0}t", "18.4\u{a0}t", "18.5\u{a0}t", "36.0\u{a0}t", "36.1\u{a0}t"]

@@ -21,7 +21,7 @@ test "each verdict is explained by its own loads and contacts" {
 
   expect verdict_words(Ship(12), 900) == [
     "Crushed rudder, echo sounder and thruster",
-    "Her fittings clear the blocks only within 0.73 m of the mark.",
+    "Her fittings clear the blocks only within 0.73\u{a0}m of the mark.",
   ]
 }
 
@@ -38,7 +38,7 @@ test "damage from an earlier touch is named, and the last landing is blamed only
   expect account_after(1, [:pump(80), :wait(10), :flood(20), :wait(46)])
     .starts_with("Her rudder was crushed at an earlier touch. She doesn't fit her blocks here.")
   expect account_after(4, [:pump(100), :wait(10), :flood(60), :wait(47)])
-    == "Her rudder, her echo sounder and blocks 4 and 12 were crushed at an earlier touch. Her fittings clear the blocks only within 1.29 m of the mark."
+    == "Her rudder, her echo sounder and blocks 4 and 12 were crushed at an earlier touch. Her fittings clear the blocks only within 1.29\u{a0}m of the mark."
 }
 
 test "flooding that didn't lift her, or that came before any damage, leaves the words alone" {
