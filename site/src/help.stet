@@ -2,6 +2,8 @@
 import widgets/dialog
 import widgets/shortcuts
 import ./commands
+import ./rules/docking
+import ./words
 
 pub view HelpDialog(on.close) {
   <dialog.Dialog aria-label="How to play" class="reading" on.close={on.close()}>
@@ -12,7 +14,7 @@ pub view HelpDialog(on.close) {
     <ol>
       <li>
         <strong>"Calm her. "</strong>
-        "The pump draws the water astern, so a burst while she's going ahead is a brake, and the lamp is green for it. The swing slows as the water falls, and you can't put any back."
+        "The pump draws the water astern, so a burst while she's going ahead is a brake, and the lamp is green for it. The swing slows as the water falls."
       </li>
       <li>
         <strong>"Get close. "</strong>
@@ -24,7 +26,11 @@ pub view HelpDialog(on.close) {
       </li>
       <li>
         <strong>"Pump dry. "</strong>
-        "Once one end touches, she pivots there and can't be moved. The dry dock shows what each block carries."
+        "Once one end touches, she pivots there and stops swinging. The lamp says how the docking would end. The dry dock shows what each block carries, and is final."
+      </li>
+      <li>
+        <strong>"Or lift her off. "</strong>
+        "Hold the flood button, or F, to let water back in, from a reserve of {words.meters(docking.full_reserve)}. The lamp says whether that's enough. Once she floats clear, she swings again. Flooding costs no stars, but it mends nothing, and between equal stars the logbook keeps a docking that wasn't flooded."
       </li>
     </ol>
     <div class="keyboard-only"><shortcuts.Sheet commands={commands.all}/></div>

@@ -160,7 +160,7 @@ test "every block is drawn clear while she's afloat, and the first that she touc
   tab.key_down("space")
   expect becomes_true(20s, () => is_aground(tab))
   wait(200ms)
-  expect tab.is_visible("Her keel is on block 3, and she pivots there. Keep pumping.")
+  expect tab.is_visible("Her keel is on block 3, and she pivots there. Pump dry, or flood to lift her.")
   expect scene_color(tab, places[2] - 0.9, 2.06).r > 200
 }
 

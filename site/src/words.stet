@@ -48,10 +48,11 @@ pub fn position(offset: Length) -> Text {
 pub fn progress(docking: Docking, readings: [Reading]) -> Text {
   touch =
     docking.touch else return "Set her down on the mark. Pump in bursts, while the lamp is green."
-  if is_seated(readings, touch.offset) { return "She's down fore and aft. Pump the dock dry." }
+  choice = if docking.can_lift() { "Pump dry, or flood to lift her." } else { "Pump the dock dry." }
+  if is_seated(readings, touch.offset) { return "She's down fore and aft. {choice}" }
 
   part = if touch.fitting is some(fitting) { fitting.kind.label } else { "keel" }
-  "Her {part} is on block {touch.block_index + 1}, and she pivots there. Keep pumping."
+  "Her {part} is on block {touch.block_index + 1}, and she pivots there. {choice}"
 }
 
 // She has stopped pivoting once there's weight on blocks on both sides of amidships.

@@ -98,7 +98,8 @@ test "the status names the fitting that she's held by, until there's weight on b
 
   expect said.keys() == [
     "Set her down on the mark. Pump in bursts, while the lamp is green.",
-    "Her rudder is on block 3, and she pivots there. Keep pumping.",
+    "Her rudder is on block 3, and she pivots there. Pump dry, or flood to lift her.",
+    "She's down fore and aft. Pump dry, or flood to lift her.",
     "She's down fore and aft. Pump the dock dry.",
   ]
 }
