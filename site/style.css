@@ -76,7 +76,7 @@ canvas, .lever {
 .gauges dt { font-size: 0.8rem; color: var(--faint) }
 .gauges dd { margin: 0; font-size: 1.1rem; font-weight: 600; font-variant-numeric: tabular-nums; white-space: nowrap }
 
-.levers { display: flex; flex: 1; gap: 0.5rem }
+.levers { display: flex; flex: 1; gap: 0.5rem; margin-bottom: 0.25rem }
 
 .lever {
   display: flex;
@@ -94,15 +94,16 @@ canvas, .lever {
 .lever small { color: inherit }
 .lever[aria-pressed="true"] { translate: 0 5px; background: var(--pressed); box-shadow: 0 1px 0 var(--edge) }
 
-.pump { --edge: #9a6512; --pressed: #e59a1c; flex: 1; color: #2a1c04; background: linear-gradient(#ffd166, #f0a929) }
-.pump strong { font-size: 1.3rem }
+.pump { --edge: #9a6512; --pressed: #e59a1c; flex: 1; container-type: inline-size; color: #2a1c04; background: linear-gradient(#ffd166, #f0a929) }
+.pump strong { font-size: min(1.5rem, 13cqi) }
 
-.valve { --edge: #0c2f45; --pressed: #1c6f96; flex: 0 0 7.25rem; color: #e4fbfb; background: #17506f }
+.valve { --edge: #0c2f45; --pressed: #1c6f96; flex: 0 0 6.75rem; white-space: normal; color: #e4fbfb; background: #17506f }
 .valve strong { font-size: 0.9rem }
 .valve small { font-size: 0.72rem; font-variant-numeric: tabular-nums }
 
-.advice { display: flex; align-items: center; gap: 0.5rem; padding-top: 0.3rem; font-size: 0.9rem; color: var(--faint) }
-.advice::before { content: ""; width: 0.7rem; height: 0.7rem; border-radius: 50%; background: currentColor; box-shadow: 0 0 8px currentColor }
+/* It keeps room for the longest that it says, so that the buttons don't move under a finger. */
+.advice { display: flex; align-items: center; gap: 0.5rem; min-height: 3lh; font-size: 0.9rem; line-height: 1.125rem; color: var(--faint) }
+.advice::before { content: ""; flex: none; width: 0.7rem; height: 0.7rem; border-radius: 50%; background: currentColor; box-shadow: 0 0 8px currentColor }
 
 .sight { grid-area: sight; display: grid; grid-template-rows: minmax(9rem, 1fr) auto; gap: 0.5rem; margin: 0 }
 .sight > div { position: relative; overflow: hidden; border: 1px solid var(--rule); border-radius: 0.75rem }
@@ -143,7 +144,7 @@ dialog.reading :is(strong, .damage) { color: #ffd166 }
 
 /* On a tablet, the sight has a row of its own. */
 @media (width < 60rem) {
-  .panel { grid-template: "sight sight" 13rem "particulars controls" auto / 1fr 1fr; gap: 1rem 1.5rem }
+  .panel { grid-template: "sight sight" var(--sight-row, 13rem) "particulars controls" auto / 1fr 1fr; gap: 1rem 1.5rem }
 }
 
 /* On a phone, all that's needed to play fits on the screen, and the gauges come last. */
@@ -158,15 +159,27 @@ dialog.reading :is(strong, .damage) { color: #ffd166 }
   .panel hgroup h2 { font-size: 1.2rem }
   .panel .best { position: absolute; top: 0; right: 0; margin: 0 }
   .gauges { grid-area: gauges }
+  .lever { min-height: 4rem }
   .controls { gap: 0.4rem }
   .controls [role="status"] { order: 1; min-height: 0; margin-top: 0.4rem }
-  .advice { order: -1; padding: 0 }
+  .advice { order: -1; font-size: 0.85rem }
   .legend { gap: 0.1rem 0.6rem; font-size: 0.7rem }
 
   /* A data table gives each column a set width, which would push the last ones off the screen. */
   main table { table-layout: auto; width: 100% !important; min-width: 0 !important }
   main :is(col, th) { width: auto !important }
   main :is(th, td) { padding-inline: 0.3rem !important; font-size: 0.8rem }
+}
+
+/* In a short window, the two pictures give up height for as long as the buttons need it. */
+@media (36rem <= width < 60rem) and (height >= 32rem) {
+  .screen:has(.levers) { --sight-row: clamp(6.5rem, 100dvh - 30rem, 13rem); grid-template-rows: minmax(min(16rem, 36dvh), 1fr) auto }
+  .sight { grid-template-rows: minmax(4rem, 1fr) auto }
+}
+
+@media (width < 36rem) {
+  .screen:has(.levers) { grid-template-rows: minmax(clamp(14rem, 100dvh - 24.5rem, 18rem), 1fr) auto }
+  .screen:has(.levers) .sight { grid-template-rows: clamp(5.5rem, 100dvh - 29.5rem, 9rem) auto }
 }
 
 /* On a phone that's held sideways, the sight and the pump go beside the dock, and the gauges under it. */
@@ -188,6 +201,7 @@ dialog.reading :is(strong, .damage) { color: #ffd166 }
 
   .sight { grid-template-rows: minmax(4rem, 1fr) auto; padding: 0.5rem 0.75rem 0 }
   .controls { gap: 0.4rem; padding: 0.5rem 0.75rem }
+  .controls [role="status"], .advice { font-size: 0.85rem }
   .verdict h2 { font-size: 1.1rem }
   .verdict p { font-size: 0.85rem }
   .legend { gap: 0 0.6rem; font-size: 0.7rem }
