@@ -93,7 +93,8 @@ fn advance(seconds: F64) {
   (touches_before, was_filling) = (@current.touch_count, @current.is_filling)
   (is_pumping, is_flooding) = (controls.is_pump_held, controls.is_valve_held)
   @current.advance(seconds, is_pumping, is_flooding: is_flooding)
-  @advice = @advice.next(@current, @chart, @forecast?.verdict, is_pumping, was_flooding: is_flooding)
+  @advice =
+    @advice.next(@current, @chart, @forecast?.verdict, is_pumping, was_flooding: is_flooding)
   if was_afloat { leave_footprint() }
   for _ in touches_before..@current.touch_count { sound.thud() }
   for _ in struck_before..@current.struck.size { sound.crunch() }

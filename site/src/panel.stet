@@ -37,9 +37,7 @@ view ShipHeading() {
 
   <hgroup>
     <h2>{@ship.name}</h2>
-    <p>
-      "{@weight} {@ship.rig.label} · {words.meters(@ship.berth.leeway)} of leeway"
-    </p>
+    <p>"{@weight} {@ship.rig.label} · {words.meters(@ship.berth.leeway)} of leeway"</p>
     if records.book.best.get(@ship.number) is some(best) {
       <p class="best">"Your best " <report.Stars count={best.verdict.stars}/></p>
     }
@@ -118,7 +116,9 @@ view Lever(works: Control, label: Str, children: view(), ...button) {
 }
 
 view Lamp() {
-  <p class="advice" style.color={lamp_color(game.advice)}>{words.lamp(game.advice, game.current, game.readings)}</p>
+  <p class="advice" style.color={lamp_color(game.advice)}>
+    {words.lamp(game.advice, game.current, game.readings)}
+  </p>
 }
 
 fn lamp_color(advice: Advice) -> Literal {

@@ -91,7 +91,8 @@ test "she touches as the gauge comes to nothing, pivots there, and then sits dow
 
   position = gauge(tab, "Position")
   expect last_gap < 0.15 and is_aground(tab)
-  expect tab.texts(role(:status)) == ["Her keel is on block 3, and she pivots there. Pump dry, or flood to lift her."]
+  expect tab.texts(role(:status))
+    == ["Her keel is on block 3, and she pivots there. Pump dry, or flood to lift her."]
   expect number_in(gauge(tab, "On the blocks")) < 10.0
   for choice in ["Pump dry, or flood to lift her.", "Pump the dock dry."] {
     expect becomes_true(5s, () => tab.is_visible("She's down fore and aft. {choice}"))

@@ -1,5 +1,8 @@
 import test_tabs { BrowserTab, TestColor, becomes_true, css, wait }
-import ./player { calm_first_ship, color_of, drain, drop_first_ship_late, flood_for, gauge, is_aground, number_in, open_game, pump_for }
+import ./player {
+  calm_first_ship, color_of, drain, drop_first_ship_late, flood_for, gauge, is_aground, number_in,
+  open_game, pump_for,
+}
 import ./rules/fleet { Ship }
 import ./rules/units { in_meters }
 
@@ -160,7 +163,9 @@ test "every block is drawn clear while she's afloat, and the first that she touc
   tab.key_down("space")
   expect becomes_true(20s, () => is_aground(tab))
   wait(200ms)
-  expect tab.is_visible("Her keel is on block 3, and she pivots there. Pump dry, or flood to lift her.")
+  expect tab.is_visible(
+    "Her keel is on block 3, and she pivots there. Pump dry, or flood to lift her."
+  )
   expect scene_color(tab, places[2] - 0.9, 2.06).r > 200
 }
 

@@ -60,6 +60,9 @@ pub type Docking {
   claim every block in @broken {
     @earlier.blocks.has(block) or (@touch is some(touch) and is_doomed(@ship.berth, touch, block))
   }
+  // What's been crushed is her own, so the survey can't overlook it.
+  claim every it in @struck { @ship.berth.hull.fittings.has(it) }
+  claim every it in @broken { @ship.berth.blocks.has(it) }
   // Without the valve, there's no earlier touch.
   claim @reserve < full_reserve or @earlier == Damage {}
   // A fitting that's the first part of her to meet a block is crushed.
@@ -140,7 +143,8 @@ pub fn Docking.pose(self) -> Pose {
   // A ship that's aground feels the slope of the water die away as it drains. If she felt each
   // swing, one could lift her off again. It comes back with the water, and no further, so that she
   // lifts at the slope that she'll float on.
-  slope = touch.surface.slope * min(@level, touch.surface.level) / max(touch.surface.level, 1)
+  touched_at = max(touch.surface.level, 1)
+  slope = touch.surface.slope * min(@level, touched_at) / touched_at
   balance.resting_pose(@ship.berth, touch.offset, Surface { level: @level, slope })
 }
 
@@ -192,9 +196,20 @@ pub fn Docking.readings(self) -> List<Reading> {
 
 // What the survey would find if the dock were dry now. It's none while she's afloat.
 pub fn Docking.prospect(self) -> Survey? {
+  claim (result is none) == (@touch is none)
+  claim if result is some(found) { counts_all_damage(self, found) }
+
   touch = try @touch
   lies = balance.resting_pose(@ship.berth, touch.offset, balance.dry)
   Survey(@ship.berth, lies, struck: @struck, broken: @broken)
+}
+
+spec fn counts_all_damage(docking: Docking, found: Survey) -> Bool {
+  (every it in docking.struck { found.crushed_fittings.has(it) and found.verdict.stars == 0 })
+    and every block in docking.broken {
+      found.verdict.stars <= 1
+        and any it in found.readings { it.block == block and it.state == :crushed }
+    }
 }
 
 fn without_passing_overloads(now: [Reading], at_rest: [Reading]) -> List<Reading> {
@@ -231,6 +246,14 @@ pub fn Docking.outcome(self) -> Survey? {
     found.verdict.stars == survey.stars_earned(@ship.berth, lies, @struck, @broken)
   }
 
+  // Whatever was crushed counts, wherever she lies now.
+  claim if result is some(found) { counts_all_damage(self, found) }
+
+  // If no earlier touch crushed a block, the blocks are judged by their last loads alone.
+  claim if result is some(found) and @earlier.blocks.is_empty() {
+    every it in found.readings { (it.state == :crushed) == (it.load > @ship.berth.rating) }
+  }
+
   if @is_dry() {
     Survey(@ship.berth, @pose(), struck: @struck, broken: @broken)
   } else {
@@ -261,14 +284,23 @@ pub fn Docking.advance(edit self, seconds: F64, is_pumping: Bool, is_flooding: B
     every it in old @readings() { @broken.has(it.block) == (it.state == :crushed) }
   }
 
-  if @touch is not none {
-    @broken = @readings().filter(it => it.state == :crushed).map(it => it.block)
-  }
-
+  if @touch is not none { @broken = crushed_among(@readings()) }
   steps = (seconds / longest_step).ceil().to_int_clamped(0, 1000)
   for _ in 0..steps {
     @step(seconds / F64(steps), is_pumping and not is_flooding, is_flooding)
   }
+}
+
+fn crushed_among(readings: [Reading]) -> List<Block> {
+  claim every it in readings {
+    if it.state == :crushed { result.has(it.block) }
+  }
+
+  claim every block in result {
+    any it in readings { it.block == block and it.state == :crushed }
+  }
+
+  readings.filter(it => it.state == :crushed).map(it => it.block)
 }
 
 // Each rise comes out of the reserve, which nothing refills. A dry dock is final.
@@ -286,6 +318,17 @@ fn Docking.step(edit self, seconds: F64, is_pumping: Bool, is_flooding: Bool) {
   claim every fitting in old @struck { @struck.has(fitting) }
   claim has_missed_nothing(self)
   claim has_invented_nothing(old self, self)
+  claim @broken == old @broken
+
+  // She stays where she touched until water comes in and she'd float there. Then she's afloat at
+  // that spot, and at rest.
+  claim if old @touch is some(touch) {
+    if @reserve < old @reserve and @would_float(touch.offset, @level) {
+      @touch is none and identical(@slosh, Slosh { shift: in_meters(touch.offset) })
+    } else {
+      identical(@touch, old @touch)
+    }
+  }
 
   reserve_before = @reserve
   if is_flooding { @let_in(seconds) }
@@ -311,8 +354,8 @@ pub fn Docking.can_lift(self) -> Bool {
 // Whether she'd float clear of every block, if she lay at rest there in this much water.
 fn Docking.would_float(self, offset: Length, level: Length) -> Bool {
   berth = @ship.berth
-  surface = surface_of(Slosh { shift: in_meters(offset) }, level)
-  pose = balance.floating_pose(berth.hull, offset, surface)
+  still = Slosh { shift: in_meters(offset) }
+  pose = balance.floating_pose(berth.hull, from_meters(still.shift), surface_of(still, level))
   not berth.blocks.any(block => contact.is_touching(berth.hull, pose, block))
 }
 

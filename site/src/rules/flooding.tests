@@ -8,7 +8,7 @@ import ./lamp { Advice }
 import ./landings
 import ./samples { Move, after, make_moves }
 import ./survey { Reading }
-import ./units { Length, in_meters, millimeter }
+import ./units { Length, from_meters, in_meters, millimeter }
 
 fn water(run: Docking) -> Text {
   "{run.depth().to_fixed(2)} m, with {in_meters(run.reserve).to_fixed(2)} m in reserve"
@@ -152,6 +152,13 @@ test "a crushed block that no longer touches her is reported as crushed, with no
   outcome = run.outcome() else panic("the dock isn't dry")
   expect is_at(run, 1.97, 0.0) and crushed_blocks(outcome.readings) == [3, 4, 7, 12, 15, 16]
   expect (outcome.count(:loaded), outcome.count(:clear), outcome.readings[3].load) == (8, 7, 0)
+}
+
+// She swings in meters, and lies aground in millionths of one.
+test "wherever she lies, she floats off at just that offset" {
+  for offset in -5_500_000..=5_500_000 {
+    if from_meters(in_meters(offset)) != offset { panic("she jumps at {offset}") }
+  }
 }
 
 // Plays a docking to its end, as a player does who floods and pumps by turns once she has touched.

@@ -1,5 +1,6 @@
 // The lamp beside the pump, which is green only when it's safe to hold it, even for a player who's
 // a little slow to follow.
+import ./balance
 import ./docking { Docking }
 import ./landings { Landing }
 import ./survey { Verdict }
@@ -53,6 +54,15 @@ pub fn Advice.new(
   claim (result is :aground(_, _)) == (docking.touch is not none)
   claim if is_taken_up and is_open_to_promise(docking, is_flooding) { result.is_promise() }
   claim if result == :keep_holding { is_taken_up }
+  claim if is_flooding { not result.is_green() }
+  claim is_honest_about_damage(result, docking)
+
+  // Aground, it gives the stars that she'd earn in a dry dock, just where she is.
+  claim if result is :aground(verdict, _) {
+    berth = docking.ship.berth
+    lies = balance.resting_pose(berth, docking.offset(), balance.dry)
+    verdict.stars == survey.stars_earned(berth, lies, docking.struck, docking.broken)
+  }
 
   if docking.prospect() is some(found) { return :aground(found.verdict, docking.can_lift()) }
   if is_flooding { return :flooding }
@@ -69,9 +79,19 @@ pub fn Advice.new(
   if docking.slosh.is_calmed_by_pump() { :calms } else { :stirs }
 }
 
+// Once anything is crushed, it speaks of no textbook or safe landing.
+spec fn is_honest_about_damage(advice: Advice, docking: Docking) -> Bool {
+  if not docking.struck.is_empty() or not docking.broken.is_empty() {
+    advice is not :lands(:textbook | :safe) | :keep_holding | :aground(:textbook | :safe, _)
+  }
+}
+
 // A promise is only made to a ship that's afloat and unharmed, so it can't outlast a touch.
 spec fn is_open_to_promise(docking: Docking, is_flooding: Bool) -> Bool {
-  docking.touch is none and not is_flooding and docking.struck.is_empty() and docking.broken.is_empty()
+  docking.touch is none
+    and not is_flooding
+    and docking.struck.is_empty()
+    and docking.broken.is_empty()
 }
 
 // What the lamp shows a frame later, after the pump or the valve was held for that frame.
@@ -87,6 +107,8 @@ pub fn Advice.next(
   spec is_held_to = was_pumping and self is :lands(:textbook) | :keep_holding
   claim if result is :lands(verdict) { foretold == verdict }
   claim if result == :keep_holding { is_held_to }
+  claim if was_flooding { not result.is_green() }
+  claim is_honest_about_damage(result, docking)
   claim if is_held_to and is_open_to_promise(docking, was_flooding) {
     result.is_green() and result is :lands(:textbook) | :keep_holding
   }

@@ -35,7 +35,8 @@ pub fn stirred_up(number: ShipNumber, level: Length, tenths_waited: Int) -> Dock
 // What a player does, and for how many tenths of a second.
 pub type Move = wait(Int) | pump(Int) | flood(Int) | both(Int)
 
-// Makes these moves at thirty frames a second. `watch` sees the docking before and after each frame.
+// Makes these moves at thirty frames a second. `watch` sees the docking before and after each
+// frame.
 pub fn make_moves(edit run: Docking, moves: [Move], watch: fn(Docking, Docking, Bool)) {
   for move in moves {
     (tenths, is_pumping, is_flooding) = match move {
