@@ -29,7 +29,7 @@ A late hold can still cost stars, and on later ships the lamp may leave her aflo
 |-|-|
 | 3 | Nothing is crushed, and no block carries more than 80% of its rating |
 | 2 | Nothing is crushed |
-| 1 | A block carries more than its rating, and is crushed |
+| 1 | A block is crushed, by more than its rating, at this touch or an earlier one |
 | 0 | A fitting, such as the rudder, has met a block, and is crushed |
 
 ### The flood valve
@@ -56,7 +56,7 @@ unflooded docking, and then the nearer. An entry that was saved before there was
 
 There are 500 ships, each made from her number, so a link such as `?ship=12` always gives the same
 one. Over the first dozen the gaps narrow, the swing grows and the dotted line shortens. Your best
-docking of each is kept in the browser. `?` lists the keys. Space is the pump's while there's water
+docking of each is kept in the browser. `?` lists the other keys. Space is the pump's while there's water
 in the dock, so use Enter to press another button.
 
 If the saved logbook is damaged, every entry that can be read is kept. The logbook says that some or
@@ -73,27 +73,34 @@ they overflow.
 
 - **Only blocks that touch the hull carry weight.** A block has a load just if the keel or a fitting
   is pressed into it. That's judged at the point of each that's nearest the block's middle.
-- **Each block is reported exactly once,** with its own load: as clear if it doesn't touch, as crushed
-  if its load is over its rating, and otherwise as loaded. While she settles it's the same, except
-  that a block is crushed only if it will still be overloaded in the dry dock.
+- **Each block is reported exactly once,** with its own load: as crushed if that's over its rating or
+  it was shown crushed before, and otherwise as loaded if it touches and clear if it doesn't. While she
+  settles it's the same, except that a block gives way only if it would still be overloaded in the dry
+  dock. So without the valve, a block is crushed in the verdict just if its last load is too much.
 - **The verdict comes from those loads and contacts,** and earns the stars in the table above. It's
-  the survey of the ship as she lies where she touched, and there's none until the dock is dry.
-  Finding how she lies is only tested.
+  the survey of the ship as she lies where she last touched, with whatever was crushed on the way, and
+  there's none until the dock is dry. Finding how she lies is only tested.
 - **Every ship has a resting position that spares her fittings.** On the mark, her blocks carry her
   weight to within 50 kg, centered within 2 mm of where it acts, and no fitting touches a block or
   the floor. Anywhere in her leeway, she has a block under her keel on each side of her weight. The
   build shows this by trying all 500 ships.
-- **Landing near the mark spares every fitting.** No block is laid within a ship's leeway of one,
+- **Landing near the mark crushes no fitting.** No block is laid within a ship's leeway of one,
   and the leeway is at least half a meter.
 - After each of a docking's small steps, she's afloat only if no block touches her, and every fitting
   that's on a block is crushed. She grounds only where the water has carried her into a block, and a
-  fitting is crushed only by meeting one. A crushed fitting stays crushed.
-- **Flooding mends nothing.** Whatever was crushed stays crushed, and counts in the verdict.
+  fitting is crushed only by meeting one.
+- **Flooding mends nothing.** A crushed fitting stays crushed and leaves no stars. A block that has
+  been shown crushed stays crushed and leaves one at most.
 - **The water rises only by the valve,** by at most 3.00 m in all in a docking, and never above 9.50 m.
-- **She never moves along the dock while a block touches her,** and never jumps as she lifts.
+  The reserve pays for just what comes in, and nothing comes into a dry dock. The rate is only tested.
+- **She never moves along the dock while a block touches her.** She stays where she touched until a
+  step in which water comes in and she'd float clear there. Then she's afloat, and swings from rest at
+  that spot. That she doesn't jump as she lifts, up, down or by rounding, is only tested.
 - The lamp names only the landing that it's told the dotted line shows. Once it has promised a textbook
-  one, it stays green while the pump is held, until she touches. That the page tells it the truth, and
-  shows its color, is only tested.
+  one to an undamaged ship, it stays green while the pump is held, until she touches or the valve is
+  held. It isn't green while the valve is held, and offers no textbook or safe landing once anything is
+  crushed. Aground, it has the verdict that she'd get there if the dock were dry. That the page tells
+  it the truth, and shows its color and its words, is only tested.
 - The table of blocks is given one row for each. The picture draws each block and each fitting in its
   state. In the dry dock it gives each block one bar, and each crushed fitting one named flag. Where
   there's room, it numbers the blocks from 1 and writes each one's load. These proofs stop at the
@@ -110,7 +117,12 @@ These are only tested.
   follow it on all 500 ships, and from random starts, and slow/followers.stet does so for longer and
   with more delays. On ships 1 to 6 a follower gets two stars or three. With more than 7 m of water,
   the lamp is green just while she's going ahead.
-- **Nothing happens to a ship while a dialog is open.** Each is opened at five stages of a docking.
+- **Nothing happens to a ship while a dialog is open.** Each is opened at five stages of a docking, and
+  the logbook with the valve held.
+- **She never jumps as she lifts,** and nor does the water or the sight's dot. Random ships are lifted
+  from random landings, and each lifts just where the sight's ground says that she floats.
+- The lamp's word on the reserve, and on how the docking would end, is compared with really flooding
+  and really pumping dry. The verdict's words name an earlier touch's damage.
 - **A damaged entry in the logbook costs no other ship her stars,** even if the text is no longer JSON.
 - **A link always gives the same ship.** The tests hold a fingerprint of all 500 and their blocks.
   An address that names a ship names the one in the dock, even after Back or Forward.
@@ -119,15 +131,18 @@ These are only tested.
   pose that's proved. Each is also docked for three stars by a simulated pilot, who has only the pump but
   sees further ahead than the sight does.
 - The hull's shape, the sizes of the loads, the pivot, and the weight that the water bears meanwhile.
-- The pump's rates, and the swing, which follows the law for a long wave in shallow water at 2.8
+- The rates of the pump and the valve, and the swing, which follows the law for a long wave in shallow water at 2.8
   times its real speed.
 - The sight's colors and forecast.
 - The controls, and that the page shows and records the docking that's being played. Tests read back
   the gauges, the tables, the logbook, and pixels of both pictures.
-- Each fitting makes one crunch as it's crushed, and so do the blocks that give way in a frame. The tests
-  hear which tones are asked for and when, and not how a browser plays them.
+- Each fitting makes one crunch as it's crushed, and so do the blocks that give way in a frame. Nothing
+  crunches twice, each touch thuds, and water is seen and heard just while it comes in. The tests hear
+  which tones are asked for and when, and not how a browser plays them.
 - That her name, the gauges and the controls all show, in windows of 11 sizes. A phone that's held
-  sideways has her name and the gauges under the picture.
+  sideways has her name and the gauges under the picture. Both buttons, the reserve, the lamp and the
+  sight show without scrolling in 35 sizes, down to 320 by 568, and the buttons don't move as the
+  words change.
 - That the dry dock's flags and labels stay on the picture, in windows from 320 pixels wide.
 - That neighboring loads, and the sight's labels, stay apart. In a small picture the loads are squeezed,
   and the sight labels every other meter. The logbook gives a landing just as the gauge did.
@@ -143,16 +158,22 @@ The brief left some things open, and they were decided like this.
 - A fitting that strikes a block as she pivots is crushed, even if she settles with it lifted clear.
 - The keel is judged over a block's middle. So a block that's reported clear can have a corner some
   5 cm inside it.
-- The pump has to be held, and a click doesn't turn it on. Voice control and some screen readers can't
-  hold it.
+- A crushed fitting keeps its size, so it can meet a block again and hold her there.
+- A pump that's going when the valve is pressed takes its usual moment to run down, and starts again
+  if it's still held when the valve is let go. The lamp allows for that water in judging the reserve,
+  and may say that she can't be lifted when there'd be under 4 mm to spare.
+- The lamp is gray while she's aground. For a damaged ship it's still green for a burst that calms her,
+  and says in gray that a good landing "would do no more harm".
+- The pump and the valve have to be held, and a click doesn't turn either on. Voice control and some
+  screen readers can't hold them.
 - The logbook is saved as one value, so two windows that go dry within about 5 ms may lose one result.
 
 ## The code
 
 site/src/rules has the rules, with no vars or views. Start at survey.stet for the verdict, and at
-docking.stet for the play. lamp.stet has the lamp, and follower.tests its tests. standing.stet says
-what it means for a ship to stand on her blocks.
+docking.stet for the play, with the valve's tests in flooding.tests. lamp.stet has the lamp, and
+follower.tests its tests. standing.stet says what it means for a ship to stand on her blocks.
 site/src/picture draws on the canvases, and the rest of site/src is the page's state and views.
 
-It uses Stet's look, data tables, dialogs, shortcuts, tooltips and icons. The pump's keys don't go
+It uses Stet's look, data tables, dialogs, shortcuts, tooltips and icons. Space and F don't go
 through widgets/shortcuts, since that reports a press and not a hold.

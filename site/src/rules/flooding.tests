@@ -156,9 +156,12 @@ test "a crushed block that no longer touches her is reported as crushed, with no
 
 // She swings in meters, and lies aground in millionths of one.
 test "wherever she lies, she floats off at just that offset" {
+  var jumps = 0
   for offset in -5_500_000..=5_500_000 {
-    if from_meters(in_meters(offset)) != offset { panic("she jumps at {offset}") }
+    if from_meters(in_meters(offset)) != offset { jumps += 1 }
   }
+
+  expect jumps == 0
 }
 
 // Plays a docking to its end, as a player does who floods and pumps by turns once she has touched.
