@@ -32,9 +32,9 @@ pub data Damage { fittings: List<Fitting> = [], blocks: List<Block> = [] }
 
 pub type Docking {
   pub readonly ship: Ship,
-  pub readonly level: Length where 0 <= it <= full_level,
+  pub readonly level: Length where it >= 0,
   // How much further the valve can raise the water.
-  pub readonly reserve: Length where 0 <= it <= full_reserve = full_reserve,
+  pub readonly reserve: Length = full_reserve,
   // Whether water came in during the latest step.
   pub readonly is_filling: Bool = false,
   pub readonly slosh: Slosh,
@@ -53,6 +53,8 @@ pub type Docking {
   // What had been crushed when she last lifted.
   pub readonly earlier: Damage = Damage {},
 }
+  // The dock never overflows, and the reserve is never overdrawn.
+  claim @level <= full_level and 0 <= @reserve <= full_reserve
   // No fitting is harmed while she's afloat, or by a landing within her leeway.
   claim @struck == @earlier.fittings
     or (@touch is some(touch) and touch.offset.abs() > @ship.berth.leeway)
