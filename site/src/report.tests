@@ -36,7 +36,7 @@ fn expect_table_to_hold_her_up(tab: BrowserTab) {
   offset = number_in(landed) * if landed.ends_with("astern") { -1.0 } else { 1.0 }
   expect loads.sum().is_near(365.0, 0.6) and (moment / 365.0).is_near(offset - 0.88, 0.08)
   expect tab.is_visible(
-    "Together they carry 365.0 t. Each is rated for 36.0 t, which is a strain of 100%."
+    "Together they carry 365.0\u{a0}t. Each is rated for 36.0\u{a0}t, which is a strain of 100%."
   )
   expect number_in(gauge(tab, "Heaviest load")) == loads.max()
 }
@@ -63,6 +63,7 @@ test "a careless docking crushes the rudder, and each block is still reported on
   crush_first_rudder(tab)
   expect tab.is_visible("Crushed rudder") and tab.is_visible(role(:img, "0 of 3 stars"))
   expect tab.count(css("#verdict .earned")) == 0
+  expect tab.is_visible("Her fittings clear the blocks only within 1.50\u{a0}m of the mark.")
   expect gauge(tab, "Landed").ends_with("ahead") and number_in(gauge(tab, "Landed")) > 1.5
   expect tab.is_visible("11 loaded, 9 clear, 4 crushed")
   expect ["loaded", "clear", "crushed"].map(state => column(tab, 3).count(it => it == state))
