@@ -32,6 +32,14 @@ A late hold can still cost stars, and on later ships the lamp may leave her aflo
 | 1 | A block is crushed, by more than its rating, at this touch or an earlier one |
 | 0 | A fitting, such as the rudder, has met a block, and is crushed |
 
+### Block by block
+
+Once the dock is dry, a table has a row for each block that's loaded, however lightly, or crushed. Each
+row has its block's number in the picture. The clear blocks are named on one line above it, as in
+"Clear: blocks 1, 2 and 20–24." Their numbers rise, and three or more in a run make a range, which is
+never split when the line wraps. Sorting the table doesn't change the line, and "see each one" leads
+to both.
+
 ### The flood valve
 
 Hold the smaller button, or F, to let water back in at 0.50 m a second. The pump counts as let go
@@ -152,6 +160,10 @@ These are only tested.
 The brief left some things open, and they were decided like this.
 
 - The hull is rigid, and blocks are springs. A crushed block goes on carrying its load.
+- A block that was crushed at an earlier touch may carry nothing in the end. It isn't clear, so it keeps
+  its row, as crushed with 0.0 t, and the line of clear blocks leaves it out. That way the line and the
+  table agree with the totals, the picture and the verdict.
+- A lone clear block reads "Clear: block 7." If no block is clear, there's no line.
 - A block is judged by the load that it's left with. One that's briefly overloaded while she settles
   isn't crushed.
 - A fitting that swings into the side of a block is crushed, and holds the ship there.
