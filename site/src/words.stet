@@ -123,6 +123,35 @@ fn explanation(outcome: Survey, berth: Berth) -> Text {
   }
 }
 
+// The numbers have to be in rising order.
+pub fn clear_blocks(numbers: [Int]) -> Text {
+  items = runs_in(numbers).flat_map(items_for)
+  "Clear: {if numbers.size == 1 { "block" } else { "blocks" }} {series(items)}."
+}
+
+data Run { first: Int, last: Int }
+
+fn runs_in(numbers: [Int]) -> List<Run> {
+  var runs = List<Run>()
+  for number in numbers {
+    if runs.last()?.last == number - 1 {
+      runs[runs.size - 1].last = number
+    } else {
+      runs.push(Run { first: number, last: number })
+    }
+  }
+
+  runs
+}
+
+fn items_for(run: Run) -> List<Text> {
+  match run.last - run.first {
+    0 => ["{run.first}"]
+    1 => ["{run.first}", "{run.last}"]
+    else => ["{run.first}–{run.last}"]
+  }
+}
+
 fn series(names: [Text]) -> Text {
   if names.size < 2 { return names.join("") }
   "{names[..names.size - 1].join(", ")} and {names[names.size - 1]}"

@@ -109,3 +109,35 @@ test "the logbook gives every landing as the gauge did, but for its direction" (
     expect distance(it) == position(it).replace(" ahead", "").replace(" astern", "")
   }
 }
+
+test clear_blocks {
+  [7]                                => "Clear: block 7."
+  [7, 8]                             => "Clear: blocks 7 and 8."
+  [7, 8, 9]                          => "Clear: blocks 7–9."
+  [7, 9, 11]                         => "Clear: blocks 7, 9 and 11."
+  [1, 2, 3, 9, 10]                   => "Clear: blocks 1–3, 9 and 10."
+  [1, 2, 20, 21, 22, 23, 24]         => "Clear: blocks 1, 2 and 20–24."
+  [1, 6, 7, 8, 16, 18, 19, 20]       => "Clear: blocks 1, 6–8, 16 and 18–20."
+  [1, 6, 16, 17, 19, 20, 21, 22, 23] => "Clear: blocks 1, 6, 16, 17 and 19–23."
+}
+
+// The ticket's rule, worked out for each number by looking at its neighbors.
+fn plainly_listed(numbers: [Int]) -> Text {
+  var text = ""
+  for n in numbers {
+    if numbers.has(n - 1) and numbers.has(n + 1) { continue }
+    ends_a_range = numbers.has(n - 1) and numbers.has(n - 2)
+    text.add(if text.is_empty() { "{n}" } else if ends_a_range { "–{n}" } else { ", {n}" })
+  }
+
+  (front, back) = text.cut_last(',')
+  if back is some(last) { "{front} and{last}" } else { text }
+}
+
+test "any choice among a dozen blocks is listed as the plain rule says" {
+  for chosen in 1..4096 {
+    numbers = List.filled_by(12, i => i + 1).filter(n => (chosen >> (n - 1)) & 1 == 1)
+    noun = if numbers.size > 1 { "blocks" } else { "block" }
+    expect clear_blocks(numbers) == "Clear: {noun} {plainly_listed(numbers)}."
+  }
+}
