@@ -132,6 +132,7 @@ canvas, .lever {
 .report > p { margin: 0.3rem 0 1rem; color: var(--faint) }
 .report :is(th, td), .report table, .report tr { background: var(--ground) }
 .report .state { font-weight: 600 }
+.clear-blocks span { white-space: nowrap }
 
 .best { display: flex; align-items: center; gap: 0.4rem }
 

@@ -50,29 +50,53 @@ pub view Totals(survey: Survey) {
 data Row { number: Int, place: Length, state: Text, load: Kilograms, percent: Int }
 Row is fields.Fields
 
+// A block that was crushed at an earlier touch isn't clear, so it has a row even with no load.
 fn rows_of(survey: Survey, rating: Kilograms) -> List<Row> {
-  // There's one row for each block, with that block's own place, state and load.
-  claim result.size == survey.readings.size
-  claim every i, row in result {
-    it = survey.readings[i]
-    row.number == i + 1
+  // Each block that isn't clear has one row, in order, with its own place, state and load.
+  claim every i, it in survey.readings {
+    result.any(row => row.number == i + 1) == (it.state != :clear)
+  }
+
+  claim every i in 1..result.size { result[i - 1].number < result[i].number }
+  claim every row in result {
+    survey.readings.get(row.number - 1) is some(it)
       and row.place == it.block.at
       and row.state == it.state.name
       and row.load == it.load
       and row.percent == words.percent(it.load, rating)
   }
 
-  List.filled_by(survey.readings.size, i => {
-    reading = survey.readings[i]
-    percent = words.percent(reading.load, rating)
-    Row {
+  var rows = List<Row>()
+  for i, reading in survey.readings {
+    if reading.state == :clear { continue }
+    rows.push(Row {
       number: i + 1,
       place: reading.block.at,
       state: reading.state.name,
       load: reading.load,
-      percent,
+      percent: words.percent(reading.load, rating),
+    })
+  }
+
+  rows
+}
+
+fn clear_numbers(survey: Survey) -> List<Int> {
+  List
+    .filled_by(survey.readings.size, i => i + 1)
+    .filter(number => survey.readings[number - 1].state == :clear)
+}
+
+view ClearBlocks(numbers: [Int]) {
+  if numbers.is_empty() { return }
+
+  // A browser would break a line after a range's dash, so each word is held together.
+  <p class="clear-blocks">
+    for i, word in words.clear_blocks(numbers).split(' ').list() key i {
+      if i > 0 { " " }
+      <span>{word}</span>
     }
-  })
+  </p>
 }
 
 pub view BlockTable(survey: Survey) {
@@ -92,6 +116,7 @@ pub view BlockTable(survey: Survey) {
     <p>
       "Together they carry {words.tonnes(survey.total_load())}. Each is rated for {words.tonnes(@rating)}, which is a strain of 100%."
     </p>
+    <ClearBlocks numbers={clear_numbers(survey)}/>
     <data_table.Table table={@table} label="Blocks" cards={false}>
       view cell(row, field) {
         match field {

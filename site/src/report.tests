@@ -18,16 +18,47 @@ fn places(tab: BrowserTab) -> List<F64> {
   column(tab, 2).map(text => number_in(text) * if text.ends_with("astern") { -1.0 } else { 1.0 })
 }
 
+fn numbers(tab: BrowserTab) -> List<Int> { column(tab, 1).map(whole_number) }
+
+fn whole_number(text: Str) -> Int { text.to_int() else panic("{text} isn't a number") }
+
+fn clear_line(tab: BrowserTab) -> Text { tab.texts(css(".clear-blocks")).join("") }
+
+// The blocks that the line names, with its ranges written out.
+fn named_clear(tab: BrowserTab) -> List<Int> {
+  items = clear_line(tab).replace("Clear: blocks ", "").replace(" and", ",").replace(".", "")
+  items.split_text(", ").list().flat_map(item => {
+    (first, last) =
+      (whole_number(item.cut_text("–").0), whole_number(item.cut_text("–").1 else item))
+    List.filled_by(last - first + 1, i => first + i)
+  })
+}
+
+data Reported { place: F64, state: Text, load: F64 }
+
+// What the table and the line say of all a ship's blocks, from aft to forward. Between them they
+// have to name each one once. The line gives no places, so those are the ship's own.
+fn reported(tab: BrowserTab, ship: ShipNumber) -> List<Reported> {
+  (blocks, listed) = (Ship(ship).berth.blocks, numbers(tab))
+  expect (listed + named_clear(tab)).sorted() == List.filled_by(blocks.size, i => i + 1)
+  (at, states, loads) = (places(tab), column(tab, 3), column(tab, 4).map(number_in))
+  List.filled_by(blocks.size, i => {
+    place = in_meters(blocks[i].at)
+    row = listed.find(i + 1) else return Reported { place, state: "clear", load: 0.0 }
+    expect states[row] != "clear" and at[row].is_near(place, 0.011)
+    Reported { place: at[row], state: states[row], load: loads[row] }
+  })
+}
+
 // The first ship has 24 blocks that are rated for 36 t. She weighs 365 t, and her trim of 0.026
 // puts that weight 0.88 m aft of amidships.
 fn expect_table_to_hold_her_up(tab: BrowserTab) {
-  expect column(tab, 1) == List.filled_by(24, i => "{i + 1}")
+  expect reported(tab, 1).size == 24 and numbers(tab) == numbers(tab).sorted()
   loads = column(tab, 4).map(number_in)
   (states, percents, at) = (column(tab, 3), column(tab, 5), places(tab))
   var moment = 0.0
   for i, load in loads {
-    expect states[i]
-      == if load == 0.0 { "clear" } else if load > 36.0 { "crushed" } else { "loaded" }
+    expect load > 0.0 and states[i] == if load > 36.0 { "crushed" } else { "loaded" }
     expect number_in(percents[i].replace("%", "")).is_near(load / 0.36 + 0.5, 0.7)
     moment += load * at[i]
   }
@@ -50,7 +81,7 @@ test "a careful docking is a textbook one, with every block under the keel loade
   expect tab.is_visible("A textbook docking") and tab.is_visible(role(:img, "3 of 3 stars"))
   expect tab.count(css("#verdict .earned")) == 3 and not tab.is_visible("flooded")
   expect tab.is_visible("17 loaded, 7 clear, 0 crushed")
-  expect column(tab, 3)
+  expect reported(tab, 1).map(it => it.state)
     == List.filled(2, Text("clear"))
       + List.filled(17, Text("loaded"))
       + List.filled(5, Text("clear"))
@@ -66,7 +97,8 @@ test "a careless docking crushes the rudder, and each block is still reported on
   expect tab.is_visible("Her fittings clear the blocks only within 1.50\u{a0}m of the mark.")
   expect gauge(tab, "Landed").ends_with("ahead") and number_in(gauge(tab, "Landed")) > 1.5
   expect tab.is_visible("11 loaded, 9 clear, 4 crushed")
-  expect ["loaded", "clear", "crushed"].map(state => column(tab, 3).count(it => it == state))
+  blocks = reported(tab, 1)
+  expect ["loaded", "clear", "crushed"].map(state => blocks.count(it => it.state == state))
     == [11, 9, 4]
   expect_table_to_hold_her_up(tab)
 
@@ -91,7 +123,8 @@ test "a good landing on a block that was crushed earlier gets one star, and isn'
     "Block 5 was crushed at an earlier touch. This landing did no harm.",
   )
   expect tab.is_visible("16 loaded, 7 clear, 1 crushed")
-  expect column(tab, 3)[4] == "crushed" and number_in(column(tab, 4)[4]).is_near(25.0, 0.5)
+  fifth = reported(tab, 1)[4]
+  expect fifth.state == "crushed" and fifth.load.is_near(25.0, 0.5)
 }
 
 test "a rudder that was crushed earlier costs every star, and F does nothing to a dry dock" {
@@ -120,7 +153,9 @@ test "a crushed block that doesn't touch her is listed as crushed, with no load"
   wait(4700ms)
   drain(tab)
   expect tab.is_visible("8 loaded, 7 clear, 6 crushed")
-  expect (column(tab, 3)[3], column(tab, 4)[3]) == ("crushed", "0.0 t")
+  row = numbers(tab).find(4) else panic("block 4 has no row")
+  expect (column(tab, 3)[row], column(tab, 4)[row]) == ("crushed", "0.0 t")
+  expect reported(tab, 4).count(it => it.state == "clear") == 7
 }
 
 // Holding the pump from the start leaves under 50 kg on one of ship 174's blocks, and under 50 kg
@@ -149,15 +184,14 @@ test "the bar under each block is as long as its load, and is red just if it's c
   // There are 20 pixels to a meter. The bars start 94 pixels from the bottom, and the longest
   // is 74.
   top = tab.bounding_box(css("#scene")).height - 94.0
-  (loads, states) = (column(tab, 4).map(number_in), column(tab, 3))
   heaviest = number_in(gauge(tab, "Heaviest load"))
-  for i, place in places(tab) {
-    (x, end) = (700.0 + 20.0 * place + 8.8, top + 74.0 * loads[i] / heaviest)
+  for block in reported(tab, 1) {
+    (x, end) = (700.0 + 20.0 * block.place + 8.8, top + 74.0 * block.load / heaviest)
     expect color_of(tab, "#scene", x, end + 4.5) == "#141d27"
-    if loads[i] < 2.0 { continue }
-    expected = if states[i] == "crushed" {
+    if block.load < 2.0 { continue }
+    expected = if block.state == "crushed" {
       "#f0594a"
-    } else if loads[i] > 28.8 {
+    } else if block.load > 28.8 {
       "#5db6e8"
     } else {
       "#4be39a"
@@ -194,11 +228,12 @@ test "the picture agrees with the table about each block's state, number and fig
   set_time_limit(300s)
   tab = wreck_twelfth_ship()
   floor = tab.bounding_box(css("#scene")).height - 100.0
-  (xs, states) = (places(tab).map(place => 700.0 + 20.0 * place), column(tab, 3))
+  blocks = reported(tab, 12)
+  xs = blocks.map(it => 700.0 + 20.0 * it.place)
   for (number, state, cap) in [
     (5, "crushed", "#f0503c"), (6, "loaded", "#f4c774"), (15, "clear", "#a88a60"),
   ] {
-    expect states[number - 1] == state
+    expect blocks[number - 1].state == state
     expect color_of(tab, "#scene", xs[number - 1] - 6.0, floor - 25.5) == cap
   }
 
@@ -207,7 +242,7 @@ test "the picture agrees with the table about each block's state, number and fig
   (nine, ten) = (ink_width(tab, xs[8], floor - 10.0, 8), ink_width(tab, xs[9], floor - 10.0, 8))
   expect nine > 0 and 2 * ten > 3 * nine
 
-  loads = column(tab, 4).map(number_in)
+  loads = blocks.map(it => it.load)
   expect (loads[8], loads[9], loads[12]) == (0.0, 10.9, 110.6)
   widths =
     [8, 9, 12].map(i => ink_width(tab, xs[i], floor + 15.0 + max(74.0 * loads[i] / 110.6, 1.5), 14))
@@ -264,13 +299,14 @@ test "nothing that the dry dock reveals runs off the picture, whatever the windo
 }
 
 // The blocks whose figure in the picture comes within two pixels of halfway to the next block's.
-fn crowded_figures(tab: BrowserTab, width: Int, height: Int) -> List<Int> {
+fn crowded_figures(tab: BrowserTab, ship: ShipNumber, width: Int, height: Int) -> List<Int> {
   tab.resize(width, height)
   wait(200ms)
   box = tab.bounding_box(css("#scene"))
   camera = Camera(box.width, box.height)
   (middle, floor) = (camera.origin().0, box.height - camera.origin().1)
-  (at, loads) = (places(tab), column(tab, 4).map(number_in))
+  blocks = reported(tab, ship)
+  (at, loads) = (blocks.map(it => it.place), blocks.map(it => it.load))
   heaviest = number_in(gauge(tab, "Heaviest load"))
   List.filled_by(at.size - 1, i => i + 1).filter(number => {
     x = middle + camera.scale * (at[number - 1] + at[number]) / 2.0
@@ -289,19 +325,20 @@ test "loads of 117 and 133 t read as two figures in a small picture" {
   set_time_limit(300s)
   tab = open_game("/?ship=153")
   drain(tab)
-  loads = column(tab, 4).map(number_in)
+  loads = reported(tab, 153).map(it => it.load)
   expect loads[12].is_near(117.0, 0.5) and loads[13].is_near(133.0, 0.5)
-  expect crowded_figures(tab, 1024, 640) == []
+  expect crowded_figures(tab, 153, 1024, 640) == []
 }
 
 test "no two loads run together, in any window that has room for them" {
   set_time_limit(300s)
-  tab = open_game("/?ship={each(153, 12)}")
+  ship = each(ShipNumber(153), ShipNumber(12))
+  tab = open_game("/?ship={ship}")
   drain(tab)
 
   // The first has barely the 12 pixels to a meter at which loads are written.
   for (width, height) in [(850, 900), (1280, 600), (960, 900), (1100, 900), (1400, 900)] {
-    expect crowded_figures(tab, width, height) == []
+    expect crowded_figures(tab, ship, width, height) == []
   }
 }
 
@@ -328,7 +365,7 @@ test "on a phone, a long row of blocks is listed in full" {
   tab = open_game("/?ship=5")
   tab.resize(360, 640)
   drain(tab)
-  expect column(tab, 1) == List.filled_by(Ship(5).berth.blocks.size, i => "{i + 1}")
+  expect reported(tab, 5).size == 24 and numbers(tab) == numbers(tab).sorted()
   expect not tab.overflows_horizontally(css("html"))
   expect tab.bounding_boxes(css("#blocks td")).all(cell => cell.x + cell.width <= 360.0)
 }
