@@ -1,7 +1,7 @@
 import test_tabs { BrowserTab, becomes_true, css, role, wait }
 import ./player {
   calm_first_ship, color_of, crush_first_rudder, drain, drop_first_ship_late, flood_for, gauge,
-  is_pumping, number_in, open_game, pump_for,
+  is_aground, is_pumping, number_in, open_game, pump_for,
 }
 
 import ./picture/camera { Camera }
@@ -22,15 +22,22 @@ fn numbers(tab: BrowserTab) -> List<Int> { column(tab, 1).map(whole_number) }
 
 fn whole_number(text: Str) -> Int { text.to_int() else panic("{text} isn't a number") }
 
+fn from_to(first: Int, last: Int) -> List<Int> { List.filled_by(last - first + 1, i => first + i) }
+
+// A block's row as it's written, without its strain.
+fn row_for(tab: BrowserTab, number: Int) -> Text {
+  row = numbers(tab).find(number) else panic("block {number} has no row")
+  [2, 3, 4].map(it => column(tab, it)[row]).join(", ")
+}
+
 fn clear_line(tab: BrowserTab) -> Text { tab.texts(css(".clear-blocks")).join("") }
 
 // The blocks that the line names, with its ranges written out.
 fn named_clear(tab: BrowserTab) -> List<Int> {
   items = clear_line(tab).replace("Clear: blocks ", "").replace(" and", ",").replace(".", "")
   items.split_text(", ").list().flat_map(item => {
-    (first, last) =
-      (whole_number(item.cut_text("–").0), whole_number(item.cut_text("–").1 else item))
-    List.filled_by(last - first + 1, i => first + i)
+    (first, last) = item.cut_text("–")
+    from_to(whole_number(first), whole_number(last else first))
   })
 }
 
@@ -40,7 +47,7 @@ data Reported { place: F64, state: Text, load: F64 }
 // have to name each one once. The line gives no places, so those are the ship's own.
 fn reported(tab: BrowserTab, ship: ShipNumber) -> List<Reported> {
   (blocks, listed) = (Ship(ship).berth.blocks, numbers(tab))
-  expect (listed + named_clear(tab)).sorted() == List.filled_by(blocks.size, i => i + 1)
+  expect (listed + named_clear(tab)).sorted() == from_to(1, blocks.size)
   (at, states, loads) = (places(tab), column(tab, 3), column(tab, 4).map(number_in))
   List.filled_by(blocks.size, i => {
     place = in_meters(blocks[i].at)
@@ -153,8 +160,7 @@ test "a crushed block that doesn't touch her is listed as crushed, with no load"
   wait(4700ms)
   drain(tab)
   expect tab.is_visible("8 loaded, 7 clear, 6 crushed")
-  row = numbers(tab).find(4) else panic("block 4 has no row")
-  expect (column(tab, 3)[row], column(tab, 4)[row]) == ("crushed", "0.0 t")
+  expect row_for(tab, 4).ends_with("crushed, 0.0 t")
   expect reported(tab, 4).count(it => it.state == "clear") == 7
 }
 
@@ -368,4 +374,93 @@ test "on a phone, a long row of blocks is listed in full" {
   expect reported(tab, 5).size == 24 and numbers(tab) == numbers(tab).sorted()
   expect not tab.overflows_horizontally(css("html"))
   expect tab.bounding_boxes(css("#blocks td")).all(cell => cell.x + cell.width <= 360.0)
+}
+
+test "the clear blocks are named on one line, and the rest keep their rows and their numbers" {
+  set_time_limit(300s)
+  tab = open_game()
+  wait(1600ms)
+  drain(tab)
+  expect tab.is_visible("A textbook docking") and gauge(tab, "Landed") == "0.05 m astern"
+  expect clear_line(tab) == "Clear: blocks 1, 2 and 20–24."
+  expect numbers(tab) == from_to(3, 19)
+  expect row_for(tab, 3) == "11.97 m astern, loaded, 26.9 t"
+  expect tab.is_visible("17 loaded, 7 clear, 0 crushed")
+  expect_table_to_hold_her_up(tab)
+}
+
+test "the line and the table go at Try again, and come back afresh only once the dock is dry" {
+  set_time_limit(300s)
+  tab = open_game()
+  drain(tab)
+  expect gauge(tab, "Landed") == "1.94 m astern"
+  expect clear_line(tab) == "Clear: blocks 1, 6, 16, 17 and 19–24."
+  expect numbers(tab) == from_to(2, 5) + from_to(7, 15) + [18]
+  expect row_for(tab, 7).ends_with("loaded, 1.6 t") and row_for(tab, 4).ends_with("crushed, 47.3 t")
+
+  tab.click("Try again")
+  expect tab.count(css(".clear-blocks, table")) == 0
+  wait(1800ms)
+  pump_for(tab, 10s)
+  expect is_aground(tab) and tab.count(css(".clear-blocks, table")) == 0
+  drain(tab)
+  expect gauge(tab, "Landed") == "0.83 m astern"
+  expect clear_line(tab) == "Clear: blocks 1, 2 and 20–24."
+  expect numbers(tab) == from_to(3, 19)
+  expect row_for(tab, 5).ends_with("crushed, 37.6 t")
+    and row_for(tab, 19).ends_with("loaded, 1.1 t")
+}
+
+test "sorting the table leaves the line as it was" {
+  set_time_limit(300s)
+  tab = wreck_twelfth_ship()
+  line = "Clear: blocks 1, 3, 7, 9 and 15–23."
+  expect clear_line(tab) == line and numbers(tab) == [2, 4, 5, 6, 8, 10, 11, 12, 13, 14]
+  tab.click("Load")
+  tab.click("Load")
+  expect clear_line(tab) == line and numbers(tab) == [13, 5, 4, 14, 12, 8, 6, 11, 2, 10]
+  expect reported(tab, 12).size == 23
+}
+
+test "on the smallest phone, see each one brings the whole line into view, above the table" {
+  set_time_limit(300s)
+  tab = open_game("/?ship=5")
+  tab.resize(320, 568)
+  drain(tab)
+  expect gauge(tab, "Landed") == "2.58 m astern"
+  expect clear_line(tab) == "Clear: blocks 1, 6–8, 16 and 18–24."
+  expect numbers(tab) == from_to(2, 5) + from_to(9, 15) + [17]
+
+  tab.click("see each one")
+  wait(1s)
+  (line, first_row) =
+    (tab.bounding_box(css(".clear-blocks")), tab.bounding_boxes(css("#blocks tbody tr"))[0])
+  expect line.y >= 0.0 and line.y + line.height <= first_row.y
+  expect first_row.y + first_row.height <= 568.0
+  expect is_line_whole(tab, 320)
+}
+
+// Whether each word of the line is inside the window, and no taller than "Clear:", which can't
+// wrap.
+fn is_line_whole(tab: BrowserTab, width: Int) -> Bool {
+  boxes = tab.bounding_boxes(css(".clear-blocks span"))
+  boxes.size == clear_line(tab).words().list().size
+    and boxes.all(it => it.x >= 0.0 and it.x + it.width <= F64(width))
+    and boxes.all(it => it.height.is_near(boxes[0].height, 1.0))
+}
+
+test "the line wraps, but never inside a range" {
+  set_time_limit(300s)
+  tab = open_game("/?ship=5")
+  drain(tab)
+
+  // A window that's narrower than any phone brings each range to the end of a line in turn.
+  for width in 120..=320 by 8 {
+    tab.resize(width, 568)
+    expect is_line_whole(tab, width)
+  }
+
+  tab.resize(200, 568)
+  boxes = tab.bounding_boxes(css(".clear-blocks span"))
+  expect boxes[boxes.size - 1].y > boxes[0].y
 }
