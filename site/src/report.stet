@@ -66,6 +66,15 @@ fn rows_of(survey: Survey, rating: Kilograms) -> List<Row> {
       and row.percent == words.percent(it.load, rating)
   }
 
+  // No load goes without a row, and each block is in the table or on the line, but never in both.
+  claim every i, it in survey.readings {
+    if it.load > 0 { result.any(row => row.number == i + 1) }
+  }
+
+  claim every number in 1..=survey.readings.size {
+    result.any(row => row.number == number) != clear_numbers(survey).has(number)
+  }
+
   var rows = List<Row>()
   for i, reading in survey.readings {
     if reading.state == :clear { continue }
@@ -82,9 +91,17 @@ fn rows_of(survey: Survey, rating: Kilograms) -> List<Row> {
 }
 
 fn clear_numbers(survey: Survey) -> List<Int> {
-  List
-    .filled_by(survey.readings.size, i => i + 1)
-    .filter(number => survey.readings[number - 1].state == :clear)
+  // These are the numbers of just the clear blocks, in rising order.
+  claim every i, it in survey.readings { result.has(i + 1) == (it.state == :clear) }
+  claim every number in result { 1 <= number <= survey.readings.size }
+  claim every i in 1..result.size { result[i - 1] < result[i] }
+
+  var numbers = List<Int>()
+  for i, reading in survey.readings {
+    if reading.state == :clear { numbers.push(i + 1) }
+  }
+
+  numbers
 }
 
 view ClearBlocks(numbers: [Int]) {

@@ -25,6 +25,9 @@ pub type Survey {
   pub readonly crushed_fittings: List<Fitting>,
   pub readonly verdict: Verdict,
 }
+  claim every reading in @readings {
+    if reading.state == :clear { reading.load == 0 }
+  }
 
 // The table of stars in README.md, worked out from the loads and contacts themselves.
 pub spec fn stars_earned(berth: Berth, pose: Pose, struck: [Fitting], broken: [Block]) -> Int {
