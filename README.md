@@ -109,10 +109,13 @@ they overflow.
   held. It isn't green while the valve is held, and offers no textbook or safe landing once anything is
   crushed. Aground, it has the verdict that she'd get there if the dock were dry. That the page tells
   it the truth, and shows its color and its words, is only tested.
-- The table of blocks is given one row for each. The picture draws each block and each fitting in its
-  state. In the dry dock it gives each block one bar, and each crushed fitting one named flag. Where
-  there's room, it numbers the blocks from 1 and writes each one's load. These proofs stop at the
-  rows and at the calls that draw, so where and how those appear is only tested.
+- **Each block is given to the table or to the line of clear blocks, and never to both.** One that's
+  crushed, or carries any weight, is given one row, with its own number, place, state, load and strain.
+  The line is given the numbers of the rest, in rising order. How those are written is only tested.
+- The picture draws each block and each fitting in its state. In the dry dock it gives each block one
+  bar, and each crushed fitting one named flag. Where there's room, it numbers the blocks from 1 and
+  writes each one's load. These proofs, and the table's, stop at the rows and at the calls that draw,
+  so where and how those appear is only tested.
 - The rounding that's used for a block's load and the water's depth never turns something into nothing,
   and leaves a load over the rating just if it was. That the table and the gauges use it is only tested.
 - Writing in the logbook keeps the better docking, and never costs a ship a star or changes another
@@ -144,6 +147,8 @@ These are only tested.
 - The sight's colors and forecast.
 - The controls, and that the page shows and records the docking that's being played. Tests read back
   the gauges, the tables, the logbook, and pixels of both pictures.
+- The wording of the line of clear blocks, for every choice among a dozen blocks. On the page, that it
+  fits a window 320 pixels wide, splits no range, and stays as it is when the table is sorted.
 - Each fitting makes one crunch as it's crushed, and so do the blocks that give way in a frame. Nothing
   crunches twice, each touch thuds, and water is seen and heard just while it comes in. The tests hear
   which tones are asked for and when, and not how a browser plays them.
