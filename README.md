@@ -76,50 +76,55 @@ the dialog.
 
 ## The rules that it keeps
 
-These are proved. All but the fourth hold for any hull and any pose, short of numbers so large that
-they overflow.
+A fitting is a part that hangs below the keel, such as the rudder. The mark is where a ship is meant
+to come down, and her leeway is how far from it she may land without harm to her fittings.
+
+These are proved. The fourth is shown by trying all 500 ships. The rest hold for any hull, however she
+lies, short of numbers so large that they overflow. No proof covers what the page hands to these rules,
+or how their answers look on the screen. Those are only tested.
 
 - **Only blocks that touch the hull carry weight.** A block has a load just if the keel or a fitting
   is pressed into it. That's judged at the point of each that's nearest the block's middle.
-- **Each block is reported exactly once,** with its own load: as crushed if that's over its rating or
-  it was shown crushed before, and otherwise as loaded if it touches and clear if it doesn't. While she
-  settles it's the same, except that a block gives way only if it would still be overloaded in the dry
-  dock. So without the valve, a block is crushed in the verdict just if its last load is too much.
-- **The verdict comes from those loads and contacts,** and earns the stars in the table above. It's
-  the survey of the ship as she lies where she last touched, with whatever was crushed on the way, and
-  there's none until the dock is dry. Finding how she lies is only tested.
+- **Each block is reported exactly once,** with its own load. It's crushed if that load is over its
+  rating, or if it was shown crushed before. Otherwise it's loaded if it touches her, and clear if it
+  doesn't. While she settles, an overloaded block is shown crushed only if it would still be overloaded
+  in the dry dock. So without the valve, the verdict judges each block by its last load alone.
+- **The verdict comes from those loads and contacts,** and earns the stars in the table above. There's
+  none until the dock is dry. It's for the place where she last touched, and counts whatever was crushed
+  on the way. Working out her height and tilt there is only tested.
 - **Every ship has a resting position that spares her fittings.** On the mark, her blocks carry her
   weight to within 50 kg, centered within 2 mm of where it acts, and no fitting touches a block or
-  the floor. Anywhere in her leeway, she has a block under her keel on each side of her weight. The
-  build shows this by trying all 500 ships.
-- **Landing near the mark crushes no fitting.** No block is laid within a ship's leeway of one,
+  the floor. Anywhere in her leeway, she has a block under her keel on each side of her weight.
+- **Landing near the mark crushes no fitting.** No block is laid within a ship's leeway of a fitting,
   and the leeway is at least half a meter.
-- After each of a docking's small steps, she's afloat only if no block touches her, and every fitting
-  that's on a block is crushed. She grounds only where the water has carried her into a block, and a
-  fitting is crushed only by meeting one.
+- **No touch is missed or made up.** After each small step of time, she's afloat only if no block
+  touches her, and every fitting that's on a block is crushed. She grounds only where the water has
+  carried her into a block, and a fitting is crushed only by meeting one.
 - **Flooding mends nothing.** A crushed fitting stays crushed and leaves no stars. A block that has
   been shown crushed stays crushed and leaves one at most.
 - **The water rises only by the valve,** by at most 3.00 m in all in a docking, and never above 9.50 m.
-  The reserve pays for just what comes in, and nothing comes into a dry dock. The rate is only tested.
-- **She never moves along the dock while a block touches her.** She stays where she touched until a
-  step in which water comes in and she'd float clear there. Then she's afloat, and swings from rest at
-  that spot. That she doesn't jump as she lifts, up, down or by rounding, is only tested.
-- The lamp names only the landing that it's told the dotted line shows. Once it has promised a textbook
-  one to an undamaged ship, it stays green while the pump is held, until she touches or the valve is
-  held. It isn't green while the valve is held, and offers no textbook or safe landing once anything is
-  crushed. Aground, it has the verdict that she'd get there if the dock were dry. That the page tells
-  it the truth, and shows its color and its words, is only tested.
-- **Each block is given to the table or to the line of clear blocks, and never to both.** One that's
-  crushed, or carries any weight, is given one row, with its own number, place, state, load and strain.
-  The line is given the numbers of the rest, in rising order. How those are written is only tested.
-- The picture draws each block and each fitting in its state. In the dry dock it gives each block one
+  Every rise comes out of the reserve, and nothing comes into a dry dock. That the reserve is spent on
+  nothing else while the valve is held, and how fast the water comes in, are only tested.
+- **She never moves along the dock while a block touches her.** She lifts only while water is coming
+  in, and only if she's then clear of every block. She swings on from that spot, from rest. That she
+  lifts as soon as she'd float, and without a jump, is only tested.
+- **The lamp foretells only the landing that the dotted line shows.** If you hold the pump when it
+  promises a textbook one, it stays green until you let go, she touches or you hold the valve. It's
+  never green while the valve is held, and offers no textbook or safe landing once anything is crushed.
+  Aground, it gives the verdict that she'd get if the dock were dry at that moment. That the dotted line
+  and the lamp come true is only tested.
+- **Each block is in the table or on the line of clear blocks, and never in both.** One that's crushed,
+  or carries any weight, has one row, with its own number, place, state and load. Its strain is over
+  80%, or over 100%, just if its load is. The exact percentage is only tested. The line has the numbers
+  of the rest, in rising order.
+- **The picture draws every block and fitting in its state.** In the dry dock it gives each block one
   bar, and each crushed fitting one named flag. Where there's room, it numbers the blocks from 1 and
-  writes each one's load. These proofs, and the table's, stop at the rows and at the calls that draw,
-  so where and how those appear is only tested.
-- The rounding that's used for a block's load and the water's depth never turns something into nothing,
-  and leaves a load over the rating just if it was. That the table and the gauges use it is only tested.
-- Writing in the logbook keeps the better docking, and never costs a ship a star or changes another
-  ship's entry. A browser can still lose a write, as the limits below say.
+  writes each one's load.
+- **Rounding hides nothing that matters.** A block's load or the water's depth is never rounded down to
+  nothing, and a load reads as over the rating just if it is.
+- **The logbook keeps the better docking.** A new result never costs a ship a star, or changes another
+  ship's entry. Saving the logbook and reading it back are only tested, and a browser can still lose a
+  result, as the limits below say.
 
 These are only tested.
 
