@@ -50,3 +50,42 @@ test "the forecast comes true if the pump is held" (number: ShipNumber, tenths: 
   while not run.is_dry() { run.advance(0.1, true) }
   expect foretold.path.last() == spot_of(run) and foretold.verdict == run.outcome()?.verdict
 }
+
+// Holds the pump until the dock is dry. Returns each place where the dotted line ended, once it had
+// reached the ground, and last of all where she landed.
+fn endings(start: Docking, frames: [F64]) -> List<(Spot?, Verdict?)> {
+  var run = copy start, found = List<(Spot?, Verdict?)>(), count = 0
+  while not run.is_dry() {
+    if run.touch is none {
+      line = forecast(run)
+      if line.verdict is not none or found.size > 0 { found.push((line.path.last(), line.verdict)) }
+    }
+
+    run.advance(frames[count % frames.size], true)
+    count += 1
+  }
+
+  found + [(some(spot_of(run)), run.outcome()?.verdict)]
+}
+
+test "ship 84 only just grazes a block, and has one ending at every frame rate" {
+  set_time_limit(120s)
+  paces: List<List<F64>> = [
+    [0.1],
+    [1.0 / 60.0],
+    [1.0 / 75.0],
+    [1.0 / 144.0],
+    [0.007, 0.043, 0.016, 0.1, 0.021],
+  ]
+  found = Set.of(paces.flat_map(frames => endings(Docking(Ship(84)), frames))).keys()
+  expect found.size == 1 and found[0].1 == :safe
+  expect found[0].0 is some(spot) and in_meters(spot.offset).is_near(0.51, 0.05)
+}
+
+test "ship 2 lands where her line ends, after 813 frames at 144 a second" {
+  set_time_limit(120s)
+  var run = Docking(Ship(2))
+  for _ in 0..813 { run.advance(1.0 / 144.0, false) }
+  found = endings(run, [1.0 / 144.0])
+  expect Set.of(found).size == 1 and found.size > 100
+}
