@@ -1,5 +1,6 @@
+import random
 import ./fleet { ShipNumber }
-import ./samples { stirred_up }
+import ./samples { ragged_frames, stirred_up }
 
 const frame = 1.0 / 30.0
 
@@ -108,6 +109,25 @@ test "the frame rate doesn't change where she lands" {
   for _ in 0..20 * 20 { slow.advance(1.0 / 20.0, true) }
   for _ in 0..20 * 144 { fast.advance(1.0 / 144.0, true) }
   expect slow.is_dry() and (slow.offset() - fast.offset()).abs() < 50 * millimeter
+}
+
+test "the same holds give the very same docking, however they're cut into frames" (
+  number: ShipNumber,
+  seed: u32,
+) {
+  set_time_limit(120s)
+  var rng = random.new(seed), whole = Docking(Ship(number))
+  var cut = copy whole
+  while not whole.is_dry() {
+    (milliseconds, is_pumping) = (rng.below(3000), rng.below(4) > 0)
+    is_flooding = whole.touch is not none and rng.below(2) == 0
+    whole.advance(F64(milliseconds) / 1000.0, is_pumping, is_flooding: is_flooding)
+    for seconds in ragged_frames(edit rng, milliseconds) {
+      cut.advance(seconds, is_pumping, is_flooding: is_flooding)
+    }
+
+    expect cut == whole
+  }
 }
 
 test "however it's pumped, she's held just while she's on a block" (

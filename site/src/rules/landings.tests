@@ -1,5 +1,6 @@
+import random
 import ./fleet { ShipNumber }
-import ./samples { sample_berth }
+import ./samples { ragged_frames, sample_berth, stirred_up }
 import ./units { meter }
 
 test "the clearance is under the keel on the mark, and under a fitting once that's over a block" {
@@ -88,4 +89,15 @@ test "ship 2 lands where her line ends, after 813 frames at 144 a second" {
   for _ in 0..813 { run.advance(1.0 / 144.0, false) }
   found = endings(run, [1.0 / 144.0])
   expect Set.of(found).size == 1 and found.size > 100
+}
+
+test "with the pump held, the line ends in one place and she lands there, whatever the frames" (
+  number: ShipNumber,
+  seed: u32,
+) {
+  set_time_limit(120s)
+  var rng = random.new(seed)
+  start = stirred_up(number, (6500 + rng.below(3000)) * millimeter, rng.below(60))
+  found = endings(start, ragged_frames(edit rng, 2000))
+  expect Set.of(found).size == 1 and found.size > 1
 }

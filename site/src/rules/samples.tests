@@ -1,4 +1,5 @@
 // A ship with round numbers, for tests whose answers are worked out by hand.
+import random { Rng }
 import ./berth { Berth }
 import ./docking { Docking }
 import ./fleet { Ship, ShipNumber }
@@ -58,4 +59,16 @@ pub fn after(start: Docking, moves: [Move]) -> Docking {
   var run = copy start
   make_moves(edit run, moves, (_, _, _) => {})
   run
+}
+
+// Cuts this many milliseconds into frames of uneven length, which it gives in seconds.
+pub fn ragged_frames(edit rng: Rng, milliseconds: Int) -> List<F64> {
+  var frames = List<F64>(), left = milliseconds
+  while left > 0 {
+    frame = min(1 + rng.below(if rng.below(4) == 0 { 250 } else { 20 }), left)
+    frames.push(F64(frame) / 1000.0)
+    left -= frame
+  }
+
+  frames
 }
