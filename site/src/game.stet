@@ -24,7 +24,8 @@ var footprints = List<(F64, Spot)>()
 
 pub live previous_ship = ShipNumber.of(@current.ship.number - 1)
 pub live next_ship = ShipNumber.of(@current.ship.number + 1)
-pub live pose = @current.pose()
+pub live drawn = @current.between_steps()
+pub live pose = @drawn.pose()
 pub live readings = @current.readings()
 pub live outcome = @current.outcome()
 pub live wake = @footprints.map(((_, spot)) => spot)
@@ -122,5 +123,5 @@ fn finish(outcome: Survey) {
 fn leave_footprint() {
   now = @clock
   @footprints.retain(((time, _)) => now - time < wake_seconds)
-  @footprints.push((now, landings.spot_of(@current)))
+  @footprints.push((now, landings.spot_of(@drawn)))
 }

@@ -51,11 +51,11 @@ view Gauges() {
       <dt>"One swing takes"</dt>
       <dd>{words.with_unit(slosh.period(game.current.depth()).to_fixed(1), "s")}</dd>
     </div>
-    <div><dt>"Position"</dt><dd>{words.position(game.current.offset())}</dd></div>
+    <div><dt>"Position"</dt><dd>{words.position(game.drawn.offset())}</dd></div>
     if game.current.touch is none {
       <div>
         <dt>"Above the blocks"</dt>
-        <dd>{words.meters(landings.clearance(game.current.ship.berth, game.pose))}</dd>
+        <dd>{words.meters(landings.clearance(game.current.ship.berth, game.current.pose()))}</dd>
       </div>
     } else {
       <div>

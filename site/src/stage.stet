@@ -68,12 +68,11 @@ fn scenery_time() -> F64 {
 fn draw(pen: Pen, subject: Subject) {
   match subject {
     :dock => {
-      scene.draw(pen, game.current, game.pose, game.readings, scenery_time())
+      scene.draw(pen, game.drawn, game.pose, game.readings, scenery_time())
       if game.outcome is some(outcome) {
         scene.draw_outcome(pen, game.current, game.pose, outcome, game.revealed)
       }
     }
-    :approach =>
-      sight.draw(pen, game.chart, landings.spot_of(game.current), game.wake, game.forecast)
+    :approach => sight.draw(pen, game.chart, landings.spot_of(game.drawn), game.wake, game.forecast)
   }
 }

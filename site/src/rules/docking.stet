@@ -23,7 +23,14 @@ pub const full_reserve = 3000 * millimeter
 
 const stray_seconds = 0.3
 
-const longest_step = 1.0 / 120.0
+// She moves in steps that are all alike, so that her path doesn't depend on the frames.
+pub const steps_per_second = 120
+pub const step_seconds = 1.0 / F64(steps_per_second)
+
+// Time is added up in whole ticks. A microsecond is a whole number of them, and so is a frame at
+// any usual rate.
+const ticks_per_second = 9_000_000
+const step_ticks = ticks_per_second / steps_per_second
 
 // Where and how the floating ship met a block. `fitting` is none if it was her keel that met it.
 pub data Touch { offset: Length, surface: Surface, block_index: Int, fitting: Fitting? }
@@ -33,6 +40,8 @@ pub data Damage { fittings: List<Fitting> = [], blocks: List<Block> = [] }
 pub type Docking {
   pub readonly ship: Ship,
   pub readonly level: Length where it >= 0,
+  // The time since the latest step, which is too short for another.
+  spare_ticks: Int = 0,
   // How much further the valve can raise the water.
   pub readonly reserve: Length = full_reserve,
   // Whether water came in during the latest step.
@@ -48,7 +57,7 @@ pub type Docking {
   // The fittings that have met a block. One can be lifted clear again as she pivots, but it's still
   // crushed.
   pub readonly struck: List<Fitting> = [],
-  // The blocks that were shown crushed before the latest advance. `readings` has any since.
+  // The blocks that were shown crushed before the latest step. `readings` has any since.
   pub readonly broken: List<Block> = [],
   // What had been crushed when she last lifted.
   pub readonly earlier: Damage = Damage {},
@@ -118,6 +127,23 @@ pub fn Docking.offset(self) -> Length {
 }
 
 pub fn Docking.surface(self) -> Surface { surface_of(@slosh, @level) }
+
+// The docking as it's drawn, which is carried on past the latest step so that she moves smoothly.
+pub fn Docking.between_steps(self) -> Docking {
+  if @is_dry() { return self }
+
+  seconds = F64(@spare_ticks) / F64(ticks_per_second)
+  rise = (if @is_filling { flood_rate } else { 0.0 }) - @pump_rate()
+  Docking {
+    ..self,
+    level: (@level + from_meters(rise * seconds)).clamp(1, full_level),
+    slosh: Slosh { ..@slosh, shift: @slosh.shift + @slosh.speed * seconds },
+  }
+}
+
+fn Docking.pump_rate(self) -> F64 {
+  @flow * if @touch is none { afloat_rate } else { aground_rate }
+}
 
 // The water sloshes on around a grounded ship. It's drawn catching her up once she has lifted, so
 // that its surface doesn't jump.
@@ -270,6 +296,7 @@ pub fn Docking.last_landing(self) -> Survey {
 
 // While the valve is held, the pump counts as let go.
 pub fn Docking.advance(edit self, seconds: F64, is_pumping: Bool, is_flooding: Bool = false) {
+  require seconds >= 0.0
   claim rises_only_by_valve(old self, self, is_flooding)
 
   // A ship that has touched stays where she touched, unless water comes in.
@@ -280,17 +307,42 @@ pub fn Docking.advance(edit self, seconds: F64, is_pumping: Bool, is_flooding: B
   claim every fitting in old @struck { @struck.has(fitting) }
   claim if has_missed_nothing(old self) { has_missed_nothing(self) }
 
-  // The blocks that stay crushed are just those that were shown so.
+  // A block that has been shown crushed stays so.
   claim every block in old @broken { @broken.has(block) }
   claim if old @touch is not none {
+    every it in old @readings() {
+      if it.state == :crushed { @broken.has(it.block) or @readings().has(it) }
+    }
+  }
+
+  ticks = (seconds * F64(ticks_per_second)).round().to_int() else panic("a time isn't finite")
+  steps = (@spare_ticks + ticks) / step_ticks
+  @spare_ticks += ticks - steps * step_ticks
+  for _ in 0..steps {
+    @keep_crushed_blocks()
+    @step(is_pumping and not is_flooding, is_flooding)
+  }
+}
+
+// For looking ahead, with the valve shut. It stops at her touch, since she's slow to work out after
+// that.
+pub fn Docking.advance_afloat(edit self, steps: Int, is_pumping: Bool) {
+  for _ in 0..steps {
+    if @touch is not none { return }
+    @step(is_pumping, false)
+  }
+}
+
+fn Docking.keep_crushed_blocks(edit self) {
+  claim identical(self, Docking { ..old self, broken: @broken })
+
+  // The blocks that stay crushed are just those that were shown so.
+  claim every block in old @broken { @broken.has(block) }
+  claim if @touch is not none {
     every it in old @readings() { @broken.has(it.block) == (it.state == :crushed) }
   }
 
   if @touch is not none { @broken = crushed_among(@readings()) }
-  steps = (seconds / longest_step).ceil().to_int_clamped(0, 1000)
-  for _ in 0..steps {
-    @step(seconds / F64(steps), is_pumping and not is_flooding, is_flooding)
-  }
 }
 
 fn crushed_among(readings: [Reading]) -> List<Block> {
@@ -313,7 +365,7 @@ spec fn rises_only_by_valve(earlier: Docking, now: Docking, is_flooding: Bool) -
     and if not is_flooding or earlier.level == 0 { spent == 0 }
 }
 
-fn Docking.step(edit self, seconds: F64, is_pumping: Bool, is_flooding: Bool) {
+fn Docking.step(edit self, is_pumping: Bool, is_flooding: Bool) {
   claim rises_only_by_valve(old self, self, is_flooding)
   claim if old @touch is not none and @reserve == old @reserve { identical(@touch, old @touch) }
   claim identical(@ship, old @ship)
@@ -333,14 +385,13 @@ fn Docking.step(edit self, seconds: F64, is_pumping: Bool, is_flooding: Bool) {
   }
 
   reserve_before = @reserve
-  if is_flooding { @let_in(seconds) }
+  if is_flooding { @let_in() }
   @is_filling = @reserve < reserve_before
-  spin = seconds / spin_seconds
+  spin = step_seconds / spin_seconds
   @flow = (@flow + if is_pumping and not @is_dry() { spin } else { -spin }).clamp(0.0, 1.0)
-  rate = if @touch is none { afloat_rate } else { aground_rate }
-  @level -= from_meters(rate * @flow * seconds).clamp(0, @level)
-  @slosh.advance(seconds, @depth(), @flow, in_meters(@ship.natural_swing))
-  @stray -= @stray * seconds / stray_seconds
+  @level -= from_meters(@pump_rate() * step_seconds).clamp(0, @level)
+  @slosh.advance(step_seconds, @depth(), @flow, in_meters(@ship.natural_swing))
+  @stray -= @stray * step_seconds / stray_seconds
   if @is_filling { @lift_if_clear() }
   @notice_contacts()
 }
@@ -372,14 +423,14 @@ fn Docking.lift_if_clear(edit self) {
   @earlier = Damage { fittings: @struck, blocks: @broken }
 }
 
-fn Docking.let_in(edit self, seconds: F64) {
+fn Docking.let_in(edit self) {
   // The reserve pays for just the water that comes in.
   claim @level + @reserve == old @level + old @reserve
 
   if @is_dry() { return }
 
-  // It's rounded up, so that six seconds leave none of the reserve at any frame rate.
-  wanted = (flood_rate * seconds * F64(meter)).ceil().to_int_clamped(0, full_reserve)
+  // It's rounded up, so that six seconds leave none of the reserve.
+  wanted = (flood_rate * step_seconds * F64(meter)).ceil().to_int_clamped(0, full_reserve)
   inflow = min(wanted, min(@reserve, full_level - @level))
   @level += inflow
   @reserve -= inflow

@@ -62,12 +62,12 @@ fn time_a_swing(edit docking: Docking) -> F64 {
   var crossings = List<Int>(), steps = 0
   while crossings.size < 3 {
     was_ahead = docking.offset() > 0
-    docking.advance(longest_step, false)
+    docking.advance(step_seconds, false)
     steps += 1
     if was_ahead != (docking.offset() > 0) { crossings.push(steps) }
   }
 
-  F64(crossings[2] - crossings[0]) * longest_step
+  F64(crossings[2] - crossings[0]) * step_seconds
 }
 
 test "the ship herself swings more slowly once the water has fallen" {
@@ -108,7 +108,22 @@ test "the frame rate doesn't change where she lands" {
   var slow = Docking(Ship(3)), fast = Docking(Ship(3))
   for _ in 0..20 * 20 { slow.advance(1.0 / 20.0, true) }
   for _ in 0..20 * 144 { fast.advance(1.0 / 144.0, true) }
-  expect slow.is_dry() and (slow.offset() - fast.offset()).abs() < 50 * millimeter
+  expect slow.is_dry() and slow.offset() == fast.offset()
+}
+
+test "she's drawn moving evenly, though a frame isn't a whole number of steps" {
+  // A step too many or too few would show as up to 30 mm along the dock, and 5 mm of water.
+  seconds = 1.0 / F64(each(50, 75, 90, 144, 240))
+  var docking = Docking(Ship(1)), drawn = List<(F64, F64)>()
+  while docking.depth() > 6.0 {
+    docking.advance(seconds, true)
+    drawn.push((in_meters(docking.between_steps().offset()), docking.between_steps().depth()))
+  }
+
+  for i in 2..drawn.size {
+    expect (drawn[i].0 - drawn[i - 1].0).is_near(drawn[i - 1].0 - drawn[i - 2].0, 0.004)
+    expect (drawn[i].1 - drawn[i - 1].1).is_near(drawn[i - 1].1 - drawn[i - 2].1, 0.0015)
+  }
 }
 
 test "the same holds give the very same docking, however they're cut into frames" (
@@ -168,7 +183,7 @@ test "every fitting that meets a block on the way down is in the verdict" (
 fn drain_and_watch(edit docking: Docking) -> List<Fitting> {
   var struck = List<Fitting>()
   while not docking.is_dry() {
-    docking.advance(longest_step, true)
+    docking.advance(step_seconds, true)
     struck.append(Survey(docking.ship.berth, docking.pose()).crushed_fittings)
   }
 

@@ -1,6 +1,6 @@
 // The flood valve's rules, which are in docking.stet.
 import random
-import ./docking { Docking }
+import ./docking { Docking, step_seconds }
 import ./contact
 import ./fleet { Ship, ShipNumber }
 import ./follower { glance }
@@ -44,9 +44,9 @@ test "a pump that's still held runs down under the valve, just as if it had been
 test "the inflow doesn't push her, and her swing follows the depth" {
   var run = after(Docking(Ship(1)), [:pump(50), :wait(10)])
   var twin = copy run.slosh
-  for _ in 0..500 {
-    run.advance(0.008, false, is_flooding: true)
-    twin.advance(0.008, run.depth(), 0.0, 2.2)
+  for _ in 0..480 {
+    run.advance(step_seconds, false, is_flooding: true)
+    twin.advance(step_seconds, run.depth(), 0.0, 2.2)
   }
 
   expect run.slosh == twin and water(run) == "8.50 m, with 1.00 m in reserve"
@@ -113,7 +113,7 @@ test "a rudder that hit the side of a block has to clear its top, and is only st
   touch = run.touch else panic("she's afloat")
   top = landings.landing_at(run.ship, touch.offset).level
   expect touch.fitting is not none and top > touch.surface.level + 100 * millimeter
-  while run.touch is not none { run.advance(0.008, false, is_flooding: true) }
+  while run.touch is not none { run.advance(step_seconds, false, is_flooding: true) }
   expect top <= run.level <= top + 4 * millimeter and run.slosh.speed == 0.0
 
   run = after(run, [:pump(10)])
@@ -209,12 +209,12 @@ test "she lifts just when the chart says that she floats, from rest, and without
     touch = before.touch else return
     if not is_flooding { return }
 
-    // This is one small step, in which 4 mm of water comes in.
+    // This is one small step, in which 4.167 mm of water comes in.
     var now = copy before
-    now.advance(0.008, false, is_flooding: true)
+    now.advance(step_seconds, false, is_flooding: true)
     expect now.offset() == touch.offset and heave(before, now) < 12 * millimeter
     expect (now.drawn_slosh().shift - before.drawn_slosh().shift).abs() < 0.25
-    expect (landings.spot_of(now).level - landings.spot_of(before).level).abs() <= 4 * millimeter
+    expect (landings.spot_of(now).level - landings.spot_of(before).level).abs() <= 4167
 
     berth = now.ship.berth
     spare = now.level - landings.landing_at(now.ship, touch.offset).level
@@ -268,7 +268,7 @@ test "aground, the lamp foretells what pumping dry and flooding would really do"
   var dry = copy run, flooded = copy run
   while not dry.is_dry() { dry.advance(0.5, true) }
   while flooded.reserve > 0 and flooded.touch is not none {
-    flooded.advance(0.008, false, is_flooding: true)
+    flooded.advance(step_seconds, false, is_flooding: true)
   }
 
   expect dry.outcome()?.verdict == verdict

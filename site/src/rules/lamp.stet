@@ -16,8 +16,8 @@ const overrun_stir = 400 * millimeter
 // second.
 const delays = [0.0, 0.1, 0.2, 0.3]
 
-// The chart has gaps between its places, and the frame rate changes her path a little. So she's
-// kept this far from the chart's ground, along the dock and above it.
+// The chart has gaps between its places, and so do the delays. So she's kept this far from the
+// chart's ground, along the dock and above it.
 const side_room = 100 * millimeter
 const headroom = 20 * millimeter
 
@@ -144,7 +144,7 @@ fn spares_fittings(docking: Docking, chart: [Landing], delay: F64) -> Bool {
     is_in_leeway = offset.abs() + side_room <= trial.ship.berth.leeway
     if trial.touch is not none { return is_in_leeway }
     if not is_in_leeway and not is_clear(chart, offset, offset, trial.level) { return false }
-    trial.advance(1.0 / 60.0, true)
+    trial.advance_afloat(2, true)
   }
 }
 

@@ -3,7 +3,7 @@
 import ./balance
 import ./berth { Berth }
 import ./contact { Pose }
-import ./docking { Docking }
+import ./docking { Docking, steps_per_second }
 import ./fleet { Ship }
 import ./slosh { Slosh }
 import ./survey { Verdict }
@@ -47,7 +47,7 @@ pub data Forecast { path: List<Spot>, verdict: Verdict? }
 pub fn forecast(now: Docking) -> Forecast {
   var future = copy now, path: List<Spot> = [spot_of(now)]
   for _ in 0..now.ship.foresight {
-    future.advance(0.1, true)
+    future.advance_afloat(steps_per_second / 10, true)
     path.push(spot_of(future))
     if future.touch is some(touch) {
       return Forecast { path, verdict: now.ship.survey_at(touch.offset).verdict }
