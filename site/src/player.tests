@@ -11,10 +11,10 @@ pub Ear is Speaker {
   fn hush(self) {}
 }
 
-// Ten frames a second is the slowest that the game keeps time at, and so is the quickest to test.
-pub fn open_game(address: Str = "/") -> BrowserTab {
+// Ten frames a second are quick to test, and put a frame at the end of each tenth that's waited.
+pub fn open_game(address: Str = "/", frame_rate: Int = 10) -> BrowserTab {
   tab = open_blank_tab()
-  tab.set_frame_rate(10)
+  tab.set_frame_rate(frame_rate)
   tab.visit(address)
   tab
 }
