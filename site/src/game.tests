@@ -1,5 +1,9 @@
+import random
 import test_tabs { BrowserTab, css, wait }
-import ./player { open_game, pump_for }
+import ./player { flood_for, gauge, open_game, pump_for }
+import ./rules/docking { Docking }
+import ./rules/fleet { Ship, ShipNumber, fleet_size }
+import ./words
 
 with test_tabs
 
@@ -22,4 +26,38 @@ fn after_two_bursts(frame_rate: Int) -> List<Text> {
 test "two bursts that begin and end between frames ground her alike at 4, 10 and 25 frames a second" {
   set_time_limit(300s)
   expect after_two_bursts(each(10, 4)) == after_two_bursts(25)
+}
+
+// The rules know nothing of frames, so their twin is given each hold in one piece.
+test "whatever the frames, the page plays each hold for just as long as it was held" {
+  set_time_limit(300s)
+  frame_rates = each([2], [7], [30], [3, 60, 11, 144, 5])
+  var rng = random.new(frame_rates.sum())
+  number = ShipNumber(1 + rng.below(fleet_size))
+  tab = open_game("/?ship={number}", frame_rate: frame_rates[0])
+  wait(rng.below(1000) * 1ms)
+  tab.press("r")
+
+  // Some holds are over within one frame. She's left once she's aground, with the pump still.
+  var twin = Docking(Ship(number)), holds = 0
+  while twin.touch is none or twin.flow > 0.0 {
+    tab.set_frame_rate(frame_rates[holds % frame_rates.size])
+    time = (1 + rng.below(if rng.below(3) == 0 { 80 } else { 1500 })) * 1ms
+    is_flooding = holds % 7 == 5
+    is_pumping = holds % 3 != 0 and twin.touch is none and not is_flooding
+    if is_pumping {
+      pump_for(tab, time)
+    } else if is_flooding {
+      flood_for(tab, time)
+    } else {
+      wait(time)
+    }
+
+    twin.advance(time.float_seconds(), is_pumping, is_flooding: is_flooding)
+    holds += 1
+  }
+
+  wait(1s)
+  expect [gauge(tab, "Position"), gauge(tab, "Water")]
+    == [words.position(twin.offset()), words.depth(twin.level)].map(it => it.replace("\u{a0}", " "))
 }
