@@ -43,7 +43,7 @@ fn press_space(event: KeyEvent) {
 // Some browsers press the focused button as Space comes up.
 fn release_key(event: KeyEvent) {
   if controls.is_held_by(:key(event.code)) { event.prevent_default() }
-  controls.release(:key(event.code))
+  controls.release(event.time_stamp, :key(event.code))
 }
 
 view Page() {
@@ -57,9 +57,9 @@ view Page() {
     on.pointerdown={if not event.touch { sound.wake() }}
     on.pointerup={
       sound.wake()
-      controls.release(:pointer(event.id))
+      controls.release(event.time_stamp, :pointer(event.id))
     }
-    on.pointercancel={controls.release(:pointer(event.id))}
+    on.pointercancel={controls.release(event.time_stamp, :pointer(event.id))}
   >
     <div class="screen">
       <Toolbar/>

@@ -32,8 +32,13 @@ pub fn run(chosen: Action) {
 // A dialog takes the keys, so the controls might never hear that one was let go.
 fn open(wanted: Popup) {
   controls.release_all()
+  game.play_until(game.now())
+  game.light_lamp()
   sound.hush()
   @popup = wanted
 }
 
-pub fn close_popup() { @popup = none }
+pub fn close_popup() {
+  game.play_until(game.now())
+  @popup = none
+}

@@ -1,4 +1,5 @@
 // The docking that's under way, and the frame loop that moves it.
+import browser
 import router
 import ./commands
 import ./controls
@@ -14,6 +15,12 @@ import ./sound
 const wake_seconds = 12.0
 const reveal_seconds = 1.2
 const stroke_seconds = 0.15
+
+// A longer gap between frames is a freeze, such as a computer's sleep, and counts as this long.
+const longest_frame = 1s
+
+// What the lamp offers is good for this long.
+const lamp_life = 250ms
 
 pub var current = Docking(Ship(first_ship()))
 pub var chart = landings.chart(@current.ship)
@@ -36,6 +43,9 @@ pub var revealed = 0.0
 
 // The seconds since the page opened, leaving out any while it was hidden or behind a dialog.
 pub var clock = 0.0
+
+// The moment that the docking has been played up to, on the clock of the frames and the events.
+var played_to = since_loading(now())
 
 // A link can name a ship. Otherwise the player goes on from where the logbook leaves off.
 fn first_ship() -> ShipNumber { linked_ship() else records.book.next_due() }
@@ -63,39 +73,74 @@ pub fn bring_in(number: ShipNumber) {
 }
 
 pub fn start_over() {
+  @played_to = since_loading(now())
+  controls.release_all()
   @current = Docking(@current.ship)
   @advice = first_advice()
   @footprints.clear()
   @revealed = 0.0
-  controls.release_all()
   Window.focus("pump")
 }
 
 task run_frames {
-  var last_frame = await Window.next_frame()
+  @played_to = since_loading(await Window.next_frame())
   loop {
-    now = await Window.next_frame()
-
-    // A hidden tab gets no frames, so a long gap counts as a short one.
-    seconds = min(now - last_frame, 100.0) / 1000.0
-    last_frame = now
-    if commands.popup is not none { continue }
-    @clock += seconds
-    advance(seconds)
+    play_until(await Window.next_frame())
+    light_lamp()
   }
 }
 
+// A hidden tab gets no frames, and the docking stands still meanwhile.
+task skip_hidden_time {
+  loop {
+    await Window.wait_for(["visibilitychange"])
+    @played_to = since_loading(now())
+  }
+}
+
+// A moment is in milliseconds, as a frame's time and an event's are.
+pub fn now() -> F64 { window.performance.now() }
+
+fn since_loading(moment: F64) -> Duration {
+  Duration.from_float_seconds(moment / 1000.0) else panic("a moment isn't finite")
+}
+
+pub fn play_until(moment: F64) {
+  var left = min(since_loading(moment) - @played_to, longest_frame)
+  if left <= 0s { return }
+  @played_to = since_loading(moment)
+  if commands.popup is not none or not Window.is_visible() { return }
+
+  // A press takes up what the lamp offers, so that mustn't grow stale in a long frame.
+  while left > lamp_life {
+    advance(lamp_life.float_seconds())
+    light_lamp()
+    left -= lamp_life
+  }
+
+  advance(left.float_seconds())
+}
+
+pub fn light_lamp() {
+  if @current.is_dry() or commands.popup is not none { return }
+  @advice = @advice.next(
+    @current,
+    @chart,
+    @forecast?.verdict,
+    controls.is_pump_held,
+    is_flooding: controls.is_valve_held,
+  )
+}
+
 fn advance(seconds: F64) {
+  @clock += seconds
   if @current.is_dry() { @revealed = min(@revealed + seconds / reveal_seconds, 1.0) }
   if @current.is_dry() and @current.flow == 0.0 { return }
 
   (was_afloat, was_dry) = (@current.touch is none, @current.is_dry())
   (struck_before, crushed_before) = (@current.struck.size, crushed_count())
   (touches_before, was_filling) = (@current.touch_count, @current.is_filling)
-  (is_pumping, is_flooding) = (controls.is_pump_held, controls.is_valve_held)
-  @current.advance(seconds, is_pumping, is_flooding: is_flooding)
-  @advice =
-    @advice.next(@current, @chart, @forecast?.verdict, is_pumping, was_flooding: is_flooding)
+  @current.advance(seconds, controls.is_pump_held, is_flooding: controls.is_valve_held)
   if was_afloat { leave_footprint() }
   for _ in touches_before..@current.touch_count { sound.thud() }
   for _ in struck_before..@current.struck.size { sound.crunch() }
@@ -121,7 +166,7 @@ fn finish(outcome: Survey) {
 }
 
 fn leave_footprint() {
-  now = @clock
-  @footprints.retain(((time, _)) => now - time < wake_seconds)
-  @footprints.push((now, landings.spot_of(@drawn)))
+  latest = @clock
+  @footprints.retain(((time, _)) => latest - time < wake_seconds)
+  @footprints.push((latest, landings.spot_of(@drawn)))
 }

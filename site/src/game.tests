@@ -61,3 +61,16 @@ test "whatever the frames, the page plays each hold for just as long as it was h
   expect [gauge(tab, "Position"), gauge(tab, "Water")]
     == [words.position(twin.offset()), words.depth(twin.level)].map(it => it.replace("\u{a0}", " "))
 }
+
+test "the docking stands still while the tab is hidden, however briefly" {
+  set_time_limit(300s)
+  tab = open_game()
+  wait(500ms)
+  tab.hide()
+  wait(each(700ms, 5s))
+  tab.show()
+
+  // Half a swing after she came in 2.2 m ahead, she's as far astern.
+  wait(1500ms)
+  expect gauge(tab, "Position") == "2.20 m astern"
+}

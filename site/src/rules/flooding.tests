@@ -285,7 +285,7 @@ test "holding the valve ends a promise, which then has to be made afresh" {
   promise = glance(run, chart)
   expect promise == :lands(:textbook) and promise.next(run, chart, :safe, true) == :keep_holding
 
-  ended = promise.next(run, chart, :textbook, true, was_flooding: true)
+  ended = promise.next(run, chart, :textbook, true, is_flooding: true)
   expect not ended.is_green() and ended.next(run, chart, :safe, true) == :lands(:safe)
 }
 

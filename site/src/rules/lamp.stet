@@ -94,27 +94,27 @@ spec fn is_open_to_promise(docking: Docking, is_flooding: Bool) -> Bool {
     and docking.broken.is_empty()
 }
 
-// What the lamp shows a frame later, after the pump or the valve was held for that frame.
+// What the lamp shows next, at a frame or at a change in what's held.
 pub fn Advice.next(
   self,
   docking: Docking,
   chart: [Landing],
   foretold: Verdict?,
-  was_pumping: Bool,
-  was_flooding: Bool = false,
+  is_pumping: Bool,
+  is_flooding: Bool = false,
 ) -> Advice {
   // A promise begins only with the dotted line, and lasts in green for as long as the pump is held.
-  spec is_held_to = was_pumping and self is :lands(:textbook) | :keep_holding
+  spec is_held_to = is_pumping and self is :lands(:textbook) | :keep_holding
   claim if result is :lands(verdict) { foretold == verdict }
   claim if result == :keep_holding { is_held_to }
-  claim if was_flooding { not result.is_green() }
+  claim if is_flooding { not result.is_green() }
   claim is_honest_about_damage(result, docking)
-  claim if is_held_to and is_open_to_promise(docking, was_flooding) {
+  claim if is_held_to and is_open_to_promise(docking, is_flooding) {
     result.is_green() and result is :lands(:textbook) | :keep_holding
   }
 
-  is_taken_up = @is_promise() and was_pumping
-  Advice(docking, chart, foretold, is_taken_up: is_taken_up, is_flooding: was_flooding)
+  is_taken_up = @is_promise() and is_pumping
+  Advice(docking, chart, foretold, is_taken_up: is_taken_up, is_flooding: is_flooding)
 }
 
 fn Advice.is_promise(self) -> Bool { self is :lands(:textbook) | :keep_holding }
