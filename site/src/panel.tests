@@ -1,5 +1,5 @@
 import test_tabs { BrowserTab, becomes_true, css, role, wait }
-import ./player { calm_first_ship, gauge, is_aground, number_in, open_game, pump_for }
+import ./player { calm_first_ship, flood_for, gauge, is_aground, number_in, open_game, pump_for }
 
 with test_tabs
 
@@ -111,4 +111,63 @@ test "the gauge doesn't say that the dock is dry while there's water to pump" {
   wait(1s)
   expect tab.is_visible("She's down fore and aft. Pump the dock dry.")
   expect gauge(tab, "Water") == "0.01 m"
+}
+
+const flood_now = "Flood now, or she'll swing into a block"
+
+fn lamp_words(tab: BrowserTab) -> Text { tab.texts(css(".advice")).join("") }
+
+// She's grounded unharmed, and the valve has then been held for 1.2 s. It's still held.
+fn lift_third_ship() -> BrowserTab {
+  tab = open_game("/?ship=3")
+  pump_for(tab, 5s)
+  wait(400ms)
+  pump_for(tab, 3400ms)
+  wait(1s)
+  tab.key_down("f")
+  wait(1200ms)
+  tab
+}
+
+test "a ship that's barely lifted is warned of the block that she'll swing into" {
+  set_time_limit(300s)
+  tab = lift_third_ship()
+  expect gauge(tab, "Water") == "5.02 m" and tab.is_visible("Above the blocks")
+  expect lamp_words(tab) == flood_now and not is_lamp_green(tab)
+  tab.key_up("f")
+  wait(100ms)
+  expect lamp_words(tab) == flood_now and not is_lamp_green(tab)
+  wait(1900ms)
+  expect tab.has_text(role(:status), "Her rudder is on block 2")
+  expect gauge(tab, "Position").ends_with("astern")
+    and number_in(gauge(tab, "Position")).is_near(1.37, 0.05)
+}
+
+test "a ship that has never touched is warned too, until flooding has saved her" {
+  set_time_limit(300s)
+  tab = open_game("/?ship=3")
+  pump_for(tab, 7s)
+  wait(500ms)
+  expect lamp_words(tab) == flood_now
+  flood_for(tab, 2s)
+  expect tab.is_visible("Above the blocks") and not lamp_words(tab).contains("swing into")
+  wait(5s)
+  expect tab.is_visible("Above the blocks") and not lamp_words(tab).contains("damaged")
+}
+
+test "with the reserve spent, the warning doesn't say to flood" {
+  set_time_limit(300s)
+  tab = open_game("/?ship=3")
+  pump_for(tab, 6s)
+  flood_for(tab, 6s)
+  wait(1s)
+  pump_for(tab, 6s)
+  wait(500ms)
+  expect tab.texts(css("#reserve, .advice"))
+    == ["0.00 m in reserve", "She's about to swing into a block"]
+  expect not is_lamp_green(tab)
+  wait(2500ms)
+  expect tab.is_visible("Above the blocks")
+  wait(1s)
+  expect tab.has_text(role(:status), "Her rudder is on block 3")
 }
