@@ -30,7 +30,7 @@ pub view HelpDialog(on.close) {
       </li>
       <li>
         <strong>"Or lift her off. "</strong>
-        "Hold the flood button, or F, to let water back in, from a reserve of {words.meters(docking.full_reserve)}. The lamp says whether that's enough. Once she floats clear, she swings again. Flooding costs no stars, but it mends nothing, and between equal stars the logbook keeps a docking that wasn't flooded."
+        "Hold the flood button, or F, to let water back in, from a reserve of {words.meters(docking.full_reserve)}. The lamp says whether that's enough. Once she floats clear, she swings again. If she'd swing into a block, the lamp warns you, so flood until it stops. Flooding costs no stars, but it mends nothing, and between equal stars the logbook keeps a docking that wasn't flooded."
       </li>
     </ol>
     <div class="keyboard-only"><shortcuts.Sheet commands={commands.all}/></div>

@@ -202,6 +202,8 @@ fn advice(given: Advice) -> Text {
     :lands(:fitting_crushed) => "Holding now would crush a fitting"
     :no_worse => "Holding now would do no more harm"
     :flooding => "The pump is off while the valve is held"
+    :warns(true) => "Flood now, or she'll swing into a block"
+    :warns(false) => "She's about to swing into a block"
     :aground(verdict, can_lift) => aground(ending_of(verdict), can_lift)
   }
 }

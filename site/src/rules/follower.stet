@@ -5,7 +5,7 @@ import ./lamp { Advice }
 import ./landings { Landing }
 import ./survey { Verdict }
 
-// What the lamp shows to someone who hasn't taken up a promise.
+// What the lamp shows to someone who holds nothing.
 pub fn glance(run: Docking, chart: [Landing]) -> Advice {
   Advice(run, chart, landings.forecast(run).verdict)
 }

@@ -1,10 +1,11 @@
 // The lamp beside the pump, which is green only when it's safe to hold it, even for a player who's
 // a little slow to follow.
 import ./balance
-import ./docking { Docking }
+import ./docking { Docking, step_seconds, steps_per_second }
 import ./landings { Landing }
 import ./survey { Verdict }
 import ./units { Length, from_meters, millimeter }
+import ./slosh
 
 // A player may be a quarter of a second late in letting go, and a frame may take another tenth.
 const longest_overrun = 0.35
@@ -21,6 +22,8 @@ const delays = [0.0, 0.1, 0.2, 0.3]
 const side_room = 100 * millimeter
 const headroom = 20 * millimeter
 
+const warning_seconds = 5
+
 // What the pump would do now. Once a landing is in view, that matters more than the swing.
 pub type Advice =
   | calms
@@ -35,27 +38,49 @@ pub type Advice =
   // The dotted line ends in a textbook or a safe landing, but something is already crushed.
   | no_worse
   | flooding
+  // If nothing is held, a fitting will soon meet a block.
+  | warns(can_flood: Bool)
   // How the docking would end if it were pumped dry, and whether the reserve can lift her.
   | aground(verdict: Verdict, can_lift: Bool)
 
-// `foretold` is where the dotted line ends. A promise that the player has taken up isn't judged
-// again, since she can no longer be late for it.
-pub fn Advice.new(
+// What the lamp shows to a player who holds nothing. `foretold` is where the dotted line ends.
+pub fn Advice.new(docking: Docking, chart: [Landing], foretold: Verdict?) -> Advice {
+  Advice.stirs.next(docking, chart, foretold, false)
+}
+
+// What the lamp shows next, at a frame or at a change in what's held.
+pub fn Advice.next(
+  self,
   docking: Docking,
   chart: [Landing],
   foretold: Verdict?,
-  is_taken_up: Bool = false,
+  is_pumping: Bool,
   is_flooding: Bool = false,
 ) -> Advice {
   // It names only a landing that the dotted line shows.
   claim if result is :lands(verdict) { foretold == verdict }
 
   // It stays green for a promise that's been taken up, until she touches or the valve is held.
+  spec is_held_to = is_pumping and self is :lands(:textbook) | :keep_holding
   claim (result is :aground(_, _)) == (docking.touch is not none)
-  claim if is_taken_up and is_open_to_promise(docking, is_flooding) { result.is_promise() }
-  claim if result == :keep_holding { is_taken_up }
+  claim if is_held_to and is_open_to_promise(docking, is_flooding) {
+    result.is_green() and result is :lands(:textbook) | :keep_holding
+  }
+
+  claim if result == :keep_holding { is_held_to }
   claim if is_flooding { not result.is_green() }
   claim is_honest_about_damage(result, docking)
+
+  // It warns just while she's left to swing into a block, and gives way only to a good landing.
+  spec is_left_afloat = docking.touch is none and (is_flooding or not is_pumping)
+  claim (result is :warns(_))
+    == (is_left_afloat and result is not :lands(:textbook | :safe) and is_in_peril(docking, chart))
+
+  claim if result is :warns(can_flood) {
+    not result.is_green() and can_flood == (docking.reserve > 0)
+  }
+
+  claim if is_flooding { result is not :lands(_) }
 
   // Aground, it gives the stars that she'd earn in a dry dock, just where she is.
   claim if result is :aground(verdict, _) {
@@ -65,10 +90,28 @@ pub fn Advice.new(
   }
 
   if docking.prospect() is some(found) { return :aground(found.verdict, docking.can_lift()) }
-  if is_flooding { return :flooding }
 
+  advice: Advice = if is_flooding {
+    :flooding
+  } else {
+    @on_pumping(docking, chart, foretold, is_pumping)
+  }
+
+  if (is_pumping and not is_flooding) or advice is :lands(:textbook | :safe) { return advice }
+  if is_in_peril(docking, chart) { :warns(docking.reserve > 0) } else { advice }
+}
+
+// A promise that the player has taken up isn't judged again, since she can no longer be late for
+// it.
+fn Advice.on_pumping(
+  self,
+  docking: Docking,
+  chart: [Landing],
+  foretold: Verdict?,
+  is_pumping: Bool,
+) -> Advice {
   is_damaged = not (docking.struck.is_empty() and docking.broken.is_empty())
-  if is_taken_up and not is_damaged {
+  if is_pumping and @is_promise() and not is_damaged {
     return if foretold == :textbook { :lands(:textbook) } else { :keep_holding }
   }
 
@@ -94,29 +137,6 @@ spec fn is_open_to_promise(docking: Docking, is_flooding: Bool) -> Bool {
     and docking.broken.is_empty()
 }
 
-// What the lamp shows next, at a frame or at a change in what's held.
-pub fn Advice.next(
-  self,
-  docking: Docking,
-  chart: [Landing],
-  foretold: Verdict?,
-  is_pumping: Bool,
-  is_flooding: Bool = false,
-) -> Advice {
-  // A promise begins only with the dotted line, and lasts in green for as long as the pump is held.
-  spec is_held_to = is_pumping and self is :lands(:textbook) | :keep_holding
-  claim if result is :lands(verdict) { foretold == verdict }
-  claim if result == :keep_holding { is_held_to }
-  claim if is_flooding { not result.is_green() }
-  claim is_honest_about_damage(result, docking)
-  claim if is_held_to and is_open_to_promise(docking, is_flooding) {
-    result.is_green() and result is :lands(:textbook) | :keep_holding
-  }
-
-  is_taken_up = @is_promise() and is_pumping
-  Advice(docking, chart, foretold, is_taken_up: is_taken_up, is_flooding: is_flooding)
-}
-
 fn Advice.is_promise(self) -> Bool { self is :lands(:textbook) | :keep_holding }
 
 pub fn Advice.is_green(self) -> Bool { self == :calms or @is_promise() }
@@ -126,6 +146,28 @@ fn is_low(docking: Docking, chart: [Landing]) -> Bool {
   swing = from_meters(docking.slosh.swing(docking.depth()))
   reach = max(swing + overrun_stir, docking.ship.natural_swing)
   not is_clear(chart, -reach, reach, docking.level - docking.fall_from_burst(longest_overrun))
+}
+
+// Whether a fitting, whole or crushed, would soon meet a block if nothing were held.
+fn is_in_peril(docking: Docking, chart: [Landing]) -> Bool {
+  // Looking ahead is slow, so it's skipped while she's above all of the chart's ground.
+  reach = from_meters(slosh.longest_reach)
+  lowest = docking.level - docking.fall_from_burst(longest_overrun)
+  if is_clear(chart, -reach, reach, lowest) { return false }
+
+  var trial = copy docking
+  for _ in 0..warning_seconds * steps_per_second {
+    trial.advance(step_seconds, false)
+    touch = trial.touch else continue
+    (berth, pose) = (trial.ship.berth, trial.pose())
+    if touch.fitting is not none { return true }
+
+    // If her keel touches first, she pivots on it for as long as the pump takes to run down.
+    if berth.hull.fittings.any(it => survey.is_on_a_block(berth, pose, it)) { return true }
+    if trial.flow == 0.0 { return false }
+  }
+
+  false
 }
 
 // Whatever a late player does before she holds, it's somewhere between holding and leaving the
