@@ -1,5 +1,7 @@
 import test_tabs { BrowserTab, becomes_true, css, role, wait }
-import ./player { calm_first_ship, flood_for, gauge, is_aground, number_in, open_game, pump_for }
+import ./player {
+  calm_first_ship, drain, flood_for, gauge, is_aground, number_in, open_game, pump_for,
+}
 
 with test_tabs
 
@@ -170,4 +172,41 @@ test "with the reserve spent, the warning doesn't say to flood" {
   expect tab.is_visible("Above the blocks")
   wait(1s)
   expect tab.has_text(role(:status), "Her rudder is on block 3")
+}
+
+test "flooding ends the warning, and a safe landing that's taken up is named until she touches" {
+  set_time_limit(300s)
+  tab = lift_third_ship()
+  wait(1400ms)
+  expect lamp_words(tab) == "The pump is off while the valve is held"
+  tab.key_up("f")
+  wait(900ms)
+  expect lamp_words(tab) == "Hold now for a safe landing"
+  tab.key_down("space")
+  while tab.is_visible("Above the blocks") {
+    expect lamp_words(tab) == "Hold now for a safe landing" and not is_lamp_green(tab)
+    wait(100ms)
+  }
+
+  tab.key_up("space")
+  drain(tab)
+  expect tab.is_visible("Safely down") and is_landed_ahead(tab, 0.42)
+}
+
+fn is_landed_ahead(tab: BrowserTab, meters: F64) -> Bool {
+  gauge(tab, "Landed").ends_with("ahead") and number_in(gauge(tab, "Landed")).is_near(meters, 0.05)
+}
+
+test "a safe landing isn't offered when being 0.2 s late for it would crush her rudder" {
+  set_time_limit(300s)
+  tab = open_game()
+  wait(300ms)
+  pump_for(tab, 6600ms)
+  wait(5100ms)
+  expect lamp_words(tab) == "A late hold could crush a fitting"
+  is_late = each(false, true)
+  if is_late { wait(200ms) }
+  drain(tab)
+  expect tab.is_visible(if is_late { "Crushed rudder" } else { "Safely down" })
+  expect is_landed_ahead(tab, if is_late { 1.52 } else { 0.75 })
 }
