@@ -1,12 +1,11 @@
 // The lamp's warning, which is in rules/lamp.stet, as it's put into words.
-import random { Rng }
+import random
 import ./rules/docking { Docking, step_seconds }
 import ./rules/fleet { Ship, ShipNumber }
 import ./rules/lamp { Advice }
 import ./rules/landings
-import ./rules/samples { after }
+import ./rules/samples { near_the_blocks }
 import ./rules/survey { Survey }
-import ./rules/units { millimeter }
 import ./words
 
 // Really leaves her alone for five seconds.
@@ -21,17 +20,6 @@ fn meets_a_block(start: Docking) -> Bool {
   }
 
   false
-}
-
-// She's pumped down toward her blocks, or onto them and lifted off, and may have no reserve left.
-fn near_the_blocks(ship: Ship, edit rng: Rng) -> Docking {
-  var run = Docking(ship)
-  if rng.below(4) == 0 { run = after(run, [:pump(55), :flood(60)]) }
-  run.advance(4.0 * rng.float(), false)
-  level = landings.landing_at(ship, 0).level + rng.below(1200) * millimeter
-  while run.level > level and run.touch is none { run.advance(0.05, true) }
-  while run.touch is not none and run.reserve > 0 { run.advance(0.1, false, is_flooding: true) }
-  run
 }
 
 test "with the pump let go, the lamp warns just if a fitting would meet a block within 5 s" (

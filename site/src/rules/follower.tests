@@ -2,7 +2,8 @@ import random { Rng }
 import ./fleet { Ship, ShipNumber }
 import ./lamp { Advice }
 import ./landings
-import ./samples { stirred_up }
+import ./docking { step_seconds }
+import ./samples { near_the_blocks, stirred_up }
 import ./units { millimeter }
 
 test "a beginner who pumps whenever the lamp is green docks the first ships by the textbook" {
@@ -107,6 +108,52 @@ test "a promise that's taken up at once stays green until she touches" (
     while run.touch is none {
       expect advice.is_green()
       play_frame(edit run, edit advice, chart, ragged_frame(edit rng), true)
+    }
+  }
+}
+
+// Each tenth of a second at which the lamp offers any landing, while she's left near her blocks.
+fn offers(ship: Ship, edit rng: Rng) -> List<(Docking, Advice)> {
+  var run = near_the_blocks(ship, edit rng), found = List<(Docking, Advice)>()
+  run.advance(rng.float(), false, is_flooding: true)
+  chart = landings.chart(ship)
+  for _ in 0..60 {
+    if run.touch is not none { break }
+    advice = glance(run, chart)
+    if advice is :lands(:textbook | :safe) | :no_worse { found.push((run, advice)) }
+    run.advance(0.1, false)
+  }
+
+  found
+}
+
+test "no landing that the lamp offers puts a fitting on a block, up to a quarter of a second late" (
+  number: ShipNumber,
+  seed: u32,
+) {
+  set_time_limit(120s)
+  var rng = random.new(seed)
+  for (moment, _) in offers(Ship(number), edit rng) {
+    for steps_late in [0, rng.below(30), 30] {
+      var run = copy moment
+      run.advance(F64(steps_late) * step_seconds, false)
+      while run.touch is none { run.advance(step_seconds, true) }
+      expect run.ship.survey_at(run.offset()).crushed_fittings == [] and run.struck == moment.struck
+    }
+  }
+}
+
+test "an offer that's taken up at once is named until she touches" (number: ShipNumber, seed: u32) {
+  set_time_limit(120s)
+  var rng = random.new(seed)
+  ship = Ship(number)
+  chart = landings.chart(ship)
+  for i, (moment, offer) in offers(ship, edit rng) {
+    if i % 3 != 0 { continue }
+    var run = copy moment, advice = copy offer
+    while run.touch is none {
+      expect advice == offer
+      play_frame(edit run, edit advice, chart, 0.1 * rng.float(), true)
     }
   }
 }

@@ -4,6 +4,7 @@ import ./berth { Berth }
 import ./docking { Docking }
 import ./fleet { Ship, ShipNumber }
 import ./hull { Fitting, Hull }
+import ./landings
 import ./units { Length, meter, millimeter, tonne }
 
 // Her keel runs from -12 m to 12 m. Her rudder is from -14.8 m to -13.2 m, and her sonar dome is
@@ -71,4 +72,15 @@ pub fn ragged_frames(edit rng: Rng, milliseconds: Int) -> List<F64> {
   }
 
   frames
+}
+
+// She's pumped down toward her blocks, or onto them and lifted off, and may have no reserve left.
+pub fn near_the_blocks(ship: Ship, edit rng: Rng) -> Docking {
+  var run = Docking(ship)
+  if rng.below(4) == 0 { run = after(run, [:pump(55), :flood(60)]) }
+  run.advance(4.0 * rng.float(), false)
+  level = landings.landing_at(ship, 0).level + rng.below(1200) * millimeter
+  while run.level > level and run.touch is none { run.advance(0.05, true) }
+  while run.touch is not none and run.reserve > 0 { run.advance(0.1, false, is_flooding: true) }
+  run
 }
