@@ -13,7 +13,7 @@ const longest_overrun = 0.35
 // A burst that runs on after she has turned can widen her swing by this much.
 const overrun_stir = 400 * millimeter
 
-// A promised hold is tried after each of these delays, which go a little past a quarter of a
+// A hold that's offered is tried after each of these delays, which go a little past a quarter of a
 // second.
 const delays = [0.0, 0.1, 0.2, 0.3]
 
@@ -31,7 +31,7 @@ pub type Advice =
   // A burst could leave her where she'd swing into a block.
   | low
   | lands(Verdict)
-  // The dotted line ends in a textbook landing, but one that leaves no room to be late.
+  // The dotted line ends in a textbook or a safe landing, but one that leaves no room to be late.
   | too_fine
   // The player is holding for a promised landing, and the dotted line has wavered off it.
   | keep_holding
@@ -71,6 +71,16 @@ pub fn Advice.next(
   claim if is_flooding { not result.is_green() }
   claim is_honest_about_damage(result, docking)
 
+  // Every offer has room to be late, unless the player is already holding for one. A safe landing
+  // that's been taken up is named for as long as the dotted line shows it.
+  claim if result is :lands(:textbook | :safe) | :no_worse {
+    (is_pumping and @is_offer()) or has_room_to_be_late(docking, chart)
+  }
+
+  claim if is_pumping and self == :lands(:safe) and is_open_to_promise(docking, is_flooding) {
+    (result == :lands(:safe)) == (foretold == :safe)
+  }
+
   // It warns just while she's left to swing into a block, and gives way only to a good landing.
   spec is_left_afloat = docking.touch is none and (is_flooding or not is_pumping)
   claim (result is :warns(_))
@@ -101,8 +111,7 @@ pub fn Advice.next(
   if is_in_peril(docking, chart) { :warns(docking.reserve > 0) } else { advice }
 }
 
-// A promise that the player has taken up isn't judged again, since she can no longer be late for
-// it.
+// An offer that the player has taken up isn't judged again, since she can no longer be late for it.
 fn Advice.on_pumping(
   self,
   docking: Docking,
@@ -115,8 +124,12 @@ fn Advice.on_pumping(
     return if foretold == :textbook { :lands(:textbook) } else { :keep_holding }
   }
 
-  if foretold == :textbook and not has_room_to_be_late(docking, chart) { return :too_fine }
-  if is_damaged and foretold is some(:textbook | :safe) { return :no_worse }
+  if foretold is some(:textbook | :safe) {
+    is_taken_up = is_pumping and @is_offer()
+    if not is_taken_up and not has_room_to_be_late(docking, chart) { return :too_fine }
+    if is_damaged { return :no_worse }
+  }
+
   if foretold is some(verdict) { return :lands(verdict) }
   if is_low(docking, chart) { return :low }
   if docking.slosh.is_calmed_by_pump() { :calms } else { :stirs }
@@ -136,6 +149,8 @@ spec fn is_open_to_promise(docking: Docking, is_flooding: Bool) -> Bool {
     and docking.struck.is_empty()
     and docking.broken.is_empty()
 }
+
+fn Advice.is_offer(self) -> Bool { @is_promise() or self is :lands(:safe) | :no_worse }
 
 fn Advice.is_promise(self) -> Bool { self is :lands(:textbook) | :keep_holding }
 
