@@ -307,11 +307,11 @@ pub fn Docking.advance(edit self, seconds: F64, is_pumping: Bool, is_flooding: B
   claim every fitting in old @struck { @struck.has(fitting) }
   claim if has_missed_nothing(old self) { has_missed_nothing(self) }
 
-  // A block that has been shown crushed stays so.
+  // A block that has been shown crushed is kept so, before anything moves.
   claim every block in old @broken { @broken.has(block) }
   claim if old @touch is not none {
     every it in old @readings() {
-      if it.state == :crushed { @broken.has(it.block) or @readings().has(it) }
+      if it.state == :crushed { @broken.has(it.block) or has_stood_still(old self, self) }
     }
   }
 
@@ -322,6 +322,10 @@ pub fn Docking.advance(edit self, seconds: F64, is_pumping: Bool, is_flooding: B
     @keep_crushed_blocks()
     @step(is_pumping and not is_flooding, is_flooding)
   }
+}
+
+spec fn has_stood_still(earlier: Docking, now: Docking) -> Bool {
+  identical(now, Docking { ..earlier, spare_ticks: now.spare_ticks })
 }
 
 // For looking ahead, with the valve shut. It stops at her touch, since she's slow to work out after
