@@ -12,8 +12,9 @@ pub Ear is Speaker {
 }
 
 // Ten frames a second are quick to test, and put a frame at the end of each tenth that's waited.
-pub fn open_game(address: Str = "/", frame_rate: Int = 10) -> BrowserTab {
+pub fn open_game(address: Str = "/", frame_rate: Int = 10, has_touch: Bool = false) -> BrowserTab {
   tab = open_blank_tab()
+  if has_touch { tab.add_touch_screen() }
   tab.set_frame_rate(frame_rate)
   tab.visit(address)
   tab

@@ -1,0 +1,57 @@
+// How the page fits small screens. A touch screen has larger buttons than a window of its size.
+import test_tabs { BrowserTab, css, wait }
+import ./player { drain, open_game }
+
+with test_tabs
+
+fn is_across(tab: BrowserTab, parts: Str, width: Int) -> Bool {
+  tab.bounding_boxes(css(parts)).all(it => it.x >= 0.0 and it.x + it.width <= F64(width))
+}
+
+fn is_in_view(tab: BrowserTab, parts: Str, size: (Int, Int)) -> Bool {
+  is_across(tab, parts, size.0)
+    and tab.bounding_boxes(css(parts)).all(it => it.y >= 0.0 and it.y + it.height <= F64(size.1))
+}
+
+// The bar that holds the title and the tools would take a finger that's meant for the sight.
+fn does_toolbar_fit(tab: BrowserTab, size: (Int, Int)) -> Bool {
+  (parts, sight) = (".screen > header, h1, .tools, .tools > *", tab.bounding_box(css("#sight")))
+  is_in_view(tab, parts, size) and not tab.bounding_boxes(css(parts)).any(it => it.overlaps(sight))
+}
+
+fn does_table_fit(tab: BrowserTab, width: Int) -> Bool {
+  is_across(tab, "#blocks th, #blocks td", width)
+    and not tab.overflows_horizontally(css("html, #blocks div, #blocks td"))
+}
+
+test "on a small touch screen the toolbar fits, and a finger on any corner of the sight pumps" {
+  set_time_limit(300s)
+  size = each((320, 568), (568, 320), (640, 360), (667, 375))
+  tab = open_game("/?ship=153", has_touch: true)
+  tab.resize(size.0, size.1)
+  expect does_toolbar_fit(tab, size)
+  expect is_in_view(tab, "#scene, #sight, .advice, #pump, #valve", size)
+
+  sight = tab.bounding_box(css("#sight"))
+  for x in [1.0, sight.width - 1.0] {
+    for y in [1.0, sight.height - 1.0] {
+      tab.finger_down(css("#sight"), x, y)
+      expect tab.attribute("Hold to pump", "aria-pressed") == "true"
+      tab.finger_up()
+      expect tab.attribute("Hold to pump", "aria-pressed") == "false"
+    }
+  }
+}
+
+test "on a small touch screen, all five columns of the table show" {
+  set_time_limit(300s)
+  tab = open_game("/?ship=12", has_touch: true)
+  drain(tab)
+  for (width, height) in [(320, 568), (375, 667), (576, 800)] {
+    tab.resize(width, height)
+    tab.click("see each one")
+    wait(500ms)
+    expect tab.count(css("#blocks thead th")) == 5 and does_table_fit(tab, width)
+    expect tab.texts(css("#blocks tbody tr")).has("13 2.72 m ahead crushed 110.6 t 226%")
+  }
+}
