@@ -55,3 +55,35 @@ test "on a small touch screen, all five columns of the table show" {
     expect tab.texts(css("#blocks tbody tr")).has("13 2.72 m ahead crushed 110.6 t 226%")
   }
 }
+
+// From the narrowest window up, with those on each side of a width at which the layout changes.
+fn widths() -> List<Int> {
+  List.filled_by(14, i => 320 + 37 * i) + [479, 480, 575, 576, 719, 720, 767, 768, 959, 960, 1280]
+}
+
+test "the toolbar fits every window and stays off the sight, with a finger or a mouse" {
+  set_time_limit(300s)
+  tab = open_game("/?ship=488", has_touch: each(true, false))
+  if each(false, true) { drain(tab) }
+  sizes = widths().flat_map(width => [320, 511, 512, 800].map(height => (width, height)))
+  expect sizes.filter(size => {
+    tab.resize(size.0, size.1)
+    tab.scroll_by(css("#scene"), 0.0, -2000.0)
+    not does_toolbar_fit(tab, size)
+  }) == []
+}
+
+// Her loads and strains run to three figures.
+test "the table fits every window, with a finger or a mouse, and sorted or not" {
+  set_time_limit(300s)
+  tab = open_game("/?ship=153", has_touch: each(true, false))
+  drain(tab)
+  for heading in ["Strain", "Block"] {
+    expect widths().filter(width => {
+      tab.resize(width, 800)
+      not does_table_fit(tab, width)
+    }) == []
+
+    tab.click(heading)
+  }
+}
