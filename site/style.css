@@ -39,9 +39,10 @@ canvas { position: absolute; inset: 0; width: 100%; height: 100% }
 
 h1 { margin: 0; font-size: 1.6rem; color: #fff; text-shadow: 0 1px 10px #0005 }
 
-.tools { display: flex; align-items: center; padding: 0.15rem; border-radius: 2rem; background: #0b1722a6 }
-.tools button { border-radius: 50%; color: #fff }
-.ship-number { min-width: 3.6rem; text-align: center; font-weight: 600; white-space: nowrap }
+/* The buttons are wider for a finger, and give that up where there's no room. */
+.tools { display: flex; align-items: center; min-width: 0; max-width: 100%; padding: 0.15rem; border-radius: 2rem; background: #0b1722a6 }
+.tools button { flex: 0 1 auto; min-width: 0; border-radius: 50%; color: #fff }
+.ship-number { flex: none; min-width: 3.6rem; text-align: center; font-weight: 600; white-space: nowrap }
 
 /* A finger that's held on these mustn't select anything, or start to scroll. */
 canvas, .lever {
@@ -106,7 +107,10 @@ canvas, .lever {
 .advice::before { content: ""; flex: none; width: 0.7rem; height: 0.7rem; border-radius: 50%; background: currentColor; box-shadow: 0 0 8px currentColor }
 
 .sight { grid-area: sight; display: grid; grid-template-rows: minmax(9rem, 1fr) auto; gap: 0.5rem; margin: 0 }
-.sight > div { position: relative; overflow: hidden; border: 1px solid var(--rule); border-radius: 0.75rem }
+.sight > div { position: relative; overflow: hidden }
+
+/* Its round corners are painted over it, since a corner that was cut off would take no finger. */
+.sight > div::after { content: ""; position: absolute; inset: 0; border: 1px solid var(--rule); border-radius: 0.75rem; box-shadow: 0 0 0 1rem var(--ground); pointer-events: none }
 
 .legend { display: flex; flex-wrap: wrap; justify-content: center; gap: 0.1rem 1rem; font-size: 0.8rem; color: var(--faint) }
 .legend i { display: inline-block; width: 0.65rem; height: 0.65rem; margin-right: 0.35rem; border-radius: 2px }
@@ -149,7 +153,7 @@ dialog.reading :is(strong, .damage) { color: #ffd166 }
 }
 
 /* On a phone, all that's needed to play fits on the screen, and the gauges come last. */
-@media (width < 36rem) {
+@media (width < 30rem), (width < 36rem) and (height >= 32rem) {
   .screen { grid-template-rows: minmax(18rem, 1fr) auto }
   .screen > header { flex-direction: column; gap: 0.25rem; padding: 0.4rem }
   h1 { font-size: 1.15rem }
@@ -166,10 +170,23 @@ dialog.reading :is(strong, .damage) { color: #ffd166 }
   .advice { order: -1; font-size: 0.85rem }
   .legend { gap: 0.1rem 0.6rem; font-size: 0.7rem }
 
-  /* A data table gives each column a set width, which would push the last ones off the screen. */
+  .screen:has(.levers) { grid-template-rows: minmax(clamp(14rem, 100dvh - 24.5rem, 18rem), 1fr) auto }
+  .screen:has(.levers) .sight { grid-template-rows: clamp(5.5rem, 100dvh - 29.5rem, 9rem) auto }
+}
+
+/* A data table gives each column a set width, which would push the last ones off the screen. */
+@media (width < 48rem) {
   main table { table-layout: auto; width: 100% !important; min-width: 0 !important }
   main :is(col, th) { width: auto !important }
+}
+
+@media (width < 36rem) {
   main :is(th, td) { padding-inline: 0.3rem !important; font-size: 0.8rem }
+}
+
+@media (width < 24rem) {
+  .report { padding-inline: 0.7rem }
+  .report :is(th, td) { padding-inline: 0.2rem !important; font-size: 0.75rem; white-space: normal }
 }
 
 /* In a short window, the two pictures give up height for as long as the buttons need it. */
@@ -178,15 +195,10 @@ dialog.reading :is(strong, .damage) { color: #ffd166 }
   .sight { grid-template-rows: minmax(4rem, 1fr) auto }
 }
 
-@media (width < 36rem) {
-  .screen:has(.levers) { grid-template-rows: minmax(clamp(14rem, 100dvh - 24.5rem, 18rem), 1fr) auto }
-  .screen:has(.levers) .sight { grid-template-rows: clamp(5.5rem, 100dvh - 29.5rem, 9rem) auto }
-}
-
 /* On a phone that's held sideways, the sight and the pump go beside the dock, and the gauges under it. */
-@media (height < 32rem) and (width >= 36rem) {
-  .screen { grid-template: "stage sight" 1fr "stage controls" auto "particulars controls" auto / minmax(0, 1fr) 19rem }
-  .screen > header { right: 19rem; align-items: start; padding: 0.5rem }
+@media (height < 32rem) and (width >= 30rem) {
+  .screen { --side: min(19rem, 52vw); grid-template: "stage sight" 1fr "stage controls" auto "particulars controls" auto / minmax(0, 1fr) var(--side) }
+  .screen > header { right: var(--side); align-items: start; padding: 0.5rem }
   h1 { font-size: 1.1rem }
   .stage { grid-area: stage }
 
@@ -206,6 +218,18 @@ dialog.reading :is(strong, .damage) { color: #ffd166 }
   .verdict h2 { font-size: 1.1rem }
   .verdict p { font-size: 0.85rem }
   .legend { gap: 0 0.6rem; font-size: 0.7rem }
+}
+
+/* On a small one, the title leaves its room to the toolbar, and is only read aloud. */
+@media (height < 32rem) and (30rem <= width < 45rem) {
+  .screen > header { justify-content: center }
+  h1 { position: absolute; width: 1px; height: 1px; overflow: hidden; clip-path: inset(50%) }
+}
+
+@media (height < 22.5rem) and (width >= 30rem) {
+  .lever { min-height: 3.25rem }
+  .verdict .stars svg { width: 1.2rem; height: 1.2rem }
+  .verdict p { font-size: 0.75rem }
 }
 
 /* If it's wide enough, the gauges fit in one row. */

@@ -160,7 +160,7 @@ test "a phone that's held sideways gives her name, the depth of water and where 
 fn misfits(tab: BrowserTab, parts: Str, count: Int) -> List<(Int, Int)> {
   sizes: List<(Int, Int)> = [
     (320, 568), (390, 760), (768, 1024), (640, 360), (667, 375), (740, 360), (844, 390), (932, 430),
-    (1280, 500), (1024, 640), (1920, 1080),
+    (568, 320), (1280, 500), (1024, 640), (1920, 1080),
   ]
   sizes.filter(((width, height)) => {
     tab.resize(width, height)
@@ -190,7 +190,7 @@ test "no window hides her name, a gauge or a control, before or after the verdic
 
 // From a small phone up, and on each side of the widths at which the layout changes.
 fn playable_sizes() -> List<(Int, Int)> {
-  var sizes: List<(Int, Int)> = [(844, 390), (640, 360), (667, 375)]
+  var sizes: List<(Int, Int)> = [(844, 390), (640, 360), (667, 375), (568, 320)]
   for width in [320, 360, 575, 576, 700, 959, 960, 1280] {
     for height in [568, 620, 680, 760] { sizes.push((width, height)) }
   }
