@@ -87,3 +87,19 @@ test "the table fits every window, with a finger or a mouse, and sorted or not" 
     tab.click(heading)
   }
 }
+
+test "after see each one, the next docking starts with the toolbar and the whole dock in view" {
+  set_time_limit(300s)
+  size = each((375, 667), (320, 568), (576, 800))
+  tab = open_game("/?ship=12", has_touch: true)
+  tab.resize(size.0, size.1)
+  for choice in ["Next ship", "Try again", "r"] {
+    drain(tab)
+    tab.click("see each one")
+    wait(500ms)
+    expect not is_in_view(tab, "#scene", size)
+    if choice == "r" { tab.press("r") } else { tab.click(choice) }
+    wait(100ms)
+    expect is_in_view(tab, ".tools, #scene", size)
+  }
+}
