@@ -1,6 +1,6 @@
 // How the page fits small screens. A touch screen has larger buttons than a window of its size.
 import test_tabs { BrowserTab, css, wait }
-import ./player { drain, open_game }
+import ./player { drain, gauge, open_game }
 
 with test_tabs
 
@@ -102,4 +102,42 @@ test "after see each one, the next docking starts with the toolbar and the whole
     wait(100ms)
     expect is_in_view(tab, ".tools, #scene", size)
   }
+}
+
+type Start = key_r | key_n | key_p | logbook | any_ship | back | forward | reload | link
+
+// This window hasn't room for the pump, which takes the focus.
+test "however a docking starts, it starts at the top of the page" {
+  set_time_limit(300s)
+  start = each(Start.key_r, :key_n, :key_p, :logbook, :any_ship, :back, :forward, :reload, :link)
+  tab = open_game("/?ship=12", has_touch: true)
+  tab.resize(320, 400)
+  drain(tab)
+  tab.click("see each one")
+  if start is :back | :forward {
+    tab.press("n")
+    if start == :forward {
+      tab.scroll_by(css("#pump"), 0.0, 2000.0)
+      tab.back()
+    }
+  }
+
+  tab.scroll_by(css(".gauges"), 0.0, 2000.0)
+  wait(500ms)
+  expect tab.bounding_box(css(".screen")).y < 0.0
+  if start is :logbook | :any_ship { tab.press("l") }
+  match start {
+    :key_r => tab.press("r")
+    :key_n => tab.press("n")
+    :key_p => tab.press("p")
+    :logbook => tab.click(css("dialog button", text: "Island Rose"))
+    :any_ship => tab.click("Any ship")
+    :back => tab.back()
+    :forward => tab.forward()
+    :reload => tab.reload()
+    :link => tab.visit("/?ship=3#blocks")
+  }
+
+  wait(500ms)
+  expect gauge(tab, "Water") == "9.50 m" and tab.bounding_box(css(".screen")).y == 0.0
 }
