@@ -12,7 +12,7 @@ test "the page opens on the first ship" {
   set_time_limit(300s)
   tab = open_game()
   expect tab.is_visible(role(:img, "The Morning Puffin in the dock, seen from the side"))
-  expect tab.is_disabled("Previous ship")
+  expect tab.is_disabled("Previous ship") and tab.address() == "/"
 }
 
 test "the arrows bring in another ship with a full dock, and the address names her" {

@@ -55,6 +55,14 @@ fn linked_ship() -> ShipNumber? { ShipNumber.of(try router.query("ship")?.to_int
 // A full dock is too deep for any landing to be in view.
 fn first_advice() -> Advice { Advice(@current, @chart, none) }
 
+// After a reload, the router keeps scrolling to where the page was left. A link to the page's own
+// address stops that, and adds nothing to the history.
+task open_at_the_top {
+  here = router.with_current_query("?")
+  router.replace(here)
+  router.push(here)
+}
+
 // Back and Forward can change the address without loading the page again.
 task follow_the_address {
   restart on router.url
@@ -80,6 +88,16 @@ pub fn start_over() {
   @footprints.clear()
   @revealed = 0.0
   Window.focus("pump")
+  show_the_top()
+}
+
+// After Back or Forward, the router then scrolls the page itself. So it's done again a frame later.
+action show_the_top() {
+  restart if running
+
+  Window.scroll("html", 0, 0)
+  _ = await Window.next_frame()
+  Window.scroll("html", 0, 0)
 }
 
 task run_frames {
