@@ -1,6 +1,6 @@
 import random
 import test_tabs { BrowserTab, css, wait }
-import ./player { flood_for, gauge, open_game, pump_for }
+import ./player { drain, flood_for, gauge, number_in, open_game, pump_for }
 import ./rules/docking { Docking }
 import ./rules/fleet { Ship, ShipNumber, fleet_size }
 import ./words
@@ -73,4 +73,40 @@ test "the docking stands still while the tab is hidden, however briefly" {
   // Half a swing after she came in 2.2 m ahead, she's as far astern.
   wait(1500ms)
   expect gauge(tab, "Position") == "2.20 m astern"
+}
+
+test "ship 84's lamp foretells no crush at 75 frames a second, and she earns her two stars" {
+  set_time_limit(300s)
+  tab = open_game("/?ship=84")
+  tab.key_down("space")
+  wait(6s)
+  tab.set_frame_rate(75)
+  var said = Set<Text>()
+  while tab.is_visible("Above the blocks") {
+    said.add(tab.texts(css(".advice")).join(""))
+    wait(13ms)
+  }
+
+  expect said.has("Hold now for a safe landing")
+    and not said.keys().any(it => it.starts_with("Holding now") or it.contains("textbook"))
+  tab.set_frame_rate(10)
+  tab.key_up("space")
+  drain(tab)
+  expect tab.is_visible("Safely down") and number_in(gauge(tab, "Landed")).is_near(0.51, 0.05)
+}
+
+test "she moves in every frame, even with two frames to a step" {
+  set_time_limit(300s)
+  tab = open_game()
+  wait(700ms)
+  tab.set_frame_rate(250)
+  wait(100ms)
+
+  // She's going 3.3 m a second, which is 13 mm a frame.
+  places = List.filled_by(20, _ => {
+    wait(4ms)
+    number_in(gauge(tab, "Position"))
+  })
+
+  expect List.filled_by(19, i => places[i] - places[i + 1]).all(it => 0.005 < it < 0.025)
 }

@@ -126,6 +126,24 @@ test "she's drawn moving evenly, though a frame isn't a whole number of steps" {
   }
 }
 
+// This is how much of a block's corner she could cut unnoticed.
+test "near the blocks, a step takes a fitting under 7 cm along and under 15 mm up or down" (
+  number: ShipNumber,
+  tenths: u8,
+) {
+  set_time_limit(120s)
+  var docking = stirred_up(number, 6500 * millimeter, Int(tenths) % 60)
+  while docking.touch is none {
+    from = docking.pose()
+    docking.advance(step_seconds, true)
+    to = balance.floating_pose(docking.ship.berth.hull, docking.offset(), docking.surface())
+    expect (to.offset - from.offset).abs() < 70 * millimeter
+    expect docking.ship.berth.hull.fittings.all(
+      it => (to.baseline(it.at) - from.baseline(it.at)).abs() < 15 * millimeter
+    )
+  }
+}
+
 test "the same holds give the very same docking, however they're cut into frames" (
   number: ShipNumber,
   seed: u32,
