@@ -20,10 +20,21 @@ end. Its dotted line is where she'll go if you hold the pump. Once one end touch
 Pump the dock dry to see what every block carries.
 
 The lamp is green for a burst that calms her, and for a hold that the dotted line shows ending in a
-textbook landing. It allows for a player who's a quarter of a second late. So it says that she's low
-before a burst could leave her where she'd swing into a block, and it isn't green for a hold that
-could crush a fitting if it began late. Once you take up its promise, it stays green while you hold.
-A late hold can still cost stars, and on later ships the lamp may leave her afloat for you to land.
+textbook landing. It's blue for a safe one. It allows for a player who's a quarter of a second late. So
+it says that she's low before a burst could leave her where she'd swing into a block. And where a late
+hold could crush a fitting, it says so in place of offering a landing, or of "no more harm". Once you
+take up its promise, it stays green while you hold, and a safe landing stays named. A late hold can
+still cost stars, and on later ships the lamp may leave her afloat for you to land.
+
+If she's afloat with the pump let go, and a fitting would meet a block within 5 s if you held nothing,
+the lamp is red and says "Flood now, or she'll swing into a block". With the reserve spent, it says
+"She's about to swing into a block". That shows while the valve is held too, after any damage, and
+gives way only to a textbook or a safe landing.
+
+The same presses at the same moments give the same docking at any frame rate. While you keep the pump
+held, the dotted line ends in one place once it has reached the ground, and she lands there.
+
+However a docking starts, it starts with the top of the page in view.
 
 | Stars | Verdict |
 |-|-|
@@ -70,6 +81,8 @@ in the dock, so use Enter to press another button.
 If the saved logbook is damaged, every entry that can be read is kept. The logbook says that some or
 all of it couldn't be read, until the next result is saved.
 
+While the tab is hidden, the docking stands still.
+
 While the help or the logbook is open, the docking stands still and is silent. It goes on from that
 moment when the dialog closes, with the pump and the valve let go. Going Back to another ship closes
 the dialog.
@@ -97,9 +110,10 @@ or how their answers look on the screen. Those are only tested.
   the floor. Anywhere in her leeway, she has a block under her keel on each side of her weight.
 - **Landing near the mark crushes no fitting.** No block is laid within a ship's leeway of a fitting,
   and the leeway is at least half a meter.
-- **No touch is missed or made up.** After each small step of time, she's afloat only if no block
+- **No touch is missed at a step, or made up.** After each step of 1/120 s, she's afloat only if no block
   touches her, and every fitting that's on a block is crushed. She grounds only where the water has
-  carried her into a block, and a fitting is crushed only by meeting one.
+  carried her into a block, and a fitting is crushed only by meeting one. A slight graze between two
+  steps can go unnoticed, as the limits below say.
 - **Flooding mends nothing.** A crushed fitting stays crushed and leaves no stars. A block that has
   been shown crushed stays crushed and leaves one at most.
 - **The water rises only by the valve,** by at most 3.00 m in all in a docking, and never above 9.50 m.
@@ -113,6 +127,12 @@ or how their answers look on the screen. Those are only tested.
   never green while the valve is held, and offers no textbook or safe landing once anything is crushed.
   Aground, it gives the verdict that she'd get if the dock were dry at that moment. That the dotted line
   and the lamp come true is only tested.
+- **The lamp offers no landing that fails its trial of a late hold,** unless you're already holding for
+  one. A safe landing that you've taken up is named for as long as the dotted line shows it. That the
+  trial finds every late hold that would crush a fitting is only tested.
+- **The lamp is never green when it warns.** It warns just if she's afloat, the pump is let go, its look
+  ahead finds a fitting on a block, and it isn't offering a textbook or a safe landing. It says to flood
+  just if there's a reserve. That the look ahead is right is only tested.
 - **Each block is in the table or on the line of clear blocks, and never in both.** One that's crushed,
   or carries any weight, has one row, with its own number, place, state and load. Its strain is over
   80%, or over 100%, just if its load is. The exact percentage is only tested. The line has the numbers
@@ -128,11 +148,20 @@ or how their answers look on the screen. Those are only tested.
 
 These are only tested.
 
+- **If you keep the pump held, she lands where the dotted line said, at any frame rate.** Random ships
+  are landed with frames of uneven length, and random holds give the very same docking however they're
+  cut into frames. The page is played at 2 to 144 frames a second, with presses between frames, and
+  she's drawn moving evenly at up to 250.
+- **A landing that the lamp offers crushes no fitting, even a quarter of a second late.** That's tried
+  on random ships near their blocks, whole or damaged, and lifted or not.
+- **The lamp warns just if a fitting would meet a block within 5 s,** but for the two landings that it
+  gives way to. Random ships are really left alone for that long.
 - **Following the green lamp, up to a quarter of a second late, never crushes a fitting.** A follower
   pumps just while it's green, and holds to the end once it promises a textbook landing. The tests
   follow it on all 500 ships, and from random starts, and slow/followers.stet does so for longer and
-  with more delays. On ships 1 to 6 a follower gets two stars or three. With more than 7 m of water,
-  the lamp is green just while she's going ahead.
+  with more delays. That promise doesn't cover a ship that has been lifted, which may need more
+  flooding, as the warning says. On ships 1 to 6, a follower who begins with a full dock gets two stars
+  or three. With more than 7 m of water, the lamp is green just while she's going ahead.
 - **Nothing happens to a ship while a dialog is open.** Each is opened at five stages of a docking, and
   the logbook with the valve held.
 - **She never jumps as she lifts,** and nor does the water or the sight's dot. Random ships are lifted
@@ -157,10 +186,15 @@ These are only tested.
 - Each fitting makes one crunch as it's crushed, and so do the blocks that give way in a frame. Nothing
   crunches twice, each touch thuds, and water is seen and heard just while it comes in. The tests hear
   which tones are asked for and when, and not how a browser plays them.
-- That her name, the gauges and the controls all show, in windows of 11 sizes. A phone that's held
+- That her name, the gauges and the controls all show, in windows of 12 sizes. A phone that's held
   sideways has her name and the gauges under the picture. Both buttons, the reserve, the lamp and the
-  sight show without scrolling in 35 sizes, down to 320 by 568, and the buttons don't move as the
-  words change.
+  sight show without scrolling in 36 sizes, down to 320 by 568 and 568 by 320, and the buttons don't
+  move as the words change.
+- That the toolbar and the table fit the window's width, and the toolbar stays off the sight, at 25
+  widths from 320 pixels, with a finger and with a mouse. On four small touch screens, a finger on any
+  corner of the sight pumps.
+- That a docking starts at the top of the page, after a button, a key, the logbook, a link, Back,
+  Forward or a reload.
 - That the dry dock's flags and labels stay on the picture, in windows from 320 pixels wide.
 - That neighboring loads, and the sight's labels, stay apart. In a small picture the loads are squeezed,
   and the sight labels every other meter. The logbook gives a landing just as the gauge did.
@@ -180,7 +214,18 @@ The brief left some things open, and they were decided like this.
 - A fitting that strikes a block as she pivots is crushed, even if she settles with it lifted clear.
 - The keel is judged over a block's middle. So a block that's reported clear can have a corner some
   5 cm inside it.
-- A crushed fitting keeps its size, so it can meet a block again and hold her there.
+- Touches are looked for 120 times a second. Between two looks, a fitting can cut a block's corner
+  unnoticed, by under 7 cm along the dock and 15 mm in height. Ship 84 does, if she's pumped dry at once.
+  The dotted line and the lamp take the same steps, so they overlook just the same grazes.
+- A press counts from the step in which it was made. If a busy browser reports it only after a later
+  frame, it counts from that frame. A gap of over a second between frames counts as one second.
+- Lateness is counted from the frame in which the lamp makes its offer. Under four frames a second,
+  an offer can lapse before the next frame shows that.
+- A press comes a little after the frame that it answers, and that can move the dotted line off a safe
+  landing at the very edge of the blue. The lamp then tells what the line shows.
+- The warning is for a fitting that would really meet a block, and not for a near miss.
+- A crushed fitting keeps its size, so it can meet a block again and hold her there. The lamp warns of
+  that too.
 - A pump that's going when the valve is pressed takes its usual moment to run down, and starts again
   if it's still held when the valve is let go. The lamp allows for that water in judging the reserve,
   and may say that she can't be lifted when there'd be under 4 mm to spare.
@@ -188,13 +233,15 @@ The brief left some things open, and they were decided like this.
   and says in gray that a good landing "would do no more harm".
 - The pump and the valve have to be held, and a click doesn't turn either on. Voice control and some
   screen readers can't hold them.
+- The toolbar's buttons are narrower than a finger's usual 44 pixels where there's no room for that. On
+  a phone that's held sideways and is under 720 pixels wide, the title is left out to make room.
 - The logbook is saved as one value, so two windows that go dry within about 5 ms may lose one result.
 
 ## The code
 
 site/src/rules has the rules, with no vars or views. Start at survey.stet for the verdict, and at
 docking.stet for the play, with the valve's tests in flooding.tests. lamp.stet has the lamp, and
-follower.tests its tests. standing.stet says what it means for a ship to stand on her blocks.
+follower.tests and ../warning.tests its tests. standing.stet says what it means for a ship to stand on her blocks.
 site/src/picture draws on the canvases, and the rest of site/src is the page's state and views.
 
 It uses Stet's look, data tables, dialogs, shortcuts, tooltips and icons. Space and F don't go

@@ -3,9 +3,9 @@
 import ./balance
 import ./docking { Docking, step_seconds, steps_per_second }
 import ./landings { Landing }
+import ./slosh
 import ./survey { Verdict }
 import ./units { Length, from_meters, millimeter }
-import ./slosh
 
 // A player may be a quarter of a second late in letting go, and a frame may take another tenth.
 const longest_overrun = 0.35
