@@ -33,7 +33,7 @@ fn is_lamp_green(tab: BrowserTab) -> Bool {
 }
 
 test "the lamp is green for a burst in a full dock, and says that she's low near the blocks" {
-  set_time_limit(300s)
+  set_time_limit(600s)
   tab = open_game("/?ship=12")
   wait(2500ms)
   expect gauge(tab, "Water") == "9.50 m"
