@@ -235,6 +235,10 @@ The brief left some things open, and they were decided like this.
   screen readers can't hold them.
 - The toolbar's buttons are narrower than a finger's usual 44 pixels where there's no room for that. On
   a phone that's held sideways and is under 720 pixels wide, the title is left out to make room.
+- F doesn't flood on a Russian keyboard layout.
+- The strip of the dock's picture behind the title and the toolbar doesn't pump.
+- A finger's first hold is silent, and so is a hold during which M turns on sound that was off as the
+  page loaded.
 - The logbook is saved as one value, so two windows that go dry within about 5 ms may lose one result.
 
 ## The code
