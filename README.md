@@ -245,7 +245,7 @@ The brief left some things open, and they were decided like this.
 
 site/src/rules has the rules, with no vars or views. Start at survey.stet for the verdict, and at
 docking.stet for the play, with the valve's tests in flooding.tests. lamp.stet has the lamp, and
-follower.tests and ../warning.tests its tests. standing.stet says what it means for a ship to stand on her blocks.
+lamp.tests its tests. standing.stet says what it means for a ship to stand on her blocks.
 site/src/picture draws on the canvases, and the rest of site/src is the page's state and views.
 
 It uses Stet's look, data tables, dialogs, shortcuts, tooltips and icons. Space and F don't go

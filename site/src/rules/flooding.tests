@@ -3,8 +3,6 @@ import random
 import ./docking { Docking, step_seconds }
 import ./contact
 import ./fleet { Ship, ShipNumber }
-import ./follower { glance }
-import ./lamp { Advice }
 import ./landings
 import ./samples { Move, after, make_moves }
 import ./survey { Reading }
@@ -247,65 +245,4 @@ test "however it's played, the verdict has all that was ever shown crushed, and 
   // Damage caps the stars of the place where she lies, and flooding costs none.
   cap = if fittings.size > 0 { 0 } else if blocks.size > 0 { 1 } else { 3 }
   expect outcome.verdict.stars == min(cap, run.ship.survey_at(run.offset()).verdict.stars)
-}
-
-test "aground, the lamp foretells what pumping dry and flooding would really do" (
-  number: ShipNumber,
-  seed: u32,
-) {
-  set_time_limit(120s)
-  var rng = random.new(seed)
-  var run = after(Docking(Ship(number)), [:pump(20), :wait(rng.below(40)), :flood(rng.below(15))])
-  while run.touch is none { run.advance(0.1, true) }
-
-  // She's pumped to about the limit of the reserve, and the pump may still be going.
-  limit = landings.landing_at(run.ship, run.offset()).level - run.reserve
-  stop = limit + (rng.below(400) - 100) * millimeter
-  while run.level > stop { run.advance(0.05, true) }
-  run.advance(0.1 * F64(rng.below(4)), false)
-  :aground(verdict, can_lift) = glance(run, []) else panic("she's afloat")
-
-  var dry = copy run, flooded = copy run
-  while not dry.is_dry() { dry.advance(0.5, true) }
-  while flooded.reserve > 0 and flooded.touch is not none {
-    flooded.advance(step_seconds, false, is_flooding: true)
-  }
-
-  expect dry.outcome()?.verdict == verdict
-
-  // It reckons the pump's running down to within 4 mm, and on the safe side.
-  is_close = run.flow > 0.0 and flooded.reserve < 4 * millimeter
-  has_lifted = flooded.touch is none
-  expect can_lift == has_lifted or (has_lifted and is_close)
-}
-
-test "holding the valve ends a promise, which then has to be made afresh" {
-  run = after(Docking(Ship(1)), [:wait(18), :pump(90), :wait(10), :flood(20)])
-  chart = landings.chart(run.ship)
-  promise = glance(run, chart)
-  expect promise == :lands(:textbook) and promise.next(run, chart, :safe, true) == :keep_holding
-
-  ended = promise.next(run, chart, :textbook, true, is_flooding: true)
-  expect not ended.is_green() and ended.next(run, chart, :safe, true) == :lands(:safe)
-}
-
-test "after she lifts, a promise of a textbook landing is one that's kept" (
-  number: ShipNumber,
-  seed: u32,
-) {
-  set_time_limit(120s)
-  var run = Docking(Ship(number)), rng = random.new(seed)
-  chart = landings.chart(run.ship)
-  run.advance(F64(rng.below(40)) / 10.0, false)
-  while run.touch is none { run.advance(0.1, true) }
-  run = after(run, [:pump(rng.below(15)), :flood(20 + rng.below(20))])
-  for _ in 0..60 {
-    if glance(run, chart) == :lands(:textbook) {
-      while not run.is_dry() { run.advance(0.1, true) }
-      expect run.outcome()?.verdict == :textbook
-      return
-    }
-
-    run.advance(0.1, false)
-  }
 }
