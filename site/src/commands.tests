@@ -1,13 +1,8 @@
-import test_tabs { BrowserTab, becomes_true, css, role, wait }
-import ./player { Ear, drain, gauge, is_aground, number_in, open_game, pump_for, water }
+import test_tabs { becomes_true, role, wait }
+import ./player { Ear, drain, gauge, is_aground, number_in, open_game, pump_for, readouts, water }
 import ./speaker { Speaker }
 
 with test_tabs, Speaker = Ear {}
-
-// The ship's name, her gauges, what the status and the lamp say, and any buttons that are waiting.
-fn readouts(tab: BrowserTab) -> List<Text> {
-  tab.texts(css(".panel hgroup h2, .gauges dd, .controls p, .choices :disabled"))
-}
 
 test "a low ship comes to no harm while the player reads the help or the logbook" {
   set_time_limit(300s)

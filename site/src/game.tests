@@ -1,15 +1,13 @@
 import random
-import test_tabs { BrowserTab, css, wait }
-import ./player { drain, flood_for, gauge, number_in, open_game, pump_for }
+import test_tabs { wait }
+import ./player { drain, flood_for, gauge, lamp_words, number_in, open_game, pump_for, readouts }
 import ./rules/docking { Docking }
 import ./rules/fleet { Ship, ShipNumber, fleet_size }
 import ./words
 
 with test_tabs
 
-// How the docking has gone, which no longer changes once she's aground and the pump has stopped.
-fn readouts(tab: BrowserTab) -> List<Text> { tab.texts(css(".gauges dd, #reserve, .controls p")) }
-
+// The readouts no longer change once she's aground and the pump has stopped.
 fn after_two_bursts(frame_rate: Int) -> List<Text> {
   tab = open_game("/?ship=3", frame_rate: frame_rate)
   wait(1s)
@@ -83,7 +81,7 @@ test "ship 84's lamp foretells no crush at 75 frames a second, and she earns her
   tab.set_frame_rate(75)
   var said = Set<Text>()
   while tab.is_visible("Above the blocks") {
-    said.add(tab.texts(css(".advice")).join(""))
+    said.add(lamp_words(tab))
     wait(13ms)
   }
 

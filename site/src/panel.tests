@@ -1,6 +1,7 @@
 import test_tabs { BrowserTab, becomes_true, css, role, wait }
 import ./player {
-  calm_first_ship, drain, flood_for, gauge, is_aground, number_in, open_game, pump_for,
+  calm_first_ship, drain, flood_for, gauge, is_aground, lamp_words, meters_ahead, number_in,
+  open_game, pump_for,
 }
 
 with test_tabs
@@ -117,8 +118,6 @@ test "the gauge doesn't say that the dock is dry while there's water to pump" {
 
 const flood_now = "Flood now, or she'll swing into a block"
 
-fn lamp_words(tab: BrowserTab) -> Text { tab.texts(css(".advice")).join("") }
-
 // She's grounded unharmed, and the valve has then been held for 1.2 s. It's still held.
 fn lift_third_ship() -> BrowserTab {
   tab = open_game("/?ship=3")
@@ -141,8 +140,7 @@ test "a ship that's barely lifted is warned of the block that she'll swing into"
   expect lamp_words(tab) == flood_now and not is_lamp_green(tab)
   wait(1900ms)
   expect tab.has_text(role(:status), "Her rudder is on block 2")
-  expect gauge(tab, "Position").ends_with("astern")
-    and number_in(gauge(tab, "Position")).is_near(1.37, 0.05)
+  expect meters_ahead(gauge(tab, "Position")).is_near(-1.37, 0.05)
 }
 
 test "a ship that has never touched is warned too, until flooding has saved her" {
@@ -190,11 +188,7 @@ test "flooding ends the warning, and a safe landing that's taken up is named unt
 
   tab.key_up("space")
   drain(tab)
-  expect tab.is_visible("Safely down") and is_landed_ahead(tab, 0.42)
-}
-
-fn is_landed_ahead(tab: BrowserTab, meters: F64) -> Bool {
-  gauge(tab, "Landed").ends_with("ahead") and number_in(gauge(tab, "Landed")).is_near(meters, 0.05)
+  expect tab.is_visible("Safely down") and meters_ahead(gauge(tab, "Landed")).is_near(0.42, 0.05)
 }
 
 test "a safe landing isn't offered when being 0.2 s late for it would crush her rudder" {
@@ -208,5 +202,5 @@ test "a safe landing isn't offered when being 0.2 s late for it would crush her 
   if is_late { wait(200ms) }
   drain(tab)
   expect tab.is_visible(if is_late { "Crushed rudder" } else { "Safely down" })
-  expect is_landed_ahead(tab, if is_late { 1.52 } else { 0.75 })
+  expect meters_ahead(gauge(tab, "Landed")).is_near(if is_late { 1.52 } else { 0.75 }, 0.05)
 }

@@ -1,5 +1,5 @@
-// What the page's tests do as a player.
-import test_tabs { BrowserTab, becomes_true, css, open_blank_tab, wait }
+// What the page's tests do as a player, and how they read the page.
+import test_tabs { BrowserTab, TestColor, becomes_true, css, open_blank_tab, wait }
 import ./speaker { Speaker, Tone }
 
 // A test that uses this hears the game through `Speaker.play.calls`.
@@ -47,6 +47,18 @@ pub fn number_in(text: Str) -> F64 {
   text.cut(' ').0.to_float() else panic("there's no number in {text}")
 }
 
+// A place such as "1.94 m astern", which is -1.94.
+pub fn meters_ahead(place: Str) -> F64 {
+  number_in(place) * if place.ends_with("astern") { -1.0 } else { 1.0 }
+}
+
+// The ship's name, the gauges, the reserve, the status, the lamp, and any buttons that are waiting.
+pub fn readouts(tab: BrowserTab) -> List<Text> {
+  tab.texts(css(".panel hgroup h2, .gauges dd, #reserve, .controls p, .choices :disabled"))
+}
+
+pub fn lamp_words(tab: BrowserTab) -> Text { tab.texts(css(".advice")).join("") }
+
 pub fn is_pumping(tab: BrowserTab) -> Bool {
   wait(500ms)
   before = gauge(tab, "Water")
@@ -57,10 +69,29 @@ pub fn is_pumping(tab: BrowserTab) -> Bool {
 // The lamp speaks of pumping dry just while she's aground.
 pub fn is_aground(tab: BrowserTab) -> Bool { tab.has_text(css(".advice"), "Pumping dry would") }
 
-// The color of a canvas at a point in pixels from its top left corner, as in "#4be39a".
+// A color as the page's code writes it, such as "#4be39a".
+pub fn hex(color: TestColor) -> Text { "#{color.r.hex(2)}{color.g.hex(2)}{color.b.hex(2)}" }
+
+// The color of a canvas at a point in pixels from its top left corner.
 pub fn color_of(tab: BrowserTab, canvas: Str, x: F64, y: F64) -> Text {
-  color = tab.color_at(css(canvas), x, y)
-  "#{color.r.hex(2)}{color.g.hex(2)}{color.b.hex(2)}"
+  hex(tab.color_at(css(canvas), x, y))
+}
+
+// At this size the picture has 20 pixels to a meter, and its floor is 100 pixels from the bottom.
+pub fn open_to_scale(address: Str = "/") -> BrowserTab {
+  tab = open_game(address)
+  tab.resize(1400, 900)
+  tab
+}
+
+// The pixel that's this many meters ahead of the mark and above the floor, after `open_to_scale`.
+pub fn scene_point(tab: BrowserTab, ahead: F64, up: F64) -> (F64, F64) {
+  (700.0 + 20.0 * ahead, tab.bounding_box(css("#scene")).height - 100.0 - 20.0 * up)
+}
+
+pub fn scene_color(tab: BrowserTab, ahead: F64, up: F64) -> TestColor {
+  (x, y) = scene_point(tab, ahead, up)
+  tab.color_at(css("#scene"), x, y)
 }
 
 // Three bursts against the first ship's swing, after which the lamp promises a textbook landing.

@@ -1,7 +1,8 @@
 import test_tabs { BrowserTab, becomes_true, css, role, wait }
 import ./player {
-  calm_first_ship, color_of, crush_first_rudder, drain, drop_first_ship_late, flood_for, gauge,
-  is_aground, is_pumping, number_in, open_game, pump_for,
+  calm_first_ship, color_of, crush_first_rudder, drain, drop_first_ship_late, flood_for, gauge, hex,
+  is_aground, is_pumping, meters_ahead, number_in, open_game, open_to_scale, pump_for, scene_color,
+  scene_point,
 }
 
 import ./picture/camera { Camera }
@@ -14,9 +15,7 @@ fn column(tab: BrowserTab, number: Int) -> List<Text> {
   tab.texts(css("#blocks tbody tr > :nth-child({number})"))
 }
 
-fn places(tab: BrowserTab) -> List<F64> {
-  column(tab, 2).map(text => number_in(text) * if text.ends_with("astern") { -1.0 } else { 1.0 })
-}
+fn places(tab: BrowserTab) -> List<F64> { column(tab, 2).map(meters_ahead) }
 
 fn numbers(tab: BrowserTab) -> List<Int> { column(tab, 1).map(whole_number) }
 
@@ -70,8 +69,7 @@ fn expect_table_to_hold_her_up(tab: BrowserTab) {
     moment += load * at[i]
   }
 
-  landed = gauge(tab, "Landed")
-  offset = number_in(landed) * if landed.ends_with("astern") { -1.0 } else { 1.0 }
+  offset = meters_ahead(gauge(tab, "Landed"))
   expect loads.sum().is_near(365.0, 0.6) and (moment / 365.0).is_near(offset - 0.88, 0.08)
   expect tab.is_visible(
     "Together they carry 365.0\u{a0}t. Each is rated for 36.0\u{a0}t, which is a strain of 100%."
@@ -183,16 +181,14 @@ test "a load that's only just over nothing, or over the rating, doesn't read as 
 
 test "the bar under each block is as long as its load, and is red just if it's crushed" {
   set_time_limit(300s)
-  tab = open_game()
-  tab.resize(1400, 900)
+  tab = open_to_scale()
   crush_first_rudder(tab)
 
-  // There are 20 pixels to a meter. The bars start 94 pixels from the bottom, and the longest
-  // is 74.
-  top = tab.bounding_box(css("#scene")).height - 94.0
+  // The bars start 0.3 m under the floor, and the longest is 74 pixels.
   heaviest = number_in(gauge(tab, "Heaviest load"))
   for block in reported(tab, 1) {
-    (x, end) = (700.0 + 20.0 * block.place + 8.8, top + 74.0 * block.load / heaviest)
+    (x, top) = scene_point(tab, block.place + 0.44, -0.3)
+    end = top + 74.0 * block.load / heaviest
     expect color_of(tab, "#scene", x, end + 4.5) == "#141d27"
     if block.load < 2.0 { continue }
     expected = if block.state == "crushed" {
@@ -209,16 +205,16 @@ test "the bar under each block is as long as its load, and is red just if it's c
 
 // Holding the pump from the start lands the twelfth ship 3.41 m astern, on all three fittings.
 fn wreck_twelfth_ship() -> BrowserTab {
-  tab = open_game("/?ship=12")
-  tab.resize(1400, 900)
+  tab = open_to_scale("/?ship=12")
   drain(tab)
   expect gauge(tab, "Landed") == "3.41 m astern"
   tab
 }
 
-// How many pixels wide the writing is that's centered on a point, and that has a plain ground for
-// `reach` pixels to each side.
-fn ink_width(tab: BrowserTab, x: F64, y: F64, reach: Int) -> Int {
+// How many pixels wide the writing is that's centered on a place in the dock, and that has a plain
+// ground for `reach` pixels to each side.
+fn ink_width(tab: BrowserTab, ahead: F64, up: F64, reach: Int) -> Int {
+  (x, y) = scene_point(tab, ahead, up)
   ground = tab.color_at(css("#scene"), x - F64(reach), y)
   inked = List
     .filled_by(2 * reach + 1, i => i - reach)
@@ -233,25 +229,26 @@ fn ink_width(tab: BrowserTab, x: F64, y: F64, reach: Int) -> Int {
 test "the picture agrees with the table about each block's state, number and figure" {
   set_time_limit(300s)
   tab = wreck_twelfth_ship()
-  floor = tab.bounding_box(css("#scene")).height - 100.0
   blocks = reported(tab, 12)
-  xs = blocks.map(it => 700.0 + 20.0 * it.place)
+  at = blocks.map(it => it.place)
   for (number, state, cap) in [
     (5, "crushed", "#f0503c"), (6, "loaded", "#f4c774"), (15, "clear", "#a88a60"),
   ] {
     expect blocks[number - 1].state == state
-    expect color_of(tab, "#scene", xs[number - 1] - 6.0, floor - 25.5) == cap
+    expect hex(scene_color(tab, at[number - 1] - 0.3, 1.275)) == cap
   }
 
   // A test can't read a canvas's writing, but it can tell one digit from two, and two from three.
   // The tenth block is the first whose number has two.
-  (nine, ten) = (ink_width(tab, xs[8], floor - 10.0, 8), ink_width(tab, xs[9], floor - 10.0, 8))
+  (nine, ten) = (ink_width(tab, at[8], 0.5, 8), ink_width(tab, at[9], 0.5, 8))
   expect nine > 0 and 2 * ten > 3 * nine
 
   loads = blocks.map(it => it.load)
   expect (loads[8], loads[9], loads[12]) == (0.0, 10.9, 110.6)
+
+  // A figure hangs under its bar, and the longest bar is 3.7 m.
   widths =
-    [8, 9, 12].map(i => ink_width(tab, xs[i], floor + 15.0 + max(74.0 * loads[i] / 110.6, 1.5), 14))
+    [8, 9, 12].map(i => ink_width(tab, at[i], -0.75 - max(3.7 * loads[i] / 110.6, 0.075), 14))
   expect widths[0] > 0 and 2 * widths[1] > 3 * widths[0] and 4 * widths[2] > 5 * widths[1]
 }
 
@@ -261,11 +258,10 @@ test "each crushed fitting has a flag, which stands where that fitting is" {
   expect tab.is_visible("Crushed rudder, echo sounder and thruster")
 
   // Every flag's white pole passes 4.8 m above the floor.
-  y = tab.bounding_box(css("#scene")).height - 100.0 - 20.0 * 4.8
   for fitting in Ship(12).berth.hull.fittings {
-    x = 700.0 + 20.0 * (in_meters(fitting.at) - 3.41)
-    expect color_of(tab, "#scene", x, y) == "#ffffff"
-    expect color_of(tab, "#scene", x + 6.0, y) != "#ffffff"
+    ahead = in_meters(fitting.at) - 3.41
+    expect hex(scene_color(tab, ahead, 4.8)) == "#ffffff"
+    expect hex(scene_color(tab, ahead + 0.3, 4.8)) != "#ffffff"
   }
 }
 

@@ -1,7 +1,7 @@
-import test_tabs { BrowserTab, TestColor, becomes_true, css, wait }
+import test_tabs { BrowserTab, becomes_true, css, wait }
 import ./player {
-  calm_first_ship, color_of, drain, drop_first_ship_late, flood_for, gauge, is_aground, number_in,
-  open_game, pump_for,
+  calm_first_ship, color_of, drain, drop_first_ship_late, flood_for, gauge, is_aground,
+  meters_ahead, number_in, open_game, open_to_scale, pump_for, scene_color,
 }
 import ./rules/fleet { Ship }
 import ./rules/units { in_meters }
@@ -9,12 +9,12 @@ import ./rules/units { in_meters }
 with test_tabs
 
 // The sight shows 3.8 m to each side of the mark.
-fn sight_x(tab: BrowserTab, meters_ahead: F64) -> F64 {
-  tab.bounding_box(css("#sight")).width / 2.0 * (1.0 + meters_ahead / 3.8)
+fn sight_x(tab: BrowserTab, ahead: F64) -> F64 {
+  tab.bounding_box(css("#sight")).width / 2.0 * (1.0 + ahead / 3.8)
 }
 
-fn sight_column(tab: BrowserTab, meters_ahead: F64, from: Int, to: Int) -> List<Text> {
-  x = sight_x(tab, meters_ahead)
+fn sight_column(tab: BrowserTab, ahead: F64, from: Int, to: Int) -> List<Text> {
+  x = sight_x(tab, ahead)
   List.filled_by((to - from) / 2, i => color_of(tab, "#sight", x, F64(from + 2 * i)))
 }
 
@@ -33,10 +33,10 @@ test "the sight's ground is green at the mark, and red beyond the first ship's 1
   tab = open_game()
   wait(200ms)
   bottom = tab.bounding_box(css("#sight")).height.to_int_clamped(0, 1000) - 20
-  for (meters_ahead, color) in [
+  for (ahead, color) in [
     (0.1, "#4be39a"), (-0.5, "#5db6e8"), (-1.4, "#f5b23d"), (-1.6, "#f0594a"), (1.6, "#f0594a"),
   ] {
-    expect sight_column(tab, meters_ahead, bottom - 40, bottom).has(color)
+    expect sight_column(tab, ahead, bottom - 40, bottom).has(color)
   }
 }
 
@@ -109,16 +109,9 @@ test "the sight's labels are clear of each other however narrow it is, and howev
   }
 }
 
-// At this size there are 20 pixels to a meter, and the floor is 100 pixels from the bottom.
-fn scene_color(tab: BrowserTab, meters_ahead: F64, meters_up: F64) -> TestColor {
-  floor = tab.bounding_box(css("#scene")).height - 100.0
-  tab.color_at(css("#scene"), 700.0 + 20.0 * meters_ahead, floor - 20.0 * meters_up)
-}
-
 test "the picture shows the water and the ship where the gauges say that they are" {
   set_time_limit(300s)
-  tab = open_game()
-  tab.resize(1400, 900)
+  tab = open_to_scale()
   wait(200ms)
   pump_for(tab, 5s)
   wait(1s)
@@ -129,16 +122,14 @@ test "the picture shows the water and the ship where the gauges say that they ar
   expect above.b < above.r and below.b > below.r + 50
 
   // Her blue side has a white line amidships.
-  position = gauge(tab, "Position")
-  ahead = number_in(position) * if position.ends_with("astern") { -1.0 } else { 1.0 }
+  ahead = meters_ahead(gauge(tab, "Position"))
   expect ahead.abs() > 0.5 and scene_color(tab, ahead, level + 0.8).r > 200
   expect scene_color(tab, ahead + 0.5, level + 0.8).r < 60
 }
 
 test "the bracket under the floor spans the gap that was left for the rudder" {
   set_time_limit(300s)
-  tab = open_game()
-  tab.resize(1400, 900)
+  tab = open_to_scale()
   wait(200ms)
 
   // The rudder is 1.6 m wide and 14.72 m aft, and has 1.5 m of leeway on each side. The bracket is
@@ -149,8 +140,7 @@ test "the bracket under the floor spans the gap that was left for the rudder" {
 
 test "every block is drawn clear while she's afloat, and the first that she touches is ringed" {
   set_time_limit(300s)
-  tab = open_game()
-  tab.resize(1400, 900)
+  tab = open_to_scale()
   wait(200ms)
 
   // The first block is out of her reach, so the rest have to look as it does through the water.
@@ -171,8 +161,7 @@ test "every block is drawn clear while she's afloat, and the first that she touc
 
 test "a ship that's down by the stern is drawn that way" {
   set_time_limit(300s)
-  tab = open_game()
-  tab.resize(1400, 900)
+  tab = open_to_scale()
   wait(200ms)
 
   // She's about 2 m ahead, and her keel is 7 m up amidships. Her bottom is red, and the water
@@ -195,8 +184,7 @@ test "the sight's ground changes with the ship" {
 
 test "the rudder is drawn crushed just if it was" {
   set_time_limit(300s)
-  tab = open_game()
-  tab.resize(1400, 900)
+  tab = open_to_scale()
   is_careful = each(true, false)
   if is_careful { calm_first_ship(tab) } else { wait(700ms) }
   drain(tab)
@@ -211,8 +199,7 @@ fn is_pouring(tab: BrowserTab) -> Bool { scene_color(tab, -26.2, 9.65).g > 190 }
 
 test "water is drawn pouring in just while it's coming in" {
   set_time_limit(300s)
-  tab = open_game()
-  tab.resize(1400, 900)
+  tab = open_to_scale()
   pump_for(tab, 6s)
   wait(500ms)
   expect not is_pouring(tab)
@@ -231,8 +218,7 @@ test "water is drawn pouring in just while it's coming in" {
 
 test "a crushed block is still drawn crushed once she's afloat" {
   set_time_limit(300s)
-  tab = open_game()
-  tab.resize(1400, 900)
+  tab = open_to_scale()
   drop_first_ship_late(tab, 11600ms)
   flood_for(tab, 6s)
   expect tab.is_visible("Above the blocks")
@@ -245,8 +231,7 @@ test "a crushed block is still drawn crushed once she's afloat" {
 
 test "a crushed rudder is still drawn crushed once she's afloat" {
   set_time_limit(300s)
-  tab = open_game()
-  tab.resize(1400, 900)
+  tab = open_to_scale()
   pump_for(tab, 8s)
   wait(1s)
   flood_for(tab, 800ms)

@@ -121,7 +121,7 @@ test clear_blocks {
   [1, 6, 16, 17, 19, 20, 21, 22, 23] => "Clear: blocks 1, 6, 16, 17 and 19–23."
 }
 
-// The ticket's rule, worked out for each number by looking at its neighbors.
+// Three or more in a run make a range. That's worked out here from each number's neighbors.
 fn plainly_listed(numbers: [Int]) -> Text {
   var text = ""
   for n in numbers {

@@ -1,28 +1,17 @@
 import random
 import ./fleet { ShipNumber }
-import ./samples { ragged_frames, stirred_up }
+import ./samples { Move, play_out, ragged_frames, stirred_up }
 
 const frame = 1.0 / 30.0
 
-// The player waits for one number of tenths of a second, and then pumps for another.
-data Burst { wait: u8, hold: u8 }
-
-// Makes these bursts, and then pumps until the dock is dry. `watch` sees every frame.
-fn play(number: ShipNumber, bursts: [Burst], watch: fn(Docking)) -> Docking {
-  var docking = Docking(Ship(number))
-  for burst in bursts[..min(bursts.size, 8)] {
-    (wait, hold) = (Int(burst.wait) % 60 * 3, Int(burst.hold) % 30 * 3)
-    for i in 0..wait + hold {
-      docking.advance(frame, i >= wait)
-      watch(docking)
-    }
+// Takes a wait and a burst from each pair, and then pumps dry. `watch` sees every frame.
+fn play(number: ShipNumber, bursts: [(u8, u8)], watch: fn(Docking)) -> Docking {
+  var docking = Docking(Ship(number)), moves = List<Move>()
+  for (wait, hold) in bursts[..min(bursts.size, 8)] {
+    moves.extend([:wait(wait % 60), :pump(hold % 30)])
   }
 
-  while not docking.is_dry() {
-    docking.advance(frame, true)
-    watch(docking)
-  }
-
+  play_out(edit docking, moves, (_, now, _) => watch(now))
   docking
 }
 
@@ -88,7 +77,7 @@ test "the water piles up at the end that she has been carried toward, and tilts 
 
 test "as she settles, the blocks take just the weight that the water no longer bears" (
   number: ShipNumber,
-  bursts: List<Burst>,
+  bursts: List<(u8, u8)>,
 ) {
   set_time_limit(120s)
   _ = play(number, bursts, docking => {
@@ -165,7 +154,7 @@ test "the same holds give the very same docking, however they're cut into frames
 
 test "however it's pumped, she's held just while she's on a block" (
   number: ShipNumber,
-  bursts: List<Burst>,
+  bursts: List<(u8, u8)>,
 ) {
   set_time_limit(120s)
   _ = play(number, bursts, docking => {
@@ -181,7 +170,7 @@ test "however it's pumped, she's held just while she's on a block" (
 
 test "every fitting that meets a block on the way down is in the verdict" (
   number: ShipNumber,
-  bursts: List<Burst>,
+  bursts: List<(u8, u8)>,
 ) {
   set_time_limit(120s)
   var struck = Set<Length>()
@@ -247,7 +236,7 @@ test "a block that's overloaded only while she settles is shown as loaded" {
 
 test "a block that's shown crushed on the way down is crushed in the verdict" (
   number: ShipNumber,
-  bursts: List<Burst>,
+  bursts: List<(u8, u8)>,
 ) {
   set_time_limit(120s)
   var shown = Set<Length>()

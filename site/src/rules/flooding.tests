@@ -4,7 +4,7 @@ import ./docking { Docking, step_seconds }
 import ./contact
 import ./fleet { Ship, ShipNumber }
 import ./landings
-import ./samples { Move, after, make_moves }
+import ./samples { Move, after, make_moves, play_out }
 import ./survey { Reading }
 import ./units { Length, from_meters, in_meters, millimeter }
 
@@ -167,13 +167,13 @@ fn bounce(number: ShipNumber, seed: u32, watch: fn(Docking, Docking, Bool)) -> D
   var run = Docking(Ship(number)), rng = random.new(seed)
   run.advance(F64(rng.below(40)) / 10.0, false)
   while run.touch is none { run.advance(0.1, true) }
+  var moves = List<Move>()
   for _ in 0..4 {
     flood: Move = if rng.below(2) == 0 { :flood(rng.below(30)) } else { :both(rng.below(30)) }
-    moves: List<Move> = [:pump(rng.below(20)), :wait(rng.below(4)), flood, :wait(rng.below(20))]
-    make_moves(edit run, moves, watch)
+    moves.extend([:pump(rng.below(20)), :wait(rng.below(4)), flood, :wait(rng.below(20))])
   }
 
-  while not run.is_dry() { make_moves(edit run, [:pump(1)], watch) }
+  play_out(edit run, moves, watch)
   run
 }
 

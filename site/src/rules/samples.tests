@@ -1,4 +1,5 @@
-// A ship with round numbers, for tests whose answers are worked out by hand.
+// What the rules' tests share: a sample ship, the moves that make up a play, uneven frames, and
+// dockings that are partway through.
 import random { Rng }
 import ./berth { Berth }
 import ./docking { Docking }
@@ -7,8 +8,8 @@ import ./hull { Fitting, Hull }
 import ./landings
 import ./units { Length, meter, millimeter, tonne }
 
-// Her keel runs from -12 m to 12 m. Her rudder is from -14.8 m to -13.2 m, and her sonar dome is
-// from 2.25 m to 3.75 m.
+// She has round numbers, for answers that are worked out by hand. Her keel runs from -12 m to 12 m.
+// Her rudder is from -14.8 m to -13.2 m, and her sonar dome is from 2.25 m to 3.75 m.
 pub fn sample_hull() -> Hull {
   Hull {
     length: 30 * meter,
@@ -23,16 +24,6 @@ pub fn sample_hull() -> Hull {
 }
 
 pub fn sample_berth() -> Berth { Berth(sample_hull(), meter) }
-
-// A ship whose player has pumped at all the wrong times until the water was down to `level`, and
-// has then waited. She's swinging as far as the mooring lines let her, which random bursts seldom
-// do.
-pub fn stirred_up(number: ShipNumber, level: Length, tenths_waited: Int) -> Docking {
-  var docking = Docking(Ship(number))
-  while docking.level > level { docking.advance(0.1, not docking.slosh.is_calmed_by_pump()) }
-  for _ in 0..tenths_waited { docking.advance(0.1, false) }
-  docking
-}
 
 // What a player does, and for how many tenths of a second.
 pub type Move = wait(Int) | pump(Int) | flood(Int) | both(Int)
@@ -56,6 +47,12 @@ pub fn make_moves(edit run: Docking, moves: [Move], watch: fn(Docking, Docking, 
   }
 }
 
+// Makes these moves, and then pumps until the dock is dry.
+pub fn play_out(edit run: Docking, moves: [Move], watch: fn(Docking, Docking, Bool)) {
+  make_moves(edit run, moves, watch)
+  while not run.is_dry() { make_moves(edit run, [:pump(1)], watch) }
+}
+
 pub fn after(start: Docking, moves: [Move]) -> Docking {
   var run = copy start
   make_moves(edit run, moves, (_, _, _) => {})
@@ -72,6 +69,16 @@ pub fn ragged_frames(edit rng: Rng, milliseconds: Int) -> List<F64> {
   }
 
   frames
+}
+
+// A ship whose player has pumped at all the wrong times until the water was down to `level`, and
+// has then waited. She's swinging as far as the mooring lines let her, which random bursts seldom
+// do.
+pub fn stirred_up(number: ShipNumber, level: Length, tenths_waited: Int) -> Docking {
+  var docking = Docking(Ship(number))
+  while docking.level > level { docking.advance(0.1, not docking.slosh.is_calmed_by_pump()) }
+  for _ in 0..tenths_waited { docking.advance(0.1, false) }
+  docking
 }
 
 // She's pumped down toward her blocks, or onto them and lifted off, and may have no reserve left.
