@@ -1,4 +1,5 @@
 import test_tabs { BrowserTab, becomes_true, css, role, wait }
+import ./fit { WindowSize, is_across, is_in_view, misfits }
 import ./player {
   calm_first_ship, color_of, crush_first_rudder, drain, drop_first_ship_late, flood_for, gauge, hex,
   is_aground, is_pumping, meters_ahead, number_in, open_game, open_to_scale, pump_for, scene_color,
@@ -266,8 +267,7 @@ test "each crushed fitting has a flag, which stands where that fitting is" {
 }
 
 // Whether a flag, or any writing in the ground, runs off a side of the picture.
-fn is_cut_off(tab: BrowserTab, width: Int, height: Int) -> Bool {
-  tab.resize(width, height)
+fn is_cut_off(tab: BrowserTab) -> Bool {
   wait(200ms)
   box = tab.bounding_box(css("#scene"))
   floor = box.height - Camera(box.width, box.height).origin().1
@@ -286,7 +286,7 @@ test "the rudder's flag fits on a phone, and the rating's label in a narrow wind
   set_time_limit(300s)
   tab = open_game("/?ship=137")
   drain(tab)
-  expect [is_cut_off(tab, 360, 640), is_cut_off(tab, 680, 900)] == [false, false]
+  expect misfits(tab, [(360, 640), (680, 900)], _ => not is_cut_off(tab)) == []
 }
 
 test "nothing that the dry dock reveals runs off the picture, whatever the window's size" {
@@ -295,9 +295,9 @@ test "nothing that the dry dock reveals runs off the picture, whatever the windo
   // No ship is longer than this one, and she lands over 3 m astern with three fittings crushed.
   tab = open_game("/?ship=65")
   drain(tab)
-  var sizes: List<(Int, Int)> = [(640, 360), (844, 390), (1280, 600), (1920, 1080)]
+  var sizes: List<WindowSize> = [(640, 360), (844, 390), (1280, 600), (1920, 1080)]
   for width in 320..=920 by 25 { sizes.push((width, 900)) }
-  expect sizes.filter(((width, height)) => is_cut_off(tab, width, height)) == []
+  expect misfits(tab, sizes, _ => not is_cut_off(tab)) == []
 }
 
 // The blocks whose figure in the picture comes within two pixels of halfway to the next block's.
@@ -362,16 +362,6 @@ test "a pump that's still being held or tapped doesn't dismiss the verdict" {
   expect tab.is_focused("Hold to pump") and not is_pumping(tab)
 }
 
-test "on a phone, a long row of blocks is listed in full" {
-  set_time_limit(300s)
-  tab = open_game("/?ship=5")
-  tab.resize(360, 640)
-  drain(tab)
-  expect reported(tab, 5).size == 24 and numbers(tab) == numbers(tab).sorted()
-  expect not tab.overflows_horizontally(css("html"))
-  expect tab.bounding_boxes(css("#blocks td")).all(cell => cell.x + cell.width <= 360.0)
-}
-
 test "the clear blocks are named on one line, and the rest keep their rows and their numbers" {
   set_time_limit(300s)
   tab = open_game()
@@ -418,11 +408,13 @@ test "sorting the table leaves the line as it was" {
   expect reported(tab, 12).size == 23
 }
 
-test "on the smallest phone, see each one brings the whole line into view, above the table" {
+test "on a small phone, every block is listed, and see each one brings the whole line into view" {
   set_time_limit(300s)
   tab = open_game("/?ship=5")
-  tab.resize(320, 568)
+  size = each((320, 568), (360, 640))
+  tab.resize(size.0, size.1)
   drain(tab)
+  expect reported(tab, 5).size == 24
   expect gauge(tab, "Landed") == "2.58 m astern"
   expect clear_line(tab) == "Clear: blocks 1, 6–8, 16 and 18–24."
   expect numbers(tab) == from_to(2, 5) + from_to(9, 15) + [17]
@@ -431,17 +423,17 @@ test "on the smallest phone, see each one brings the whole line into view, above
   wait(1s)
   (line, first_row) =
     (tab.bounding_box(css(".clear-blocks")), tab.bounding_boxes(css("#blocks tbody tr"))[0])
-  expect line.y >= 0.0 and line.y + line.height <= first_row.y
-  expect first_row.y + first_row.height <= 568.0
-  expect is_line_whole(tab, 320)
+  expect line.y + line.height <= first_row.y
+  expect is_in_view(tab, ".clear-blocks, #blocks tbody tr:first-child", size)
+  expect is_line_whole(tab, size)
 }
 
 // Whether each word of the line is inside the window, and no taller than "Clear:", which can't
 // wrap.
-fn is_line_whole(tab: BrowserTab, width: Int) -> Bool {
+fn is_line_whole(tab: BrowserTab, size: WindowSize) -> Bool {
   boxes = tab.bounding_boxes(css(".clear-blocks span"))
   boxes.size == clear_line(tab).words().list().size
-    and boxes.all(it => it.x >= 0.0 and it.x + it.width <= F64(width))
+    and is_across(tab, ".clear-blocks span", size)
     and boxes.all(it => it.height.is_near(boxes[0].height, 1.0))
 }
 
@@ -453,7 +445,7 @@ test "the line wraps, but never inside a range" {
   // A window that's narrower than any phone brings each range to the end of a line in turn.
   for width in 120..=320 by 8 {
     tab.resize(width, 568)
-    expect is_line_whole(tab, width)
+    expect is_line_whole(tab, (width, 568))
   }
 
   tab.resize(200, 568)
