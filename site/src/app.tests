@@ -1,6 +1,6 @@
 import random
 import test_tabs { BrowserTab, css, role, wait }
-import ./player { drain, gauge, is_pumping, open_game, pump_for }
+import ./player { drain, gauge, is_pumping, meters_ahead, open_game, pump_for }
 
 with test_tabs
 
@@ -87,6 +87,18 @@ test "there's no ship after the last" {
   expect ship_shown(tab)[0] == "Ship 500" and tab.is_disabled("Skip to the next ship")
 }
 
+test "the last ship's verdict offers only Try again, and N leaves it as it is" {
+  set_time_limit(300s)
+  tab = open_game("/?ship=500")
+  drain(tab)
+  expect meters_ahead(gauge(tab, "Landed")).is_near(-2.89, 0.05)
+  expect tab.is_visible("Crushed rudder, echo sounder and sonar dome")
+  expect tab.texts(css(".choices button")) == ["Try again"]
+  before = tab.screen()
+  tab.press("n")
+  expect tab.screen() == before
+}
+
 test "the shortcuts do what the help says" {
   set_time_limit(300s)
   tab = open_game()
@@ -110,6 +122,16 @@ test "Space pumps, and doesn't press the button that has the focus" {
   tab.focus("Skip to the next ship")
   pump_for(tab, 1s)
   expect ship_shown(tab)[0] == "Ship 1" and gauge(tab, "Water") != "9.50 m"
+}
+
+test "once the verdict is in, Space presses Try again, and doesn't pump" {
+  set_time_limit(300s)
+  tab = open_game()
+  drain(tab)
+  tab.focus("Try again")
+  tab.press("space")
+  expect ship_shown(tab) == ["Ship 1", "Morning Puffin"]
+  expect not is_pumping(tab) and gauge(tab, "Water") == "9.50 m"
 }
 
 test "a dialog that opens while the pump is held stops it" {

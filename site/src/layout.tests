@@ -28,6 +28,32 @@ fn grid(across: [Int], down: [Int]) -> List<WindowSize> {
   across.flat_map(width => down.map(height => (width, height)))
 }
 
+fn is_sized(tab: BrowserTab, part: Str, size: (Int, Int)) -> Bool {
+  box = tab.bounding_box(css(part))
+  box.width.is_near(F64(size.0), 2.0) and box.height.is_near(F64(size.1), 2.0)
+}
+
+test "each layout gives the dock, the sight and the pump their sizes on a touch screen" {
+  set_time_limit(300s)
+  tab = open_game(has_touch: true)
+  for (screen, dock, sight, pump) in [
+    ((320, 568), (320, 224), (288, 96), (172, 64)),
+    ((568, 320), (273, 202), (271, 92), (155, 52)),
+    ((844, 390), (540, 314), (280, 142), (164, 72)),
+    ((700, 600), (700, 236), (652, 94), (198, 72)),
+    ((768, 1024), (768, 572), (720, 182), (232, 72)),
+    ((1280, 800), (1280, 552), (588, 194), (178, 92)),
+  ] {
+    tab.resize(screen.0, screen.1)
+    expect is_sized(tab, "#scene", dock)
+    expect is_sized(tab, "#sight", sight)
+    expect is_sized(tab, "#pump", pump)
+
+    // A title that's hidden is still there to be read aloud, in a box of one pixel.
+    expect is_sized(tab, "h1", (1, 1)) == (screen == (568, 320))
+  }
+}
+
 // The pump's button is lower than 60 pixels only in a window that's lower than 360.
 test "on a phone, the dock, the sight and the pump are on the screen together" {
   set_time_limit(300s)

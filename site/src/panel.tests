@@ -28,9 +28,37 @@ test "the position and the advice follow her swing" {
     and tab.is_visible("Going ahead: a burst calms her")
 }
 
-fn is_lamp_green(tab: BrowserTab) -> Bool {
-  style = tab.attribute(css(".advice"), "style") else panic("the lamp has no color")
-  style.contains("rgb(75, 227, 154)")
+const green = "rgb(75, 227, 154)"
+const blue = "rgb(93, 182, 232)"
+const amber = "rgb(245, 178, 61)"
+const red = "rgb(240, 89, 74)"
+const gray = "rgb(159, 176, 192)"
+
+// The color that an element's style attribute gives it.
+fn color_given(tab: BrowserTab, part: Str) -> Text {
+  style = tab.attribute(css(part), "style") else panic("{part} has no color")
+  (style.cut(':').1 else style).replace(";", "").trim()
+}
+
+fn lamp(tab: BrowserTab) -> (Text, Text) { (color_given(tab, ".advice"), lamp_words(tab)) }
+
+fn is_lamp_green(tab: BrowserTab) -> Bool { color_given(tab, ".advice") == green }
+
+test "the lamp names each landing as it comes into view, in the color that the legend gives it" {
+  set_time_limit(300s)
+  tab = open_game()
+  calm_first_ship(tab)
+  for i, (pause, color, legend, said) in [
+    (0ms, green, "Textbook", "Hold now for a textbook landing"),
+    (400ms, blue, "Safe", "Hold now for a safe landing"),
+    (500ms, amber, "Crushes blocks", "Holding now would crush blocks"),
+    (700ms, red, "Crushes a fitting", "Holding now would crush a fitting"),
+  ] {
+    wait(pause)
+    expect lamp(tab) == (color, said)
+    key = ".legend span:nth-child({i + 1})"
+    expect tab.texts(css(key)) == [legend] and color_given(tab, "{key} i") == color
+  }
 }
 
 test "the lamp is green for a burst in a full dock, and says that she's low near the blocks" {
@@ -153,6 +181,20 @@ test "a ship that has never touched is warned too, until flooding has saved her"
   expect tab.is_visible("Above the blocks") and not lamp_words(tab).contains("swing into")
   wait(5s)
   expect tab.is_visible("Above the blocks") and not lamp_words(tab).contains("damaged")
+}
+
+test "a damaged ship is warned in red, and is then offered no more harm in gray" {
+  set_time_limit(300s)
+  tab = open_game()
+  pump_for(tab, 8s)
+  wait(1s)
+  tab.key_down("f")
+  wait(800ms)
+  expect gauge(tab, "Water") == "5.00 m" and tab.is_visible("Above the blocks")
+  expect lamp(tab) == (red, "She's already damaged. {flood_now}")
+  wait(400ms)
+  tab.key_up("f")
+  expect lamp(tab) == (gray, "She's already damaged. Holding now would do no more harm")
 }
 
 test "with the reserve spent, the warning doesn't say to flood" {

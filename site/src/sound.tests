@@ -1,4 +1,4 @@
-import test_tabs { role, wait }
+import test_tabs { css, role, wait }
 import ./player {
   Ear, calm_first_ship, drain, drop_first_ship_late, flood_for, is_pumping, land_first_ship_twice,
   open_game, pump_for,
@@ -128,4 +128,25 @@ test "water is heard just while it's coming in" {
   all_heard = bubbles()
   wait(1s)
   expect bubbles() == all_heard
+}
+
+// The pitches of the bell's notes, which are the only tones that last over 0.8 s.
+fn bell_notes() -> List<F64> {
+  Speaker.play.calls.filter(call => call.args.tone.seconds > 0.8).map(call => call.args.tone.from)
+}
+
+test "the bell rings a rising note for each star, and two stars or three lead on to the next ship" {
+  set_time_limit(300s)
+  (pause, stars) = each((1600ms, 3), (1700ms, 2), (1800ms, 1), (0ms, 0))
+  tab = open_game()
+  wait(pause)
+  drain(tab)
+  expect tab.attribute(css("#verdict .stars"), "aria-label") == "{stars} of 3 stars"
+  expect if stars == 0 {
+    bell_notes() == [147.0]
+  } else {
+    bell_notes() == [523.25, 659.25, 783.99][..stars]
+  }
+
+  expect tab.texts(css(".choices .primary")) == [if stars >= 2 { "Next ship" } else { "Try again" }]
 }

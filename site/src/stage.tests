@@ -1,4 +1,4 @@
-import test_tabs { BrowserTab, becomes_true, css, wait }
+import test_tabs { BrowserTab, TestColor, becomes_true, css, wait }
 import ./player {
   calm_first_ship, color_of, drain, drop_first_ship_late, flood_for, gauge, is_aground,
   meters_ahead, number_in, open_game, open_to_scale, pump_for, scene_color,
@@ -125,6 +125,24 @@ test "the picture shows the water and the ship where the gauges say that they ar
   ahead = meters_ahead(gauge(tab, "Position"))
   expect ahead.abs() > 0.5 and scene_color(tab, ahead, level + 0.8).r > 200
   expect scene_color(tab, ahead + 0.5, level + 0.8).r < 60
+}
+
+// A band of the sky above her masts.
+fn sky(tab: BrowserTab) -> List<TestColor> {
+  List.filled_by(120, i => scene_color(tab, F64(i) / 2.0 - 30.0, 21.0 + F64(i % 4)))
+}
+
+test "with motion reduced, the clouds stand still while she swings" {
+  set_time_limit(300s)
+  is_reduced = each(true, false)
+  tab = open_to_scale()
+  tab.set_reduced_motion(is_reduced)
+  wait(200ms)
+  before = sky(tab)
+  expect meters_ahead(gauge(tab, "Position")).is_near(2.09, 0.05)
+  wait(2s)
+  expect meters_ahead(gauge(tab, "Position")).is_near(-2.09, 0.05)
+  expect (sky(tab) == before) == is_reduced
 }
 
 test "the bracket under the floor spans the gap that was left for the rudder" {

@@ -2,8 +2,9 @@ import random { Rng }
 import ../words
 import ./fleet { Ship, ShipNumber }
 import ./follower { follow, glance, play_frame }
-import ./samples { after, near_the_blocks, stirred_up }
+import ./samples { Move, after, near_the_blocks, stirred_up }
 import ./survey { Survey }
+import ./units { in_meters }
 
 // Calming her.
 
@@ -126,6 +127,25 @@ test "a promise that's taken up at once stays green until she touches" (
       play_frame(edit run, edit advice, chart, any_frame(edit rng), true)
     }
   }
+}
+
+test "a promise that's taken up just after its frame stays green, though it earns only two stars" {
+  calming: List<Move> = [:wait(20), :pump(20), :wait(22), :pump(22), :wait(24), :pump(24)]
+  var run = after(Docking(Ship(1)), calming + [:wait(26)])
+  chart = landings.chart(run.ship)
+  var advice = glance(run, chart)
+  expect advice == :lands(:textbook)
+
+  // The lamp is next lit by the press.
+  run.advance(0.09, false)
+  play_frame(edit run, edit advice, chart, 0.0, true)
+  while run.touch is none {
+    expect advice.is_green() and words.lamp(advice, run, run.readings()) == "Keep holding"
+    play_frame(edit run, edit advice, chart, step_seconds, true)
+  }
+
+  expect in_meters(run.offset()).is_near(-0.24, 0.05)
+  expect after(run, [:pump(80)]).outcome()?.verdict.stars == 2
 }
 
 test "holding the valve ends a promise, which then has to be made afresh" {
