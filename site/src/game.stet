@@ -1,15 +1,16 @@
 // The docking that's under way, and the frame loop that moves it.
 import browser
-import router
+import ./address
 import ./commands
 import ./controls
 import ./records
 import ./rules/docking { Docking }
 import ./rules/fleet { Ship, ShipNumber }
 import ./rules/lamp { Advice }
-import ./rules/landings { Spot }
+import ./rules/landings { Landing, Spot }
 import ./rules/logbook { Entry }
 import ./rules/survey { Survey }
+import ./scrolling
 import ./sound
 
 const wake_seconds = 12.0
@@ -48,56 +49,29 @@ pub var clock = 0.0
 var played_to = since_loading(now())
 
 // A link can name a ship. Otherwise the player goes on from where the logbook leaves off.
-fn first_ship() -> ShipNumber { linked_ship() else records.book.next_due() }
-
-fn linked_ship() -> ShipNumber? { ShipNumber.of(try router.query("ship")?.to_int()) }
+fn first_ship() -> ShipNumber { address.linked_ship() else records.book.next_due() }
 
 // A full dock is too deep for any landing to be in view.
 fn first_advice() -> Advice { Advice(@current, @chart, none) }
 
-// After a reload, the router keeps scrolling to where the page was left. A link to the page's own
-// address stops that, and adds nothing to the history.
-task open_at_the_top {
-  here = router.with_current_query("?")
-  router.replace(here)
-  router.push(here)
-}
-
-// Back and Forward can change the address without loading the page again.
-task follow_the_address {
-  restart on router.url
-
-  if linked_ship() is some(number) and number != @current.ship.number {
-    commands.close_popup()
-    bring_in(number)
-  }
-}
-
 pub fn bring_in(number: ShipNumber) {
-  @current = Docking(Ship(number))
-  @chart = landings.chart(@current.ship)
-  router.replace("?ship={number}")
-  start_over()
+  ship = Ship(number)
+  address.name_ship(number)
+  start(ship, landings.chart(ship))
 }
 
-pub fn start_over() {
+pub fn start_over() { start(@current.ship, @chart) }
+
+fn start(take ship: Ship, take chart: List<Landing>) {
   @played_to = since_loading(now())
   controls.release_all()
-  @current = Docking(@current.ship)
+  @current = Docking(ship)
+  @chart = chart
   @advice = first_advice()
   @footprints.clear()
   @revealed = 0.0
   Window.focus("pump")
-  show_the_top()
-}
-
-// After Back or Forward, the router then scrolls the page itself. So it's done again a frame later.
-action show_the_top() {
-  restart if running
-
-  Window.scroll("html", 0, 0)
-  _ = await Window.next_frame()
-  Window.scroll("html", 0, 0)
+  scrolling.show_the_top()
 }
 
 task run_frames {

@@ -32,6 +32,11 @@ pub fn flood_for(tab: BrowserTab, time: Duration) {
   tab.key_up("f")
 }
 
+// Her number, and then her name.
+pub fn ship_shown(tab: BrowserTab) -> List<Text> {
+  tab.texts(css(".ship-number, .panel hgroup h2"))
+}
+
 // The depth of water, and then the reserve.
 pub fn water(tab: BrowserTab) -> Text {
   "{gauge(tab, "Water")}, {tab.texts(css("#reserve")).join("")}"
