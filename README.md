@@ -150,7 +150,7 @@ These are only tested.
 
 - **If you keep the pump held, she lands where the dotted line said, at any frame rate.** Random ships
   are landed with frames of uneven length, and random holds give the very same docking however they're
-  cut into frames. The page is played at 2 to 144 frames a second, with presses between frames, and
+  cut into frames. The page is played at 2 to 144 frames a second, with a frame just before each press, and
   she's drawn moving evenly at up to 250.
 - **A landing that the lamp offers crushes no fitting, even a quarter of a second late.** That's tried
   on random ships near their blocks, whole or damaged, and lifted or not.

@@ -1,6 +1,7 @@
 // A game in which the player drains a dry dock, so that a drifting ship settles on her blocks.
 import widgets/shortcuts
 import widgets/tooltips
+import ./clock
 import ./commands
 import ./controls
 import ./game
@@ -15,6 +16,9 @@ import ./toolbar { Toolbar }
 
 // Nothing is written in the logbook but the end of a docking.
 claim never uses records.record except [game.finish]
+
+// The time before a press or a dialog is played before that takes effect.
+claim before clock.make(_) { clock.play_until called }
 
 with Speaker = WebAudio {}
 
@@ -43,7 +47,7 @@ fn press_space(event: KeyEvent) {
 // Some browsers press the focused button as Space comes up.
 fn release_key(event: KeyEvent) {
   if controls.is_held_by(:key(event.code)) { event.prevent_default() }
-  controls.release(event.time_stamp, :key(event.code))
+  controls.release_key(event)
 }
 
 view Page() {
@@ -57,9 +61,9 @@ view Page() {
     on.pointerdown={if not event.touch { sound.wake() }}
     on.pointerup={
       sound.wake()
-      controls.release(event.time_stamp, :pointer(event.id))
+      controls.release_pointer(event)
     }
-    on.pointercancel={controls.release(event.time_stamp, :pointer(event.id))}
+    on.pointercancel={controls.release_pointer(event)}
   >
     <div class="screen">
       <Toolbar/>

@@ -1,5 +1,6 @@
 // What the toolbar and the shortcut keys do.
 import widgets/shortcuts { Command }
+import ./clock
 import ./controls
 import ./game
 import ./sound
@@ -29,16 +30,14 @@ pub fn run(chosen: Action) {
   }
 }
 
-// A dialog takes the keys, so the controls might never hear that one was let go.
+// The docking stands still from the moment that a dialog opens until the moment that it closes.
+fn show(wanted: Popup?) { clock.change_at(clock.now(), () => @popup = wanted) }
+
 fn open(wanted: Popup) {
+  // A dialog takes the keys, so the controls might never hear that one was let go.
   controls.release_all()
-  game.play_until(game.now())
-  game.light_lamp()
+  show(wanted)
   sound.hush()
-  @popup = wanted
 }
 
-pub fn close_popup() {
-  game.play_until(game.now())
-  @popup = none
-}
+pub fn close_popup() { show(none) }

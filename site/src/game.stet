@@ -1,7 +1,6 @@
-// The docking that's under way, and the frame loop that moves it.
-import browser
+// The docking that's under way. clock.stet says when to move it.
 import ./address
-import ./commands
+import ./clock
 import ./controls
 import ./records
 import ./rules/docking { Docking }
@@ -16,12 +15,6 @@ import ./sound
 const wake_seconds = 12.0
 const reveal_seconds = 1.2
 const stroke_seconds = 0.15
-
-// A longer gap between frames is a freeze, such as a computer's sleep, and counts as this long.
-const longest_frame = 1s
-
-// What the lamp offers is good for this long.
-const lamp_life = 250ms
 
 pub var current = Docking(Ship(first_ship()))
 pub var chart = landings.chart(@current.ship)
@@ -42,11 +35,8 @@ pub live forecast = if @current.touch is none { some(landings.forecast(@current)
 // This goes from 0 to 1 as the loads are revealed.
 pub var revealed = 0.0
 
-// The seconds since the page opened, leaving out any while it was hidden or behind a dialog.
-pub var clock = 0.0
-
-// The moment that the docking has been played up to, on the clock of the frames and the events.
-var played_to = since_loading(now())
+// This runs from when the page opened, but not while it's hidden or behind a dialog.
+pub var seconds_played = 0.0
 
 // A link can name a ship. Otherwise the player goes on from where the logbook leaves off.
 fn first_ship() -> ShipNumber { address.linked_ship() else records.book.next_due() }
@@ -63,7 +53,7 @@ pub fn bring_in(number: ShipNumber) {
 pub fn start_over() { start(@current.ship, @chart) }
 
 fn start(take ship: Ship, take chart: List<Landing>) {
-  @played_to = since_loading(now())
+  clock.skip_to_now()
   controls.release_all()
   @current = Docking(ship)
   @chart = chart
@@ -74,47 +64,8 @@ fn start(take ship: Ship, take chart: List<Landing>) {
   scrolling.show_the_top()
 }
 
-task run_frames {
-  @played_to = since_loading(await Window.next_frame())
-  loop {
-    play_until(await Window.next_frame())
-    light_lamp()
-  }
-}
-
-// A hidden tab gets no frames, and the docking stands still meanwhile.
-task skip_hidden_time {
-  loop {
-    await Window.wait_for(["visibilitychange"])
-    @played_to = since_loading(now())
-  }
-}
-
-// A moment is in milliseconds, as a frame's time and an event's are.
-pub fn now() -> F64 { window.performance.now() }
-
-fn since_loading(moment: F64) -> Duration {
-  Duration.from_float_seconds(moment / 1000.0) else panic("a moment isn't finite")
-}
-
-pub fn play_until(moment: F64) {
-  var left = min(since_loading(moment) - @played_to, longest_frame)
-  if left <= 0s { return }
-  @played_to = since_loading(moment)
-  if commands.popup is not none or not Window.is_visible() { return }
-
-  // A press takes up what the lamp offers, so that mustn't grow stale in a long frame.
-  while left > lamp_life {
-    advance(lamp_life.float_seconds())
-    light_lamp()
-    left -= lamp_life
-  }
-
-  advance(left.float_seconds())
-}
-
 pub fn light_lamp() {
-  if @current.is_dry() or commands.popup is not none { return }
+  if @current.is_dry() { return }
   @advice = @advice.next(
     @current,
     @chart,
@@ -124,8 +75,8 @@ pub fn light_lamp() {
   )
 }
 
-fn advance(seconds: F64) {
-  @clock += seconds
+pub fn advance(seconds: F64) {
+  @seconds_played += seconds
   if @current.is_dry() { @revealed = min(@revealed + seconds / reveal_seconds, 1.0) }
   if @current.is_dry() and @current.flow == 0.0 { return }
 
@@ -138,9 +89,9 @@ fn advance(seconds: F64) {
   for _ in struck_before..@current.struck.size { sound.crunch() }
   if crushed_count() > crushed_before { sound.crunch() }
 
-  is_stroke = @clock.floor_mod(stroke_seconds) < seconds
+  is_stroke = @seconds_played.floor_mod(stroke_seconds) < seconds
   if @current.flow > 0.0 and is_stroke { sound.chug(@current.flow) }
-  if @current.is_filling and (is_stroke or not was_filling) { sound.gurgle(@clock) }
+  if @current.is_filling and (is_stroke or not was_filling) { sound.gurgle(@seconds_played) }
 
   if not was_dry and @outcome is some(outcome) { finish(outcome) }
 }
@@ -158,7 +109,7 @@ fn finish(outcome: Survey) {
 }
 
 fn leave_footprint() {
-  latest = @clock
+  latest = @seconds_played
   @footprints.retain(((time, _)) => latest - time < wake_seconds)
   @footprints.push((latest, landings.spot_of(@drawn)))
 }

@@ -62,7 +62,7 @@ fn keep_drawing(canvas: HTMLCanvasElement, subject: Subject) {
 
 // The ship has to move, but the clouds, the gulls and the ripples don't.
 fn scenery_time() -> F64 {
-  if Window.matches_media("(prefers-reduced-motion: reduce)") { 0.0 } else { game.clock }
+  if Window.matches_media("(prefers-reduced-motion: reduce)") { 0.0 } else { game.seconds_played }
 }
 
 fn draw(pen: Pen, subject: Subject) {

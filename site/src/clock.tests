@@ -1,3 +1,5 @@
+// A test's browser draws an extra frame after every wait, so no press here falls between two
+// frames. The claims on `regrip` and `change_at`, and the one in app.stet, cover a press that does.
 import random
 import test_tabs { wait }
 import ./player { drain, flood_for, gauge, lamp_words, number_in, open_game, pump_for, readouts }
@@ -21,7 +23,7 @@ fn after_two_bursts(frame_rate: Int) -> List<Text> {
   found
 }
 
-test "two bursts that begin and end between frames ground her alike at 4, 10 and 25 frames a second" {
+test "two bursts of odd lengths ground her alike at 4, 10 and 25 frames a second" {
   set_time_limit(300s)
   expect after_two_bursts(each(10, 4)) == after_two_bursts(25)
 }
@@ -36,7 +38,7 @@ test "whatever the frames, the page plays each hold for just as long as it was h
   wait(rng.below(1000) * 1ms)
   tab.press("r")
 
-  // Some holds are over within one frame. She's left once she's aground, with the pump still.
+  // Some holds are shorter than a frame. She's left once she's aground, with the pump still.
   var twin = Docking(Ship(number)), holds = 0
   while twin.touch is none or twin.flow > 0.0 {
     tab.set_frame_rate(frame_rates[holds % frame_rates.size])
