@@ -28,6 +28,7 @@ pub live next_ship = ShipNumber.of(@current.ship.number + 1)
 pub live drawn = @current.between_steps()
 pub live pose = @drawn.pose()
 pub live readings = @current.readings()
+pub live damage = @current.damage_shown(@readings)
 pub live outcome = @current.outcome()
 pub live wake = @footprints.map(((_, spot)) => spot)
 pub live forecast = if @current.touch is none { some(landings.forecast(@current)) } else { none }
@@ -81,13 +82,13 @@ pub fn advance(seconds: F64) {
   if @current.is_dry() and @current.flow == 0.0 { return }
 
   (was_afloat, was_dry) = (@current.touch is none, @current.is_dry())
-  (struck_before, crushed_before) = (@current.struck.size, crushed_count())
+  (struck_before, crushed_before) = (@damage.fittings.size, @damage.blocks.size)
   (touches_before, was_filling) = (@current.touch_count, @current.is_filling)
   @current.advance(seconds, controls.is_pump_held, is_flooding: controls.is_valve_held)
   if was_afloat { leave_footprint() }
   for _ in touches_before..@current.touch_count { sound.thud() }
-  for _ in struck_before..@current.struck.size { sound.crunch() }
-  if crushed_count() > crushed_before { sound.crunch() }
+  for _ in struck_before..@damage.fittings.size { sound.crunch() }
+  if @damage.blocks.size > crushed_before { sound.crunch() }
 
   is_stroke = @seconds_played.floor_mod(stroke_seconds) < seconds
   if @current.flow > 0.0 and is_stroke { sound.chug(@current.flow) }
@@ -95,8 +96,6 @@ pub fn advance(seconds: F64) {
 
   if not was_dry and @outcome is some(outcome) { finish(outcome) }
 }
-
-fn crushed_count() -> Int { @readings.count(reading => reading.state == :crushed) }
 
 fn finish(outcome: Survey) {
   records.record(@current.ship.number, Entry {

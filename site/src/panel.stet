@@ -116,9 +116,7 @@ view Lever(works: Control, label: Str, children: view(), ...button) {
 }
 
 view Lamp() {
-  <p class="advice" style.color={lamp_color(game.advice)}>
-    {words.lamp(game.advice, game.current, game.readings)}
-  </p>
+  <p class="advice" style.color={lamp_color(game.advice)}>{words.lamp(game.advice, game.damage)}</p>
 }
 
 fn lamp_color(advice: Advice) -> Literal {

@@ -66,7 +66,7 @@ test "in every frame, there's a crunch for each fitting that's crushed, and one 
     blocks_now = twin.readings().count(it => it.state == :crushed)
     if blocks_now > blocks { block_crunches += 1 }
     blocks = blocks_now
-    expect crunches() == twin.struck.size + block_crunches
+    expect crunches() == twin.damage.fittings.size + block_crunches
   }
 }
 

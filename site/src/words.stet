@@ -1,8 +1,8 @@
 // How the page puts a docking into words.
 import ./rules/berth { Berth }
-import ./rules/docking { Damage, Docking }
+import ./rules/docking { Docking }
 import ./rules/lamp { Advice }
-import ./rules/survey { Reading, Survey, Verdict }
+import ./rules/survey { Damage, Reading, Survey, Verdict }
 import ./rules/units { Kilograms, Length, in_meters, in_tonnes, millimeter }
 
 // The space between them is one that a line can't break at.
@@ -83,7 +83,7 @@ pub fn headline(outcome: Survey) -> Text {
 // Damage from an earlier touch is named as such, and the last landing is then judged by itself.
 pub fn account(docking: Docking, outcome: Survey) -> Text {
   berth = docking.ship.berth
-  if docking.earlier == Damage {} { return explanation(outcome, berth) }
+  if docking.earlier.is_empty() { return explanation(outcome, berth) }
 
   landing = docking.last_landing()
   judgment = match landing.verdict {
@@ -165,16 +165,16 @@ pub table legend(verdict: Verdict) -> Str {
 }
 
 // All that the lamp says, which begins with any damage that's been done.
-pub fn lamp(given: Advice, docking: Docking, readings: [Reading]) -> Text {
-  is_struck = not docking.struck.is_empty()
-  if not is_struck and readings.all(it => it.state != :crushed) { return advice(given) }
+pub fn lamp(given: Advice, damage: Damage) -> Text {
+  if damage.is_empty() { return advice(given) }
 
-  damage = if is_struck { "She's already damaged" } else { "Her blocks are already damaged" }
+  is_struck = not damage.fittings.is_empty()
+  already = if is_struck { "She's already damaged" } else { "Her blocks are already damaged" }
   match given {
     // What's been crushed isn't foretold as if it were still to come.
     :aground(verdict, can_lift) if is_struck or verdict == :blocks_crushed =>
-      "{damage}. {aground(if is_struck { "earn no stars" } else { "earn one star" }, can_lift)}"
-    else => "{damage}. {advice(given)}"
+      "{already}. {aground(if is_struck { "earn no stars" } else { "earn one star" }, can_lift)}"
+    else => "{already}. {advice(given)}"
   }
 }
 

@@ -1,3 +1,4 @@
+import ./rules/docking { step_seconds }
 import ./rules/fleet { Ship, ShipNumber }
 import ./rules/follower
 import ./rules/landings
@@ -59,7 +60,7 @@ test "the lamp and the sight's legend name each verdict for what it is" {
 
 fn lamp_after(moves: [Move]) -> Text {
   run = after(Docking(Ship(1)), moves)
-  lamp(follower.glance(run, landings.chart(run.ship)), run, run.readings())
+  lamp(follower.glance(run, landings.chart(run.ship)), run.damage_shown(run.readings()))
 }
 
 test "aground, the lamp says how it would end, whether she can be lifted, and what's damaged" {
@@ -74,6 +75,17 @@ test "aground, the lamp says how it would end, whether she can be lifted, and wh
   expect Verdict.all.map(
     it => advice(:aground(it, false)).cut('.').0.replace("Pumping dry would ", "")
   ) == ["crush a fitting", "crush blocks", "make a safe docking", "make a textbook docking"]
+}
+
+test "the lamp speaks of damage from the very step in which a block is shown crushed" {
+  var run = after(Docking(Ship(1)), [:wait(18), :pump(90)])
+  while run.readings().all(it => it.state != :crushed) {
+    expect run.damage_shown(run.readings()).is_empty()
+    run.advance(step_seconds, true)
+  }
+
+  expect lamp(follower.glance(run, []), run.damage_shown(run.readings()))
+    .starts_with("Her blocks are already damaged. ")
 }
 
 test "afloat again, the lamp offers a textbook landing only if nothing was crushed" {

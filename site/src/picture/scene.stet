@@ -17,7 +17,7 @@ import ./water
 // `time` is in seconds, and moves only the scenery.
 pub fn draw(pen: Pen, docking: Docking, pose: Pose, readings: [Reading], time: F64) {
   claim blocks.draw(readings: readings) called
-  claim fittings.draw(pose: pose, struck: docking.struck) called
+  claim fittings.draw(pose: pose, struck: docking.damage.fittings) called
 
   camera = Camera(pen.width, pen.height)
   pen.moved(camera.origin(), camera.scale, () => {
@@ -26,7 +26,7 @@ pub fn draw(pen: Pen, docking: Docking, pose: Pose, readings: [Reading], time: F
     water.draw_behind(pen, docking, time)
     guides.draw_in_dock(pen, camera, docking.ship.berth)
     blocks.draw(pen, readings)
-    vessel.draw(pen, docking.ship, pose, docking.struck, time)
+    vessel.draw(pen, docking.ship, pose, docking.damage.fittings, time)
     water.draw_in_front(pen, docking, time)
     guides.draw_pivot(pen, camera, docking)
     basin.draw_section(pen, camera)

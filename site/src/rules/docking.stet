@@ -5,7 +5,7 @@ import ./contact { Pose }
 import ./fleet { Ship }
 import ./hull { Fitting }
 import ./slosh { Slosh }
-import ./survey { Reading, Survey }
+import ./survey { Damage, Reading, Survey }
 import ./units { Length, from_meters, in_meters, meter, millimeter }
 
 pub const full_level = 9500 * millimeter
@@ -35,8 +35,6 @@ const step_ticks = ticks_per_second / steps_per_second
 // Where and how the floating ship met a block. `fitting` is none if it was her keel that met it.
 pub data Touch { offset: Length, surface: Surface, block_index: Int, fitting: Fitting? }
 
-pub data Damage { fittings: List<Fitting> = [], blocks: List<Block> = [] }
-
 pub type Docking {
   pub readonly ship: Ship,
   pub readonly level: Length where it >= 0,
@@ -54,30 +52,29 @@ pub type Docking {
   // This is none while she's afloat.
   pub readonly touch: Touch? = none,
   pub readonly touch_count: Int = 0,
-  // The fittings that have met a block. One can be lifted clear again as she pivots, but it's still
-  // crushed.
-  pub readonly struck: List<Fitting> = [],
-  // The blocks that were shown crushed before the latest step. `readings` has any since.
-  pub readonly broken: List<Block> = [],
+  // A fitting that has met a block is crushed, even if it's lifted clear again as she pivots. A
+  // block that's shown crushed is noted only as the next step begins, since her readings are slow
+  // to work out. So this is complete while she's afloat, and otherwise `damage_shown` is.
+  pub readonly damage: Damage = Damage {},
   // What had been crushed when she last lifted.
   pub readonly earlier: Damage = Damage {},
 }
   // The dock never overflows, and the reserve is never overdrawn.
   claim @level <= full_level and 0 <= @reserve <= full_reserve
   // No fitting is harmed while she's afloat, or by a landing within her leeway.
-  claim @struck == @earlier.fittings
+  claim @damage.fittings == @earlier.fittings
     or (@touch is some(touch) and touch.offset.abs() > @ship.berth.leeway)
   // A block is harmed only by a landing that would leave it overloaded.
-  claim every block in @broken {
+  claim every block in @damage.blocks {
     @earlier.blocks.has(block) or (@touch is some(touch) and is_doomed(@ship.berth, touch, block))
   }
   // What's been crushed is her own, so the survey can't overlook it.
-  claim every it in @struck { @ship.berth.hull.fittings.has(it) }
-  claim every it in @broken { @ship.berth.blocks.has(it) }
+  claim every it in @damage.fittings { @ship.berth.hull.fittings.has(it) }
+  claim every it in @damage.blocks { @ship.berth.blocks.has(it) }
   // Without the valve, there's no earlier touch.
   claim @reserve < full_reserve or @earlier == Damage {}
   // A fitting that's the first part of her to meet a block is crushed.
-  claim if @touch?.fitting is some(first) { @struck.has(first) }
+  claim if @touch?.fitting is some(first) { @damage.fittings.has(first) }
   // She's aground only where she really floated into a block.
   claim if @touch is some(touch) { is_real(@ship.berth, touch) }
 
@@ -189,7 +186,7 @@ pub fn Docking.readings(self) -> List<Reading> {
 
   // It carries weight just if it touches her, and is shown clear just if it's whole and doesn't.
   claim every it in result {
-    (it.state == :clear) == (it.load == 0 and not @broken.has(it.block))
+    (it.state == :clear) == (it.load == 0 and not @damage.blocks.has(it.block))
   }
 
   claim if @pose() returns pose {
@@ -201,25 +198,31 @@ pub fn Docking.readings(self) -> List<Reading> {
   // It's shown crushed just if it has been, or if it's overloaded and still will be once the dock
   // is dry.
   claim every it in result {
-    if @broken.has(it.block) { it.state == :crushed }
+    if @damage.blocks.has(it.block) { it.state == :crushed }
   }
 
   claim if @touch is some(touch) {
     every it in result {
       (it.state == :crushed)
-        == (@broken.has(it.block) or (it.load > berth.rating and is_doomed(berth, touch, it.block)))
+        == (@damage.blocks.has(it.block)
+          or (it.load > berth.rating and is_doomed(berth, touch, it.block)))
     }
   }
 
   // The picture of a dry dock agrees with the report.
   claim if @outcome() is some(found) { result == found.readings }
 
-  now = Survey(@ship.berth, @pose(), broken: @broken).readings
+  now = Survey(@ship.berth, @pose(), damage: @damage).readings
 
   // Her pose at rest is slow to find, so it's skipped unless another block is overloaded.
-  if now.all(it => it.state != :crushed or @broken.has(it.block)) { return now }
+  if now.all(it => it.state != :crushed or @damage.blocks.has(it.block)) { return now }
   at_rest = @prospect() else return now
   without_passing_overloads(now, at_rest.readings)
+}
+
+// All that's crushed by now. It's given her readings, so as not to work them out again.
+pub fn Docking.damage_shown(self, readings: [Reading]) -> Damage {
+  Damage { ..@damage, blocks: crushed_among(readings) }
 }
 
 // What the survey would find if the dock were dry now. It's none while she's afloat.
@@ -229,12 +232,14 @@ pub fn Docking.prospect(self) -> Survey? {
 
   touch = try @touch
   lies = balance.resting_pose(@ship.berth, touch.offset, balance.dry)
-  Survey(@ship.berth, lies, struck: @struck, broken: @broken)
+  Survey(@ship.berth, lies, damage: @damage)
 }
 
 spec fn counts_all_damage(docking: Docking, found: Survey) -> Bool {
-  (every it in docking.struck { found.crushed_fittings.has(it) and found.verdict.stars == 0 })
-    and every block in docking.broken {
+  (every it in docking.damage.fittings {
+    found.crushed_fittings.has(it) and found.verdict.stars == 0
+  })
+    and every block in docking.damage.blocks {
       found.verdict.stars <= 1
         and any it in found.readings { it.block == block and it.state == :crushed }
     }
@@ -265,13 +270,11 @@ pub fn Docking.outcome(self) -> Survey? {
   }
 
   // It's the survey of this ship, as she lies where she came down.
-  claim if result is some(found) {
-    found == Survey(@ship.berth, @pose(), struck: @struck, broken: @broken)
-  }
+  claim if result is some(found) { found == Survey(@ship.berth, @pose(), damage: @damage) }
 
   claim if result is some(found) and @touch is some(touch) {
     lies = balance.resting_pose(@ship.berth, touch.offset, balance.dry)
-    found.verdict.stars == survey.stars_earned(@ship.berth, lies, @struck, @broken)
+    found.verdict.stars == survey.stars_earned(@ship.berth, lies, @damage)
   }
 
   // Whatever was crushed counts, wherever she lies now.
@@ -282,16 +285,13 @@ pub fn Docking.outcome(self) -> Survey? {
     every it in found.readings { (it.state == :crushed) == (it.load > @ship.berth.rating) }
   }
 
-  if @is_dry() {
-    Survey(@ship.berth, @pose(), struck: @struck, broken: @broken)
-  } else {
-    none
-  }
+  if @is_dry() { Survey(@ship.berth, @pose(), damage: @damage) } else { none }
 }
 
 // The survey that she'd get as she lies now, if no earlier touch had crushed anything.
 pub fn Docking.last_landing(self) -> Survey {
-  Survey(@ship.berth, @pose(), struck: @struck.filter(it => not @earlier.fittings.has(it)))
+  fittings = @damage.fittings.filter(it => not @earlier.fittings.has(it))
+  Survey(@ship.berth, @pose(), damage: Damage { fittings })
 }
 
 // While the valve is held, the pump counts as let go.
@@ -304,14 +304,16 @@ pub fn Docking.advance(edit self, seconds: F64, is_pumping: Bool, is_flooding: B
 
   // It's the same ship on the same blocks, and a crushed fitting is never whole again.
   claim identical(@ship, old @ship)
-  claim every fitting in old @struck { @struck.has(fitting) }
+  claim every fitting in old @damage.fittings { @damage.fittings.has(fitting) }
   claim if has_missed_nothing(old self) { has_missed_nothing(self) }
 
   // A block that has been shown crushed is kept so, before anything moves.
-  claim every block in old @broken { @broken.has(block) }
+  claim every block in old @damage.blocks { @damage.blocks.has(block) }
   claim if old @touch is not none {
     every it in old @readings() {
-      if it.state == :crushed { @broken.has(it.block) or has_stood_still(old self, self) }
+      if it.state == :crushed {
+        @damage.blocks.has(it.block) or has_stood_still(old self, self)
+      }
     }
   }
 
@@ -324,8 +326,8 @@ pub fn Docking.advance(edit self, seconds: F64, is_pumping: Bool, is_flooding: B
   }
 }
 
-spec fn has_stood_still(earlier: Docking, now: Docking) -> Bool {
-  identical(now, Docking { ..earlier, spare_ticks: now.spare_ticks })
+spec fn has_stood_still(previous: Docking, now: Docking) -> Bool {
+  identical(now, Docking { ..previous, spare_ticks: now.spare_ticks })
 }
 
 // For looking ahead, with the valve shut. It stops at her touch, since she's slow to work out after
@@ -338,15 +340,18 @@ pub fn Docking.advance_afloat(edit self, steps: Int, is_pumping: Bool) {
 }
 
 fn Docking.keep_crushed_blocks(edit self) {
-  claim identical(self, Docking { ..old self, broken: @broken })
+  claim identical(self, Docking {
+    ..old self,
+    damage: Damage { ..old @damage, blocks: @damage.blocks },
+  })
 
   // The blocks that stay crushed are just those that were shown so.
-  claim every block in old @broken { @broken.has(block) }
+  claim every block in old @damage.blocks { @damage.blocks.has(block) }
   claim if @touch is not none {
-    every it in old @readings() { @broken.has(it.block) == (it.state == :crushed) }
+    every it in old @readings() { @damage.blocks.has(it.block) == (it.state == :crushed) }
   }
 
-  if @touch is not none { @broken = crushed_among(@readings()) }
+  if @touch is not none { @damage.blocks = crushed_among(@readings()) }
 }
 
 fn crushed_among(readings: [Reading]) -> List<Block> {
@@ -362,21 +367,21 @@ fn crushed_among(readings: [Reading]) -> List<Block> {
 }
 
 // Each rise comes out of the reserve, which nothing refills. A dry dock is final.
-spec fn rises_only_by_valve(earlier: Docking, now: Docking, is_flooding: Bool) -> Bool {
-  spent = earlier.reserve - now.reserve
+spec fn rises_only_by_valve(previous: Docking, now: Docking, is_flooding: Bool) -> Bool {
+  spent = previous.reserve - now.reserve
   spent >= 0
-    and now.level - earlier.level <= spent
-    and if not is_flooding or earlier.level == 0 { spent == 0 }
+    and now.level - previous.level <= spent
+    and if not is_flooding or previous.level == 0 { spent == 0 }
 }
 
 fn Docking.step(edit self, is_pumping: Bool, is_flooding: Bool) {
   claim rises_only_by_valve(old self, self, is_flooding)
   claim if old @touch is not none and @reserve == old @reserve { identical(@touch, old @touch) }
   claim identical(@ship, old @ship)
-  claim every fitting in old @struck { @struck.has(fitting) }
+  claim every fitting in old @damage.fittings { @damage.fittings.has(fitting) }
   claim has_missed_nothing(self)
   claim has_invented_nothing(old self, self)
-  claim @broken == old @broken
+  claim @damage.blocks == old @damage.blocks
 
   // She stays where she touched until water comes in and she'd float there. Then she's afloat at
   // that spot, and at rest.
@@ -424,7 +429,7 @@ fn Docking.lift_if_clear(edit self) {
   @stray += @slosh.shift - in_meters(offset)
   @slosh = Slosh { shift: in_meters(offset) }
   @touch = none
-  @earlier = Damage { fittings: @struck, blocks: @broken }
+  @earlier = @damage
 }
 
 fn Docking.let_in(edit self) {
@@ -448,22 +453,22 @@ spec fn has_missed_nothing(docking: Docking) -> Bool {
       every block in berth.blocks { not contact.is_touching(berth.hull, pose, block) }
     } else {
       every it in berth.hull.fittings {
-        docking.struck.has(it) or not survey.is_on_a_block(berth, pose, it)
+        docking.damage.fittings.has(it) or not survey.is_on_a_block(berth, pose, it)
       }
     }
   }
 }
 
 // She grounds just where the water has carried her, and a fitting is crushed only by a block.
-spec fn has_invented_nothing(earlier: Docking, now: Docking) -> Bool {
-  is_in_place = if earlier.touch is none and now.touch is some(touch) {
+spec fn has_invented_nothing(previous: Docking, now: Docking) -> Bool {
+  is_in_place = if previous.touch is none and now.touch is some(touch) {
     touch.offset == from_meters(now.slosh.shift) and touch.surface == now.surface()
   }
 
   is_in_place
     and if now.pose() returns pose {
-      every it in now.struck {
-        earlier.struck.has(it)
+      every it in now.damage.fittings {
+        previous.damage.fittings.has(it)
           or now.touch?.fitting == it
           or survey.is_on_a_block(now.ship.berth, pose, it)
       }
@@ -474,17 +479,20 @@ fn Docking.notice_contacts(edit self) {
   claim has_invented_nothing(old self, self)
   claim @level == old @level and identical(@ship, old @ship)
   claim if old @touch is not none { identical(@touch, old @touch) }
-  claim every fitting in old @struck { @struck.has(fitting) }
+  claim every fitting in old @damage.fittings { @damage.fittings.has(fitting) }
   claim has_missed_nothing(self)
 
   if @touch is none {
     touch = @find_touch() else return
-    if touch.fitting is some(first) and not @struck.has(first) { @struck.push(first) }
+    if touch.fitting is some(first) and not @damage.fittings.has(first) {
+      @damage.fittings.push(first)
+    }
+
     @touch = touch
     @touch_count += 1
   }
 
-  @struck.append(@new_strikes())
+  @damage.fittings.append(@new_strikes())
 }
 
 fn Docking.new_strikes(self) -> List<Fitting> {
@@ -495,15 +503,20 @@ fn Docking.new_strikes(self) -> List<Fitting> {
 
   claim if @pose() returns now {
     every it in @ship.berth.hull.fittings {
-      if survey.is_on_a_block(@ship.berth, now, it) { result.has(it) != @struck.has(it) }
+      if survey.is_on_a_block(@ship.berth, now, it) { result.has(it) != @damage.fittings.has(it) }
     }
   }
 
   // Her pose is slow to find, so it's skipped where nothing can be struck.
   berth = @ship.berth
-  if @offset().abs() <= berth.leeway or berth.hull.fittings.all(it => @struck.has(it)) { return [] }
+  if @offset().abs() <= berth.leeway or berth.hull.fittings.all(it => @damage.fittings.has(it)) {
+    return []
+  }
+
   pose = @pose()
-  berth.hull.fittings.filter(it => not @struck.has(it) and survey.is_on_a_block(berth, pose, it))
+  berth.hull.fittings.filter(
+    it => not @damage.fittings.has(it) and survey.is_on_a_block(berth, pose, it)
+  )
 }
 
 fn Docking.find_touch(self) -> Touch? {

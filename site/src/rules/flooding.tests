@@ -96,8 +96,8 @@ test "a reserve that's too small leaves her aground where she was" {
 
 test "a crushed rudder stays crushed afloat, and costs a good landing all its stars" {
   var run = after(Docking(Ship(1)), [:pump(80), :wait(10)])
-  expect run.touch?.block_index == 1 and run.struck.map(it => it.kind.name) == ["rudder"]
-  expect is_at(flood_and_lift(edit run, 20), -1.93, 4.95) and run.struck.size == 1
+  expect run.touch?.block_index == 1 and run.damage.fittings.map(it => it.kind.name) == ["rudder"]
+  expect is_at(flood_and_lift(edit run, 20), -1.93, 4.95) and run.damage.fittings.size == 1
 
   run = after(run, [:wait(38), :pump(80)])
   outcome = run.outcome() else panic("the dock isn't dry")
@@ -115,7 +115,9 @@ test "a rudder that hit the side of a block has to clear its top, and is only st
   expect top <= run.level <= top + 4 * millimeter and run.slosh.speed == 0.0
 
   run = after(run, [:pump(10)])
-  expect run.touch?.fitting == touch.fitting and run.touch_count == 2 and run.struck.size == 1
+  expect run.touch?.fitting == touch.fitting
+    and run.touch_count == 2
+    and run.damage.fittings.size == 1
 }
 
 fn crushed_blocks(readings: [Reading]) -> List<Int> {
@@ -144,7 +146,7 @@ test "a crushed block stays crushed afloat, and leaves a good landing with one s
 test "a crushed block that no longer touches her is reported as crushed, with no load" {
   var run = after(Docking(Ship(4)), [:pump(100), :wait(10)])
   expect in_meters(run.offset()).is_near(-2.65, 0.05) and crushed_blocks(run.readings()) == [4, 12]
-  expect run.struck.map(it => it.kind.name) == ["rudder", "echo_sounder"]
+  expect run.damage.fittings.map(it => it.kind.name) == ["rudder", "echo_sounder"]
 
   run = after(run, [:flood(60), :wait(47), :pump(100)])
   outcome = run.outcome() else panic("the dock isn't dry")
@@ -232,10 +234,11 @@ test "however it's played, the verdict has all that was ever shown crushed, and 
   var blocks = List<Int>(), fittings = Set<Length>()
   run = bounce(number, seed, (before, now, _) => {
     shown = crushed_blocks(now.readings())
-    expect blocks.all(it => shown.has(it)) and before.struck.all(it => now.struck.has(it))
+    expect blocks.all(it => shown.has(it))
+      and before.damage.fittings.all(it => now.damage.fittings.has(it))
     blocks = shown
-    for fitting in now.struck { fittings.add(fitting.at) }
-    expect now.struck.size == fittings.size
+    for fitting in now.damage.fittings { fittings.add(fitting.at) }
+    expect now.damage.fittings.size == fittings.size
   })
 
   outcome = run.outcome() else panic("the dock isn't dry")

@@ -96,7 +96,7 @@ pub fn Advice.next(
   claim if result is :aground(verdict, _) {
     berth = docking.ship.berth
     lies = balance.resting_pose(berth, docking.offset(), balance.dry)
-    verdict.stars == survey.stars_earned(berth, lies, docking.struck, docking.broken)
+    verdict.stars == survey.stars_earned(berth, lies, docking.damage)
   }
 
   if docking.prospect() is some(found) { return :aground(found.verdict, docking.can_lift()) }
@@ -119,7 +119,7 @@ fn Advice.on_pumping(
   foretold: Verdict?,
   is_pumping: Bool,
 ) -> Advice {
-  is_damaged = not (docking.struck.is_empty() and docking.broken.is_empty())
+  is_damaged = not docking.damage.is_empty()
   if is_pumping and @is_promise() and not is_damaged {
     return if foretold == :textbook { :lands(:textbook) } else { :keep_holding }
   }
@@ -137,7 +137,7 @@ fn Advice.on_pumping(
 
 // Once anything is crushed, it speaks of no textbook or safe landing.
 spec fn is_honest_about_damage(advice: Advice, docking: Docking) -> Bool {
-  if not docking.struck.is_empty() or not docking.broken.is_empty() {
+  if not docking.damage.fittings.is_empty() or not docking.damage.blocks.is_empty() {
     advice is not :lands(:textbook | :safe) | :keep_holding | :aground(:textbook | :safe, _)
   }
 }
@@ -146,8 +146,8 @@ spec fn is_honest_about_damage(advice: Advice, docking: Docking) -> Bool {
 spec fn is_open_to_promise(docking: Docking, is_flooding: Bool) -> Bool {
   docking.touch is none
     and not is_flooding
-    and docking.struck.is_empty()
-    and docking.broken.is_empty()
+    and docking.damage.fittings.is_empty()
+    and docking.damage.blocks.is_empty()
 }
 
 fn Advice.is_offer(self) -> Bool { @is_promise() or self is :lands(:safe) | :no_worse }

@@ -106,7 +106,7 @@ test "a promise is safe to take up late, whatever the pump does meanwhile" (
       var run = copy moment
       for _ in 0..3 { run.advance(lateness / 3.0, rng.below(4) == 0) }
       while run.touch is none { run.advance(any_frame(edit rng), true) }
-      expect run.ship.survey_at(run.offset()).crushed_fittings == [] and run.struck == []
+      expect run.ship.survey_at(run.offset()).crushed_fittings == [] and run.damage.fittings == []
     }
   }
 }
@@ -140,7 +140,8 @@ test "a promise that's taken up just after its frame stays green, though it earn
   run.advance(0.09, false)
   play_frame(edit run, edit advice, chart, 0.0, true)
   while run.touch is none {
-    expect advice.is_green() and words.lamp(advice, run, run.readings()) == "Keep holding"
+    expect advice.is_green()
+      and words.lamp(advice, run.damage_shown(run.readings())) == "Keep holding"
     play_frame(edit run, edit advice, chart, step_seconds, true)
   }
 
@@ -205,7 +206,8 @@ test "no landing that the lamp offers puts a fitting on a block, up to a quarter
       var run = copy moment
       run.advance(F64(steps_late) * step_seconds, false)
       while run.touch is none { run.advance(step_seconds, true) }
-      expect run.ship.survey_at(run.offset()).crushed_fittings == [] and run.struck == moment.struck
+      expect run.ship.survey_at(run.offset()).crushed_fittings == []
+        and run.damage.fittings == moment.damage.fittings
     }
   }
 }
@@ -254,11 +256,11 @@ test "with the pump let go, the lamp warns just if a fitting would meet a block 
     is_flooding = rng.below(3) == 0
     advice =
       advice.next(run, chart, landings.forecast(run).verdict, false, is_flooding: is_flooding)
-    said = words.lamp(advice, run, run.readings())
+    said = words.lamp(advice, run.damage_shown(run.readings()))
     if not meets_a_block(run) {
       expect not said.contains("swing into")
     } else if is_flooding or advice is not :lands(:textbook | :safe) {
-      damage = if run.struck.is_empty() { "" } else { "She's already damaged. " }
+      damage = if run.damage.fittings.is_empty() { "" } else { "She's already damaged. " }
       warning = if run.reserve > 0 { "Flood now, or she'll" } else { "She's about to" }
       expect said == "{damage}{warning} swing into a block" and not advice.is_green()
     }

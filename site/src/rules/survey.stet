@@ -8,6 +8,11 @@ pub type State = clear | loaded | crushed
 
 pub data Reading { block: Block, load: Kilograms, state: State }
 
+// What has been crushed.
+pub data Damage { fittings: List<Fitting> = [], blocks: List<Block> = [] }
+
+pub fn Damage.is_empty(self) -> Bool { @fittings.is_empty() and @blocks.is_empty() }
+
 // These go from worst to best.
 pub table Verdict | stars: Int {
   fitting_crushed | 0
@@ -30,11 +35,14 @@ pub type Survey {
   }
 
 // The table of stars in README.md, worked out from the loads and contacts themselves.
-pub spec fn stars_earned(berth: Berth, pose: Pose, struck: [Fitting], broken: [Block]) -> Int {
+pub spec fn stars_earned(berth: Berth, pose: Pose, damage: Damage) -> Int {
   (hull, blocks, rating) = (berth.hull, berth.blocks, berth.rating)
-  if any it in hull.fittings { struck.has(it) or is_on_a_block(berth, pose, it) } { return 0 }
+  if any it in hull.fittings { damage.fittings.has(it) or is_on_a_block(berth, pose, it) } {
+    return 0
+  }
+
   if any block in blocks {
-    broken.has(block) or contact.load(hull, pose, block) > rating
+    damage.blocks.has(block) or contact.load(hull, pose, block) > rating
   } {
     return 1
   }
@@ -43,13 +51,8 @@ pub spec fn stars_earned(berth: Berth, pose: Pose, struck: [Fitting], broken: [B
   3
 }
 
-// `struck` and `broken` have the fittings and the blocks that were crushed on her way to this pose.
-pub fn Survey.new(
-  berth: Berth,
-  pose: Pose,
-  struck: [Fitting] = [],
-  broken: [Block] = [],
-) -> Survey {
+// `damage` is what was crushed on her way to this pose.
+pub fn Survey.new(berth: Berth, pose: Pose, damage: Damage = Damage {}) -> Survey {
   // Each block is reported exactly once.
   claim result.readings.size == berth.blocks.size
   claim every i, reading in result.readings { reading.block == berth.blocks[i] }
@@ -71,13 +74,13 @@ pub fn Survey.new(
   // It's crushed just if it already was, or if its load is over its rating. Otherwise it's clear
   // just if it carries nothing.
   claim every reading in result.readings {
-    (reading.state == :crushed) == (broken.has(reading.block) or reading.load > berth.rating)
-      and (reading.state == :clear) == (reading.load == 0 and not broken.has(reading.block))
+    (reading.state == :crushed) == (damage.blocks.has(reading.block) or reading.load > berth.rating)
+      and (reading.state == :clear) == (reading.load == 0 and not damage.blocks.has(reading.block))
   }
 
   // A fitting is crushed just if it's on a block, or has been.
   claim result.crushed_fittings
-    == berth.hull.fittings.filter(it => struck.has(it) or is_on_a_block(berth, pose, it))
+    == berth.hull.fittings.filter(it => damage.fittings.has(it) or is_on_a_block(berth, pose, it))
 
   // The verdict comes from those loads and contacts.
   claim (result.verdict == :fitting_crushed) == (result.crushed_fittings.size > 0)
@@ -89,11 +92,11 @@ pub fn Survey.new(
     (result.verdict == :textbook) == result.readings.all(it => is_easy(it.load, berth.rating))
   }
 
-  claim result.verdict.stars == stars_earned(berth, pose, struck, broken)
+  claim result.verdict.stars == stars_earned(berth, pose, damage)
 
-  readings = berth.blocks.map(block => read_block(berth, pose, block, broken.has(block)))
+  readings = berth.blocks.map(block => read_block(berth, pose, block, damage.blocks.has(block)))
   crushed_fittings =
-    berth.hull.fittings.filter(it => struck.has(it) or is_on_a_block(berth, pose, it))
+    berth.hull.fittings.filter(it => damage.fittings.has(it) or is_on_a_block(berth, pose, it))
   Survey { readings, crushed_fittings, verdict: judge(readings, crushed_fittings, berth.rating) }
 }
 
@@ -151,14 +154,14 @@ pub proof fn the_mark_spares_every_fitting(berth: Berth, pose: Pose) {
 }
 
 // Nobody is praised for a docking that broke something.
-pub proof fn praise_means_no_damage(berth: Berth, pose: Pose, struck: [Fitting], broken: [Block]) {
-  claim if Survey(berth, pose, struck: struck, broken: broken).verdict.stars >= 2 {
-    every fitting in berth.hull.fittings { not struck.has(fitting) }
+pub proof fn praise_means_no_damage(berth: Berth, pose: Pose, damage: Damage) {
+  claim if Survey(berth, pose, damage: damage).verdict.stars >= 2 {
+    every fitting in berth.hull.fittings { not damage.fittings.has(fitting) }
   }
 
-  claim if Survey(berth, pose, struck: struck, broken: broken).verdict.stars >= 2 {
+  claim if Survey(berth, pose, damage: damage).verdict.stars >= 2 {
     every block in berth.blocks {
-      not broken.has(block)
+      not damage.blocks.has(block)
         and contact.load(berth.hull, pose, block) <= berth.rating
         and every fitting in berth.hull.fittings {
           not contact.is_fitting_on(berth.hull, fitting, pose, block)
