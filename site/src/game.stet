@@ -14,7 +14,6 @@ import ./sound
 
 const wake_seconds = 12.0
 const reveal_seconds = 1.2
-const stroke_seconds = 0.15
 
 pub var current = Docking(Ship(first_ship()))
 pub var chart = landings.chart(@current.ship)
@@ -81,20 +80,13 @@ pub fn advance(seconds: F64) {
   if @current.is_dry() { @revealed = min(@revealed + seconds / reveal_seconds, 1.0) }
   if @current.is_dry() and @current.flow == 0.0 { return }
 
-  (was_afloat, was_dry) = (@current.touch is none, @current.is_dry())
-  (struck_before, crushed_before) = (@damage.fittings.size, @damage.blocks.size)
-  (touches_before, was_filling) = (@current.touch_count, @current.is_filling)
+  (before, damage_before) = (@current, @damage)
   @current.advance(seconds, controls.is_pump_held, is_flooding: controls.is_valve_held)
-  if was_afloat { leave_footprint() }
-  for _ in touches_before..@current.touch_count { sound.thud() }
-  for _ in struck_before..@damage.fittings.size { sound.crunch() }
-  if @damage.blocks.size > crushed_before { sound.crunch() }
-
-  is_stroke = @seconds_played.floor_mod(stroke_seconds) < seconds
-  if @current.flow > 0.0 and is_stroke { sound.chug(@current.flow) }
-  if @current.is_filling and (is_stroke or not was_filling) { sound.gurgle(@seconds_played) }
-
-  if not was_dry and @outcome is some(outcome) { finish(outcome) }
+  if before.touch is none { leave_footprint() }
+  sound.of_touches(before, @current)
+  sound.of_damage(damage_before, @damage)
+  sound.of_water(before, @current, @seconds_played, seconds)
+  if not before.is_dry() and @outcome is some(outcome) { finish(outcome) }
 }
 
 fn finish(outcome: Survey) {
@@ -104,7 +96,7 @@ fn finish(outcome: Survey) {
     is_flooded: @current.is_flooded(),
   })
 
-  sound.ring(outcome.verdict)
+  sound.of_verdict(outcome.verdict)
 }
 
 fn leave_footprint() {
