@@ -2,6 +2,7 @@
 import ./address
 import ./clock
 import ./controls
+import ./picture/depiction { Depiction }
 import ./records
 import ./rules/docking { Docking }
 import ./rules/fleet { Ship, ShipNumber }
@@ -24,8 +25,7 @@ var footprints = List<(F64, Spot)>()
 
 pub live previous_ship = ShipNumber.of(@current.ship.number - 1)
 pub live next_ship = ShipNumber.of(@current.ship.number + 1)
-pub live drawn = @current.between_steps()
-pub live pose = @drawn.pose()
+pub live drawn = Depiction(@current)
 pub live readings = @current.readings()
 pub live damage = @current.damage_shown(@readings)
 pub live outcome = @current.outcome()
@@ -102,5 +102,5 @@ fn finish(outcome: Survey) {
 fn leave_footprint() {
   latest = @seconds_played
   @footprints.retain(((time, _)) => latest - time < wake_seconds)
-  @footprints.push((latest, landings.spot_of(@drawn)))
+  @footprints.push((latest, @drawn.spot()))
 }

@@ -51,7 +51,7 @@ view Gauges() {
       <dt>"One swing takes"</dt>
       <dd>{words.with_unit(slosh.period(game.current.depth()).to_fixed(1), "s")}</dd>
     </div>
-    <div><dt>"Position"</dt><dd>{words.position(game.drawn.offset())}</dd></div>
+    <div><dt>"Position"</dt><dd>{words.position(game.drawn.pose.offset)}</dd></div>
     if game.current.touch is none {
       <div>
         <dt>"Above the blocks"</dt>

@@ -6,7 +6,6 @@ import ./picture/colors
 import ./picture/pen { Pen }
 import ./picture/scene
 import ./picture/sight
-import ./rules/landings
 import ./rules/survey { Verdict }
 import ./words
 
@@ -68,11 +67,11 @@ fn scenery_time() -> F64 {
 fn draw(pen: Pen, subject: Subject) {
   match subject {
     :dock => {
-      scene.draw(pen, game.drawn, game.pose, game.readings, scenery_time())
+      scene.draw(pen, game.drawn, game.readings, scenery_time())
       if game.outcome is some(outcome) {
-        scene.draw_outcome(pen, game.current, game.pose, outcome, game.revealed)
+        scene.draw_outcome(pen, game.drawn, outcome, game.revealed)
       }
     }
-    :approach => sight.draw(pen, game.chart, landings.spot_of(game.drawn), game.wake, game.forecast)
+    :approach => sight.draw(pen, game.chart, game.drawn.spot(), game.wake, game.forecast)
   }
 }

@@ -1,10 +1,10 @@
 // The marks that show where the ship has to come down.
 import ../rules/berth { Berth }
-import ../rules/docking { Docking }
 import ../rules/hull { Fitting }
 import ../rules/units { in_meters }
 import ./basin { quay_height }
 import ./camera { Camera }
+import ./depiction { Depiction }
 import ./pen { Pen, rectangle }
 
 const gap_color = "#ffd23e"
@@ -44,10 +44,10 @@ pub fn draw_captions(pen: Pen, camera: Camera, berth: Berth) {
 }
 
 // A ring on the block that she first touched, which fades once she has stopped pivoting on it.
-pub fn draw_pivot(pen: Pen, camera: Camera, docking: Docking) {
-  touch = docking.touch else return
-  block = docking.ship.berth.blocks[touch.block_index]
-  fallen = in_meters(touch.surface.level - docking.level)
+pub fn draw_pivot(pen: Pen, camera: Camera, drawn: Depiction) {
+  touch = drawn.touch else return
+  block = drawn.ship.berth.blocks[touch.block_index]
+  fallen = in_meters(touch.surface.level - drawn.level)
   center = (in_meters(block.at), in_meters(block.top))
   pen.faded(2.0 - fallen, () => pen.ring(center, 0.9, camera.pixels(2.0), mark_color))
 }

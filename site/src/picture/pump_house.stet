@@ -1,7 +1,7 @@
 // The pump on the pier, which lifts water from the foot of the gate and pours it into the sea.
-import ../rules/docking { Docking }
 import ./basin { half_length, pier_edge, quay_height, sea_level }
 import ./camera { Camera }
+import ./depiction { Depiction }
 import ./pen { Pen, Point, curve, rectangle, scatter }
 
 const pipe: List<Point> = [
@@ -11,7 +11,7 @@ const pipe: List<Point> = [
   (pier_edge - 0.3, quay_height + 0.7),
 ]
 
-pub fn draw(pen: Pen, camera: Camera, docking: Docking, time: F64) {
+pub fn draw(pen: Pen, camera: Camera, drawn: Depiction, time: F64) {
   pen.shade(rectangle(min(camera.left, pier_edge), -0.2, pier_edge, sea_level), sea_level, 0, [
     "#2590ab",
     "#115a80",
@@ -19,14 +19,14 @@ pub fn draw(pen: Pen, camera: Camera, docking: Docking, time: F64) {
   ])
   pen.line(pipe, 1.0, "#5b6f86")
   pen.line(pipe, 0.66, "#0c141c")
-  if docking.flow > 0.0 {
-    pen.faded(docking.flow, () => {
-      draw_intake(pen, docking.depth(), time)
+  if drawn.flow > 0.0 {
+    pen.faded(drawn.flow, () => {
+      draw_intake(pen, drawn.depth(), time)
       draw_outfall(pen, time)
     })
   }
 
-  draw_building(pen, docking.flow)
+  draw_building(pen, drawn.flow)
 }
 
 fn draw_building(pen: Pen, flow: F64) {

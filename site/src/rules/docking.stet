@@ -21,8 +21,6 @@ const spin_seconds = 0.25
 const flood_rate = 0.5
 pub const full_reserve = 3000 * millimeter
 
-const stray_seconds = 0.3
-
 // She moves in steps that are all alike, so that her path doesn't depend on the frames.
 pub const steps_per_second = 120
 pub const step_seconds = 1.0 / F64(steps_per_second)
@@ -35,9 +33,14 @@ const step_ticks = ticks_per_second / steps_per_second
 // Where and how the floating ship met a block. `fitting` is none if it was her keel that met it.
 pub data Touch { offset: Length, surface: Surface, block_index: Int, fitting: Fitting? }
 
+// The step in which she floated off, and how many meters ahead of her the water had sloshed by
+// then.
+pub data Lift { step: Int, water_ahead: F64 }
+
 pub type Docking {
   pub readonly ship: Ship,
   pub readonly level: Length where it >= 0,
+  pub readonly step_count: Int = 0,
   // The time since the latest step, which is too short for another.
   spare_ticks: Int = 0,
   // How much further the valve can raise the water.
@@ -45,13 +48,12 @@ pub type Docking {
   // Whether water came in during the latest step.
   pub readonly is_filling: Bool = false,
   pub readonly slosh: Slosh,
-  // How far ahead of her the water was as she lifted, in meters. It dies away, and is only drawn.
-  stray: F64 = 0.0,
   // This is 0 when the pump is still, and 1 at full speed.
   pub readonly flow: F64 = 0.0,
   // This is none while she's afloat.
   pub readonly touch: Touch? = none,
   pub readonly touch_count: Int = 0,
+  pub readonly lifts: List<Lift> = [],
   // A fitting that has met a block is crushed, even if it's lifted clear again as she pivots. A
   // block that's shown crushed is noted only as the next step begins, since her readings are slow
   // to work out. So this is complete while she's afloat, and otherwise `damage_shown` is.
@@ -125,26 +127,16 @@ pub fn Docking.offset(self) -> Length {
 
 pub fn Docking.surface(self) -> Surface { surface_of(@slosh, @level) }
 
-// The docking as it's drawn, which is carried on past the latest step so that she moves smoothly.
-pub fn Docking.between_steps(self) -> Docking {
-  if @is_dry() { return self }
+pub fn Docking.spare_seconds(self) -> F64 { F64(@spare_ticks) / F64(ticks_per_second) }
 
-  seconds = F64(@spare_ticks) / F64(ticks_per_second)
-  rise = (if @is_filling { flood_rate } else { 0.0 }) - @pump_rate()
-  Docking {
-    ..self,
-    level: (@level + from_meters(rise * seconds)).clamp(1, full_level),
-    slosh: Slosh { ..@slosh, shift: @slosh.shift + @slosh.speed * seconds },
-  }
+// How fast the water is rising, in meters a second.
+pub fn Docking.rise_rate(self) -> F64 {
+  (if @is_filling { flood_rate } else { 0.0 }) - @pump_rate()
 }
 
 fn Docking.pump_rate(self) -> F64 {
   @flow * if @touch is none { afloat_rate } else { aground_rate }
 }
-
-// The water sloshes on around a grounded ship. It's drawn catching her up once she has lifted, so
-// that its surface doesn't jump.
-pub fn Docking.drawn_slosh(self) -> Slosh { Slosh { ..@slosh, shift: @slosh.shift + @stray } }
 
 pub fn surface_of(slosh: Slosh, level: Length) -> Surface {
   Surface { level, slope: from_meters(slosh.tilt(in_meters(level))) }
@@ -163,14 +155,23 @@ pub fn Docking.pose(self) -> Pose {
     result == balance.resting_pose(@ship.berth, touch.offset, balance.dry)
   }
 
-  touch = @touch else return balance.floating_pose(@ship.berth.hull, @offset(), @surface())
+  @pose_in(@slosh, @level)
+}
+
+// How she'd lie in this water, if she neither touched nor lifted.
+pub fn Docking.pose_in(self, slosh: Slosh, level: Length) -> Pose {
+  touch = @touch else return balance.floating_pose(
+    @ship.berth.hull,
+    from_meters(slosh.shift),
+    surface_of(slosh, level),
+  )
 
   // A ship that's aground feels the slope of the water die away as it drains. If she felt each
   // swing, one could lift her off again. It comes back with the water, and no further, so that she
   // lifts at the slope that she'll float on.
   touched_at = max(touch.surface.level, 1)
-  slope = touch.surface.slope * min(@level, touched_at) / touched_at
-  balance.resting_pose(@ship.berth, touch.offset, Surface { level: @level, slope })
+  slope = touch.surface.slope * min(level, touched_at) / touched_at
+  balance.resting_pose(@ship.berth, touch.offset, Surface { level, slope })
 }
 
 // The blocks as they are now. One can be overloaded for a moment as she settles, and doesn't count
@@ -393,6 +394,7 @@ fn Docking.step(edit self, is_pumping: Bool, is_flooding: Bool) {
     }
   }
 
+  @step_count += 1
   reserve_before = @reserve
   if is_flooding { @let_in() }
   @is_filling = @reserve < reserve_before
@@ -400,7 +402,6 @@ fn Docking.step(edit self, is_pumping: Bool, is_flooding: Bool) {
   @flow = (@flow + if is_pumping and not @is_dry() { spin } else { -spin }).clamp(0.0, 1.0)
   @level -= from_meters(@pump_rate() * step_seconds).clamp(0, @level)
   @slosh.advance(step_seconds, @depth(), @flow, in_meters(@ship.natural_swing))
-  @stray -= @stray * step_seconds / stray_seconds
   if @is_filling { @lift_if_clear() }
   @notice_contacts()
 }
@@ -426,7 +427,7 @@ fn Docking.lift_if_clear(edit self) {
 
   offset = @touch?.offset else return
   if not @would_float(offset, @level) { return }
-  @stray += @slosh.shift - in_meters(offset)
+  @lifts.push(Lift { step: @step_count, water_ahead: @slosh.shift - in_meters(offset) })
   @slosh = Slosh { shift: in_meters(offset) }
   @touch = none
   @earlier = @damage

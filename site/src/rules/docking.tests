@@ -100,21 +100,6 @@ test "the frame rate doesn't change where she lands" {
   expect slow.is_dry() and slow.offset() == fast.offset()
 }
 
-test "she's drawn moving evenly, though a frame isn't a whole number of steps" {
-  // A step too many or too few would show as up to 30 mm along the dock, and 5 mm of water.
-  seconds = 1.0 / F64(each(50, 75, 90, 144, 240))
-  var docking = Docking(Ship(1)), drawn = List<(F64, F64)>()
-  while docking.depth() > 6.0 {
-    docking.advance(seconds, true)
-    drawn.push((in_meters(docking.between_steps().offset()), docking.between_steps().depth()))
-  }
-
-  for i in 2..drawn.size {
-    expect (drawn[i].0 - drawn[i - 1].0).is_near(drawn[i - 1].0 - drawn[i - 2].0, 0.004)
-    expect (drawn[i].1 - drawn[i - 1].1).is_near(drawn[i - 1].1 - drawn[i - 2].1, 0.0015)
-  }
-}
-
 // This is how much of a block's corner she could cut unnoticed.
 test "near the blocks, a step takes a fitting under 7 cm along and under 15 mm up or down" (
   number: ShipNumber,

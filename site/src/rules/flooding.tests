@@ -1,5 +1,6 @@
 // The flood valve's rules, which are in docking.stet.
 import random
+import ../picture/depiction { Depiction }
 import ./docking { Docking, step_seconds }
 import ./contact
 import ./fleet { Ship, ShipNumber }
@@ -213,7 +214,7 @@ test "she lifts just when the chart says that she floats, from rest, and without
     var now = copy before
     now.advance(step_seconds, false, is_flooding: true)
     expect now.offset() == touch.offset and heave(before, now) < 12 * millimeter
-    expect (now.drawn_slosh().shift - before.drawn_slosh().shift).abs() < 0.25
+    expect (Depiction(now).water.shift - Depiction(before).water.shift).abs() < 0.25
     expect (landings.spot_of(now).level - landings.spot_of(before).level).abs() <= 4167
 
     berth = now.ship.berth

@@ -3,7 +3,7 @@
 import ./balance
 import ./berth { Berth }
 import ./contact { Pose }
-import ./docking { Docking, steps_per_second }
+import ./docking { Docking, Touch, steps_per_second }
 import ./fleet { Ship }
 import ./slosh { Slosh }
 import ./survey { Verdict }
@@ -36,9 +36,11 @@ pub fn clearance(berth: Berth, pose: Pose) -> Length {
 pub data Spot { offset: Length, level: Length }
 
 // It stays where she touched, until the water rises past that.
-pub fn spot_of(now: Docking) -> Spot {
-  Spot { offset: now.offset(), level: max(now.level, now.touch?.surface.level else now.level) }
+pub fn Spot.new(offset: Length, level: Length, touch: Touch?) -> Spot {
+  Spot { offset, level: max(level, touch?.surface.level else level) }
 }
+
+pub fn spot_of(now: Docking) -> Spot { Spot(now.offset(), now.level, now.touch) }
 
 // Where she'd go if the pump were held from now on. There's a verdict if she'd touch within it.
 pub data Forecast { path: List<Spot>, verdict: Verdict? }
