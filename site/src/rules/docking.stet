@@ -102,20 +102,16 @@ pub fn Docking.new(ship: Ship) -> Docking {
   Docking { ship, level: full_level, slosh: Slosh { shift: in_meters(ship.natural_swing) } }
 }
 
-pub fn Docking.is_dry(self) -> Bool { @level == 0 }
+// --- The water, and how she lies ---
 
-// Whether any water has come in.
-pub fn Docking.is_flooded(self) -> Bool { @reserve < full_reserve }
+pub fn Docking.is_dry(self) -> Bool { @level == 0 }
 
 pub fn Docking.depth(self) -> F64 { in_meters(@level) }
 
-// How much further the water falls under a floating ship, if the pump is held for this long and
-// then let go. Running down makes up for all of running up, and is extra if the pump is already
-// going.
-pub fn Docking.fall_from_burst(self, seconds: F64) -> Length {
-  require seconds >= spin_seconds
+pub fn Docking.surface(self) -> Surface { surface_of(@slosh, @level) }
 
-  from_meters(afloat_rate * (seconds + spin_seconds / 2.0 * @flow * (2.0 - @flow)))
+pub fn surface_of(slosh: Slosh, level: Length) -> Surface {
+  Surface { level, slope: from_meters(slosh.tilt(in_meters(level))) }
 }
 
 // How far the ship is ahead of the mark.
@@ -123,23 +119,6 @@ pub fn Docking.offset(self) -> Length {
   claim if @touch is some(touch) { result == touch.offset }
 
   @touch?.offset else from_meters(@slosh.shift)
-}
-
-pub fn Docking.surface(self) -> Surface { surface_of(@slosh, @level) }
-
-pub fn Docking.spare_seconds(self) -> F64 { F64(@spare_ticks) / F64(ticks_per_second) }
-
-// How fast the water is rising, in meters a second.
-pub fn Docking.rise_rate(self) -> F64 {
-  (if @is_filling { flood_rate } else { 0.0 }) - @pump_rate()
-}
-
-fn Docking.pump_rate(self) -> F64 {
-  @flow * if @touch is none { afloat_rate } else { aground_rate }
-}
-
-pub fn surface_of(slosh: Slosh, level: Length) -> Surface {
-  Surface { level, slope: from_meters(slosh.tilt(in_meters(level))) }
 }
 
 pub fn Docking.pose(self) -> Pose {
@@ -173,6 +152,8 @@ pub fn Docking.pose_in(self, slosh: Slosh, level: Length) -> Pose {
   slope = touch.surface.slope * min(level, touched_at) / touched_at
   balance.resting_pose(@ship.berth, touch.offset, Surface { level, slope })
 }
+
+// --- What her blocks carry, and what's crushed ---
 
 // The blocks as they are now. One can be overloaded for a moment as she settles, and doesn't count
 // as crushed unless it's left that way.
@@ -221,9 +202,36 @@ pub fn Docking.readings(self) -> List<Reading> {
   without_passing_overloads(now, at_rest.readings)
 }
 
+fn without_passing_overloads(now: [Reading], at_rest: [Reading]) -> List<Reading> {
+  require now.size == at_rest.size
+  claim result.size == now.size
+  claim every i, it in result { it.block == now[i].block and it.load == now[i].load }
+  claim every i, it in result { (it.state == :clear) == (now[i].state == :clear) }
+  claim every i, it in result {
+    (it.state == :crushed) == (now[i].state == :crushed and at_rest[i].state == :crushed)
+  }
+
+  List.filled_by(now.size, i => {
+    is_passing = now[i].state == :crushed and at_rest[i].state != :crushed
+    if is_passing { Reading { ..now[i], state: :loaded } } else { now[i] }
+  })
+}
+
 // All that's crushed by now. It's given her readings, so as not to work them out again.
 pub fn Docking.damage_shown(self, readings: [Reading]) -> Damage {
   Damage { ..@damage, blocks: crushed_among(readings) }
+}
+
+fn crushed_among(readings: [Reading]) -> List<Block> {
+  claim every it in readings {
+    if it.state == :crushed { result.has(it.block) }
+  }
+
+  claim every block in result {
+    any it in readings { it.block == block and it.state == :crushed }
+  }
+
+  readings.filter(it => it.state == :crushed).map(it => it.block)
 }
 
 // What the survey would find if the dock were dry now. It's none while she's afloat.
@@ -244,21 +252,6 @@ spec fn counts_all_damage(docking: Docking, found: Survey) -> Bool {
       found.verdict.stars <= 1
         and any it in found.readings { it.block == block and it.state == :crushed }
     }
-}
-
-fn without_passing_overloads(now: [Reading], at_rest: [Reading]) -> List<Reading> {
-  require now.size == at_rest.size
-  claim result.size == now.size
-  claim every i, it in result { it.block == now[i].block and it.load == now[i].load }
-  claim every i, it in result { (it.state == :clear) == (now[i].state == :clear) }
-  claim every i, it in result {
-    (it.state == :crushed) == (now[i].state == :crushed and at_rest[i].state == :crushed)
-  }
-
-  List.filled_by(now.size, i => {
-    is_passing = now[i].state == :crushed and at_rest[i].state != :crushed
-    if is_passing { Reading { ..now[i], state: :loaded } } else { now[i] }
-  })
 }
 
 // There's no verdict until the dock is dry.
@@ -294,6 +287,8 @@ pub fn Docking.last_landing(self) -> Survey {
   fittings = @damage.fittings.filter(it => not @earlier.fittings.has(it))
   Survey(@ship.berth, @pose(), damage: Damage { fittings })
 }
+
+// --- The passing of time ---
 
 // While the valve is held, the pump counts as let go.
 pub fn Docking.advance(edit self, seconds: F64, is_pumping: Bool, is_flooding: Bool = false) {
@@ -355,26 +350,6 @@ fn Docking.keep_crushed_blocks(edit self) {
   if @touch is not none { @damage.blocks = crushed_among(@readings()) }
 }
 
-fn crushed_among(readings: [Reading]) -> List<Block> {
-  claim every it in readings {
-    if it.state == :crushed { result.has(it.block) }
-  }
-
-  claim every block in result {
-    any it in readings { it.block == block and it.state == :crushed }
-  }
-
-  readings.filter(it => it.state == :crushed).map(it => it.block)
-}
-
-// Each rise comes out of the reserve, which nothing refills. A dry dock is final.
-spec fn rises_only_by_valve(previous: Docking, now: Docking, is_flooding: Bool) -> Bool {
-  spent = previous.reserve - now.reserve
-  spent >= 0
-    and now.level - previous.level <= spent
-    and if not is_flooding or previous.level == 0 { spent == 0 }
-}
-
 fn Docking.step(edit self, is_pumping: Bool, is_flooding: Bool) {
   claim rises_only_by_valve(old self, self, is_flooding)
   claim if old @touch is not none and @reserve == old @reserve { identical(@touch, old @touch) }
@@ -406,32 +381,40 @@ fn Docking.step(edit self, is_pumping: Bool, is_flooding: Bool) {
   @notice_contacts()
 }
 
-// Whether holding the valve from now on would lift her. A pump that's going takes a little more
-// water as it runs down.
-pub fn Docking.can_lift(self) -> Bool {
-  touch = @touch else return false
-  run_down = from_meters(aground_rate * spin_seconds / 2.0 * @flow * @flow)
-  @reserve > 0 and @would_float(touch.offset, @level + @reserve - run_down)
+pub fn Docking.spare_seconds(self) -> F64 { F64(@spare_ticks) / F64(ticks_per_second) }
+
+// How fast the water is rising, in meters a second.
+pub fn Docking.rise_rate(self) -> F64 {
+  (if @is_filling { flood_rate } else { 0.0 }) - @pump_rate()
 }
 
-// Whether she'd float clear of every block, if she lay at rest there in this much water.
-fn Docking.would_float(self, offset: Length, level: Length) -> Bool {
-  berth = @ship.berth
-  still = Slosh { shift: in_meters(offset) }
-  pose = balance.floating_pose(berth.hull, from_meters(still.shift), surface_of(still, level))
-  not berth.blocks.any(block => contact.is_touching(berth.hull, pose, block))
+// --- The pump ---
+
+fn Docking.pump_rate(self) -> F64 {
+  @flow * if @touch is none { afloat_rate } else { aground_rate }
 }
 
-fn Docking.lift_if_clear(edit self) {
-  require @is_flooded()
+// How much further the water falls under a floating ship, if the pump is held for this long and
+// then let go. Running down makes up for all of running up, and is extra if the pump is already
+// going.
+pub fn Docking.fall_from_burst(self, seconds: F64) -> Length {
+  require seconds >= spin_seconds
 
-  offset = @touch?.offset else return
-  if not @would_float(offset, @level) { return }
-  @lifts.push(Lift { step: @step_count, water_ahead: @slosh.shift - in_meters(offset) })
-  @slosh = Slosh { shift: in_meters(offset) }
-  @touch = none
-  @earlier = @damage
+  from_meters(afloat_rate * (seconds + spin_seconds / 2.0 * @flow * (2.0 - @flow)))
 }
+
+// --- The flood valve ---
+
+// Each rise comes out of the reserve, which nothing refills. A dry dock is final.
+spec fn rises_only_by_valve(previous: Docking, now: Docking, is_flooding: Bool) -> Bool {
+  spent = previous.reserve - now.reserve
+  spent >= 0
+    and now.level - previous.level <= spent
+    and if not is_flooding or previous.level == 0 { spent == 0 }
+}
+
+// Whether any water has come in.
+pub fn Docking.is_flooded(self) -> Bool { @reserve < full_reserve }
 
 fn Docking.let_in(edit self) {
   // The reserve pays for just the water that comes in.
@@ -445,6 +428,35 @@ fn Docking.let_in(edit self) {
   @level += inflow
   @reserve -= inflow
 }
+
+fn Docking.lift_if_clear(edit self) {
+  require @is_flooded()
+
+  offset = @touch?.offset else return
+  if not @would_float(offset, @level) { return }
+  @lifts.push(Lift { step: @step_count, water_ahead: @slosh.shift - in_meters(offset) })
+  @slosh = Slosh { shift: in_meters(offset) }
+  @touch = none
+  @earlier = @damage
+}
+
+// Whether she'd float clear of every block, if she lay at rest there in this much water.
+fn Docking.would_float(self, offset: Length, level: Length) -> Bool {
+  berth = @ship.berth
+  still = Slosh { shift: in_meters(offset) }
+  pose = balance.floating_pose(berth.hull, from_meters(still.shift), surface_of(still, level))
+  not berth.blocks.any(block => contact.is_touching(berth.hull, pose, block))
+}
+
+// Whether holding the valve from now on would lift her. A pump that's going takes a little more
+// water as it runs down.
+pub fn Docking.can_lift(self) -> Bool {
+  touch = @touch else return false
+  run_down = from_meters(aground_rate * spin_seconds / 2.0 * @flow * @flow)
+  @reserve > 0 and @would_float(touch.offset, @level + @reserve - run_down)
+}
+
+// --- Meeting the blocks ---
 
 // She's afloat only if nothing touches a block, and every fitting that's on a block is crushed.
 spec fn has_missed_nothing(docking: Docking) -> Bool {

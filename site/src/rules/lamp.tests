@@ -6,7 +6,7 @@ import ./samples { Move, after, near_the_blocks, stirred_up }
 import ./survey { Survey }
 import ./units { in_meters }
 
-// Calming her.
+// --- Calming her ---
 
 test "with more than 7 m of water, the lamp is green just while she's going ahead" (
   number: ShipNumber,
@@ -19,7 +19,7 @@ test "with more than 7 m of water, the lamp is green just while she's going ahea
     == if run.slosh.speed > 0.0 { Advice.calms } else { Advice.stirs }
 }
 
-// Following the green lamp.
+// --- Following the green lamp ---
 
 test "a beginner who pumps whenever the lamp is green docks the first ships by the textbook" {
   set_time_limit(120s)
@@ -72,7 +72,7 @@ test "however she was handled at first, a follower who takes over crushes nothin
   expect follow(start, frame_rate, rng.below(frame_rate / 4 + 1), seconds: 40) != :fitting_crushed
 }
 
-// Offers and promises.
+// --- Offers and promises ---
 
 // A frame takes from 1/144 to 1/10 of a second, and short ones are the more common.
 fn any_frame(edit rng: Rng) -> F64 { 1.0 / F64(10 + rng.below(135)) }
@@ -227,7 +227,7 @@ test "an offer that's taken up at once is named until she touches" (number: Ship
   }
 }
 
-// The warning.
+// --- The warning ---
 
 // Really leaves her alone for five seconds.
 fn meets_a_block(start: Docking) -> Bool {
@@ -269,7 +269,7 @@ test "with the pump let go, the lamp warns just if a fitting would meet a block 
   }
 }
 
-// Aground.
+// --- Aground ---
 
 test "aground, the lamp foretells what pumping dry and flooding would really do" (
   number: ShipNumber,
