@@ -1,5 +1,13 @@
 // The lamp beside the pump, which is green only when it's safe to hold it, even for a player who's
 // a little slow to follow.
+//
+// - An *offer* says that holding now would make a textbook landing or a safe one, or would do a
+//   damaged ship no more harm. It's made only if there's room to be late for it.
+// - A *promise* is the offer of a textbook landing, and is the only offer that's green.
+// - An offer is *taken up* while the pump is held for it. The player can no longer be late, so it
+//   isn't tried for that again.
+// - The lamp is *held to* a promise that's taken up. It stays green wherever the dotted line ends,
+//   until the pump is let go, she touches or the valve is held.
 import ./balance
 import ./docking { Docking, step_seconds, steps_per_second }
 import ./landings { Landing }
@@ -33,7 +41,8 @@ pub type Advice =
   | lands(Verdict)
   // The dotted line ends in a textbook or a safe landing, but one that leaves no room to be late.
   | too_fine
-  // The player is holding for a promised landing, and the dotted line has wavered off it.
+  // The lamp is held to a promise, but the dotted line doesn't end in a textbook landing. The press
+  // came after the frame that made the promise, and she had moved meanwhile.
   | keep_holding
   // The dotted line ends in a textbook or a safe landing, but something is already crushed.
   | no_worse
@@ -43,9 +52,13 @@ pub type Advice =
   // How the docking would end if it were pumped dry, and whether the reserve can lift her.
   | aground(verdict: Verdict, can_lift: Bool)
 
-// What the lamp shows to a player who holds nothing. `foretold` is where the dotted line ends.
+// What the lamp shows to a player who holds nothing, which doesn't depend on what it last showed.
+// `foretold` is where the dotted line ends.
 pub fn Advice.new(docking: Docking, chart: [Landing], foretold: Verdict?) -> Advice {
-  Advice.stirs.next(docking, chart, foretold, false)
+  if docking.prospect() is some(found) { return :aground(found.verdict, docking.can_lift()) }
+
+  advice = what_the_pump_would_do(docking, chart, foretold)
+  if advice is :lands(:textbook | :safe) { advice } else { warning(docking, chart) else advice }
 }
 
 // What the lamp shows next, at a frame or at a change in what's held.
@@ -57,29 +70,34 @@ pub fn Advice.next(
   is_pumping: Bool,
   is_flooding: Bool = false,
 ) -> Advice {
-  // It names only a landing that the dotted line shows.
-  claim if result is :lands(verdict) { foretold == verdict }
+  // With nothing held it's a new Advice, so the claims below cover `Advice.new` too.
+  claim if not is_pumping and not is_flooding { result == Advice(docking, chart, foretold) }
 
-  // It stays green for a promise that's been taken up, until she touches or the valve is held.
+  // It names only a landing that the dotted line shows, and no good one once anything is crushed.
+  claim if result is :lands(verdict) { foretold == verdict }
+  claim is_honest_about_damage(result, docking)
+
+  // Every offer has room to be late, unless one has been taken up.
+  claim if result is :lands(:textbook | :safe) | :no_worse {
+    (is_pumping and @is_offer()) or has_room_to_be_late(docking, chart)
+  }
+
+  // A safe landing that's been taken up is named for as long as the dotted line shows it.
+  claim if is_pumping and self == :lands(:safe) and is_open_to_promise(docking, is_flooding) {
+    (result == :lands(:safe)) == (foretold == :safe)
+  }
+
+  // It stays green for a promise that it's held to, and says to keep holding for nothing else.
   spec is_held_to = is_pumping and self is :lands(:textbook) | :keep_holding
-  claim (result is :aground(_, _)) == (docking.touch is not none)
   claim if is_held_to and is_open_to_promise(docking, is_flooding) {
     result.is_green() and result is :lands(:textbook) | :keep_holding
   }
 
   claim if result == :keep_holding { is_held_to }
+
+  // While the valve is held, it isn't green and names no landing.
   claim if is_flooding { not result.is_green() }
-  claim is_honest_about_damage(result, docking)
-
-  // Every offer has room to be late, unless the player is already holding for one. A safe landing
-  // that's been taken up is named for as long as the dotted line shows it.
-  claim if result is :lands(:textbook | :safe) | :no_worse {
-    (is_pumping and @is_offer()) or has_room_to_be_late(docking, chart)
-  }
-
-  claim if is_pumping and self == :lands(:safe) and is_open_to_promise(docking, is_flooding) {
-    (result == :lands(:safe)) == (foretold == :safe)
-  }
+  claim if is_flooding { result is not :lands(_) }
 
   // It warns just while she's left to swing into a block, and gives way only to a good landing.
   spec is_left_afloat = docking.touch is none and (is_flooding or not is_pumping)
@@ -90,49 +108,46 @@ pub fn Advice.next(
     not result.is_green() and can_flood == (docking.reserve > 0)
   }
 
-  claim if is_flooding { result is not :lands(_) }
-
-  // Aground, it gives the stars that she'd earn in a dry dock, just where she is.
+  // Just while she's aground, it gives the stars that she'd earn in a dry dock, where she is.
+  claim (result is :aground(_, _)) == (docking.touch is not none)
   claim if result is :aground(verdict, _) {
     berth = docking.ship.berth
     lies = balance.resting_pose(berth, docking.offset(), balance.dry)
     verdict.stars == survey.stars_earned(berth, lies, docking.damage)
   }
 
-  if docking.prospect() is some(found) { return :aground(found.verdict, docking.can_lift()) }
-
-  advice: Advice = if is_flooding {
-    :flooding
-  } else {
-    @on_pumping(docking, chart, foretold, is_pumping)
+  // What's held makes no difference once she's aground.
+  if docking.touch is not none or not (is_pumping or is_flooding) {
+    return Advice(docking, chart, foretold)
   }
 
-  if (is_pumping and not is_flooding) or advice is :lands(:textbook | :safe) { return advice }
-  if is_in_peril(docking, chart) { :warns(docking.reserve > 0) } else { advice }
-}
-
-// An offer that the player has taken up isn't judged again, since she can no longer be late for it.
-fn Advice.on_pumping(
-  self,
-  docking: Docking,
-  chart: [Landing],
-  foretold: Verdict?,
-  is_pumping: Bool,
-) -> Advice {
-  is_damaged = not docking.damage.is_empty()
-  if is_pumping and @is_promise() and not is_damaged {
+  if is_flooding { return warning(docking, chart) else :flooding }
+  if @is_promise() and docking.damage.is_empty() {
     return if foretold == :textbook { :lands(:textbook) } else { :keep_holding }
   }
 
+  what_the_pump_would_do(docking, chart, foretold, is_taken_up: @is_offer())
+}
+
+// It's for a floating ship, whether or not the pump is held.
+fn what_the_pump_would_do(
+  docking: Docking,
+  chart: [Landing],
+  foretold: Verdict?,
+  is_taken_up: Bool = false,
+) -> Advice {
   if foretold is some(:textbook | :safe) {
-    is_taken_up = is_pumping and @is_offer()
     if not is_taken_up and not has_room_to_be_late(docking, chart) { return :too_fine }
-    if is_damaged { return :no_worse }
+    if not docking.damage.is_empty() { return :no_worse }
   }
 
   if foretold is some(verdict) { return :lands(verdict) }
   if is_low(docking, chart) { return :low }
   if docking.slosh.is_calmed_by_pump() { :calms } else { :stirs }
+}
+
+fn warning(docking: Docking, chart: [Landing]) -> Advice? {
+  if is_in_peril(docking, chart) { some(:warns(docking.reserve > 0)) } else { none }
 }
 
 // Once anything is crushed, it speaks of no textbook or safe landing.
@@ -165,7 +180,8 @@ fn is_low(docking: Docking, chart: [Landing]) -> Bool {
 
 // Whether a fitting, whole or crushed, would soon meet a block if nothing were held.
 fn is_in_peril(docking: Docking, chart: [Landing]) -> Bool {
-  // Looking ahead is slow, so it's skipped while she's above all of the chart's ground.
+  // Looking ahead is slow, so it's skipped while she'd stay above all of the chart's ground. The
+  // pump only has to run down here. An overrun takes more water than that, so it's a safe bound.
   reach = from_meters(slosh.longest_reach)
   lowest = docking.level - docking.fall_from_burst(longest_overrun)
   if is_clear(chart, -reach, reach, lowest) { return false }
