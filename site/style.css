@@ -7,12 +7,20 @@
   --raised: #1b2734;
   --rule: #2c3c4d;
   --ink: #f3ead6;
-  --faint: #9fb0c0;
+  --faint: #9fb0c0; /* The pictures and the lamp have this as colors.faint. */
   --font-heading: "Iowan Old Style", "Palatino Linotype", Palatino, Georgia, serif;
 }
 
 body { background: var(--ground) }
 main { --background: var(--ground); --card: var(--raised); --popover: var(--raised); --border: var(--rule); --muted-foreground: var(--faint); color: var(--ink); background: var(--ground) }
+
+/* Every window has one of four layouts. The wide one comes first, and each of the others changes it.
+
+                       under 30rem wide   30 to 36rem     36 to 60rem   60rem and up
+   32rem high and up   upright phone      upright phone   tablet        wide
+   under 32rem high    upright phone      sideways        sideways      sideways
+
+   The data tables come last, and go by the width alone. */
 
 /* The dock and its controls fill the window. */
 .screen {
@@ -147,12 +155,16 @@ dialog.reading :is(strong, .damage) { color: #ffd166 }
 
 @media (hover: none) { .keyboard-only { display: none } }
 
-/* On a tablet, the sight has a row of its own. */
-@media (width < 60rem) {
+/* Tablet. The sight has a row of its own. */
+@media (36rem <= width < 60rem) and (height >= 32rem) {
   .panel { grid-template: "sight sight" var(--sight-row, 13rem) "particulars controls" auto / 1fr 1fr; gap: 1rem 1.5rem }
+  .sight { grid-template-rows: minmax(4rem, 1fr) auto }
+
+  /* The two pictures give up height for as long as the buttons need it. */
+  .screen:has(.levers) { --sight-row: clamp(6.5rem, 100dvh - 30rem, 13rem); grid-template-rows: minmax(min(16rem, 36dvh), 1fr) auto }
 }
 
-/* On a phone, all that's needed to play fits on the screen, and the gauges come last. */
+/* Upright phone. All that's needed to play fits on the screen, and the gauges come last. */
 @media (width < 30rem), (width < 36rem) and (height >= 32rem) {
   .screen { grid-template-rows: minmax(18rem, 1fr) auto }
   .screen > header { flex-direction: column; gap: 0.25rem; padding: 0.4rem }
@@ -170,32 +182,12 @@ dialog.reading :is(strong, .damage) { color: #ffd166 }
   .advice { order: -1; font-size: 0.85rem }
   .legend { gap: 0.1rem 0.6rem; font-size: 0.7rem }
 
+  /* The two pictures give up height for as long as the buttons need it. */
   .screen:has(.levers) { grid-template-rows: minmax(clamp(14rem, 100dvh - 24.5rem, 18rem), 1fr) auto }
   .screen:has(.levers) .sight { grid-template-rows: clamp(5.5rem, 100dvh - 29.5rem, 9rem) auto }
 }
 
-/* A data table gives each column a set width, which would push the last ones off the screen. */
-@media (width < 48rem) {
-  main table { table-layout: auto; width: 100% !important; min-width: 0 !important }
-  main :is(col, th) { width: auto !important }
-}
-
-@media (width < 36rem) {
-  main :is(th, td) { padding-inline: 0.3rem !important; font-size: 0.8rem }
-}
-
-@media (width < 24rem) {
-  .report { padding-inline: 0.7rem }
-  .report :is(th, td) { padding-inline: 0.2rem !important; font-size: 0.75rem; white-space: normal }
-}
-
-/* In a short window, the two pictures give up height for as long as the buttons need it. */
-@media (36rem <= width < 60rem) and (height >= 32rem) {
-  .screen:has(.levers) { --sight-row: clamp(6.5rem, 100dvh - 30rem, 13rem); grid-template-rows: minmax(min(16rem, 36dvh), 1fr) auto }
-  .sight { grid-template-rows: minmax(4rem, 1fr) auto }
-}
-
-/* On a phone that's held sideways, the sight and the pump go beside the dock, and the gauges under it. */
+/* Sideways. The sight and the pump go beside the dock, and the gauges under it. */
 @media (height < 32rem) and (width >= 30rem) {
   .screen { --side: min(19rem, 52vw); grid-template: "stage sight" 1fr "stage controls" auto "particulars controls" auto / minmax(0, 1fr) var(--side) }
   .screen > header { right: var(--side); align-items: start; padding: 0.5rem }
@@ -218,23 +210,41 @@ dialog.reading :is(strong, .damage) { color: #ffd166 }
   .verdict h2 { font-size: 1.1rem }
   .verdict p { font-size: 0.85rem }
   .legend { gap: 0 0.6rem; font-size: 0.7rem }
+
+  /* If it's narrow, the title leaves its room to the toolbar, and is only read aloud. */
+  @media (width < 45rem) {
+    .screen > header { justify-content: center }
+    h1 { position: absolute; width: 1px; height: 1px; overflow: hidden; clip-path: inset(50%) }
+  }
+
+  /* If it's wide, the gauges fit in one row. */
+  @media (width >= 48rem) {
+    .gauges div { display: block }
+    .gauges { grid-template-columns: repeat(4, 1fr) }
+    .gauges .whole-row { grid-column: span 2 }
+  }
+
+  /* If it's very low, the buttons and the verdict shrink to stay in view. */
+  @media (height < 22.5rem) {
+    .lever { min-height: 3.25rem }
+    .verdict .stars svg { width: 1.2rem; height: 1.2rem }
+    .verdict p { font-size: 0.75rem }
+  }
 }
 
-/* On a small one, the title leaves its room to the toolbar, and is only read aloud. */
-@media (height < 32rem) and (30rem <= width < 45rem) {
-  .screen > header { justify-content: center }
-  h1 { position: absolute; width: 1px; height: 1px; overflow: hidden; clip-path: inset(50%) }
+/* Data tables. Each column is given a set width, which would push the last ones off the screen. */
+@media (width < 48rem) {
+  main table { table-layout: auto; width: 100% !important; min-width: 0 !important }
+  main :is(col, th) { width: auto !important }
 }
 
-@media (height < 22.5rem) and (width >= 30rem) {
-  .lever { min-height: 3.25rem }
-  .verdict .stars svg { width: 1.2rem; height: 1.2rem }
-  .verdict p { font-size: 0.75rem }
+/* On a phone, the cells are smaller too. */
+@media (width < 36rem) {
+  main :is(th, td) { padding-inline: 0.3rem !important; font-size: 0.8rem }
 }
 
-/* If it's wide enough, the gauges fit in one row. */
-@media (height < 32rem) and (width >= 48rem) {
-  .gauges div { display: block }
-  .gauges { grid-template-columns: repeat(4, 1fr) }
-  .gauges .whole-row { grid-column: span 2 }
+/* On the narrowest, the table of blocks needs its cells to wrap for all five columns to show. */
+@media (width < 24rem) {
+  .report { padding-inline: 0.7rem }
+  .report :is(th, td) { padding-inline: 0.2rem !important; font-size: 0.75rem; white-space: normal }
 }

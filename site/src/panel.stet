@@ -122,5 +122,5 @@ view Lamp() {
 fn lamp_color(advice: Advice) -> Literal {
   if advice.is_green() { return colors.of_verdict(:textbook) }
   if advice is :warns(_) { return colors.of_verdict(:fitting_crushed) }
-  if advice is :lands(verdict) { colors.of_verdict(verdict) } else { "#9fb0c0" }
+  if advice is :lands(verdict) { colors.of_verdict(verdict) } else { colors.faint }
 }

@@ -1,6 +1,9 @@
-// The colors that mean something, which the pictures and their legends share.
+// The colors that the pictures, their legends and the lamp share.
 import ../rules/survey { Reading, Verdict }
 import ../rules/units { Kilograms }
+
+// For captions, and for a lamp that shows no verdict. style.css has it as --faint.
+pub const faint: Literal = "#9fb0c0"
 
 pub table of_verdict(verdict: Verdict) -> Literal {
   :textbook        => "#4be39a"

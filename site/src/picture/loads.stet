@@ -72,7 +72,7 @@ fn draw_rating(pen: Pen, camera: Camera, chart: Chart, berth: Berth) {
       "load in tonnes",
       (-reach - 0.5, chart.top - camera.pixels(11.0)),
       camera.pixels(12.0),
-      "#9fb0c0",
+      colors.faint,
       align: :right,
     )
   } else {

@@ -74,8 +74,8 @@ fn draw_scale(pen: Pen, frame: Frame) {
     pen.write(if meters == 0 { "mark" } else { "{meters.abs()} m" }, (x, 10.0), 11.0, "#f3ead6")
   }
 
-  pen.write("← astern", (10.0, pen.height - 13.0), 11.0, "#9fb0c0", align: :left)
-  pen.write("ahead →", (pen.width - 10.0, pen.height - 13.0), 11.0, "#9fb0c0", align: :right)
+  pen.write("← astern", (10.0, pen.height - 13.0), 11.0, colors.faint, align: :left)
+  pen.write("ahead →", (pen.width - 10.0, pen.height - 13.0), 11.0, colors.faint, align: :right)
 }
 
 // Each stroke leaves out more of the oldest part, so the wake fades toward its tail.
