@@ -94,6 +94,26 @@ test "the lamp stays green for a player who takes up its promise, until the ship
   expect not is_lamp_green(tab)
 }
 
+test "README.md's example earns two stars or three, on time or a fifth of a second late" {
+  set_time_limit(300s)
+  tab = open_game("/?ship=1")
+  var holds = List.filled(each(0, 2), false), is_promised = false, is_held = false
+  for tenth in 0..600 {
+    is_promised = is_promised or lamp_words(tab) == "Hold now for a textbook landing"
+    holds.push(is_promised or is_lamp_green(tab))
+    if holds[tenth] and not is_held { tab.key_down("space") }
+    if is_held and not holds[tenth] { tab.key_up("space") }
+    is_held = holds[tenth]
+    if is_promised and is_held { break }
+    wait(100ms)
+  }
+
+  expect is_promised and becomes_true(20s, () => is_aground(tab))
+  expect color_given(tab, ".advice") == gray
+  expect becomes_true(20s, () => tab.is_visible("Block by block"))
+  expect tab.count(css("#verdict .earned")) >= 2
+}
+
 test "the lamp isn't green while the valve is held, even if nothing comes in" {
   set_time_limit(300s)
   tab = open_game()
